@@ -1,0 +1,75 @@
+// Shows a | between words, and a / between passages.
+fn split(text: Str) -> Text {
+  passages(text).map(words => words.map(word => text[word.start..word.end]).join("|")).join("/")
+}
+
+test "words are separated by any white space" {
+  expect split("one two   three\tfour\u{3000}five") == "one|two|three|four|five"
+}
+
+test "hyphens, slashes and no-break spaces don't separate words" {
+  word = each(
+    "Smith-Jones",
+    "Müller-Lüdenscheid",
+    "https://example.org/é/b",
+    "extra\u{ad}ordinary",
+    "10\u{a0}kg",
+    "10\u{202f}000",
+    "안녕하세요",
+    "アレクサンダー",
+    "สวัสดีครับ",
+    "👩‍👩‍👧",
+  )
+
+  expect passages(word) == [[Word { start: 0, end: word.size }]]
+}
+
+test "text without spaces wraps where its readers expect" {
+  expect split("你好，世界。") == "你|好，|世|界。"
+  expect split("「カメラ」を買う") == "「カメラ」|を|買|う"
+  expect split("wait—what") == "wait|—|what"
+  expect split("สวัสดี\u{200b}ครับ") == "สวัสดี\u{200b}|ครับ"
+  expect split("🎉🎉") == "🎉|🎉"
+}
+
+test "every kind of line break ends a passage" {
+  line_break = each("\n", "\r\n", "\r", "\u{b}", "\u{c}", "\u{85}", "\u{2028}", "\u{2029}")
+  expect split("a b{line_break}c") == "a|b/c"
+  expect split("a {line_break} {line_break} b") == "a//b"
+}
+
+test "white space at either end takes no room" {
+  expect split(" \n\n a \n \n") == "a"
+  expect passages(each("", " ", "\n", " \r\n\t\n")).is_empty()
+}
+
+test "the words are in order, and only white space is left out" (picks: List<u8>, tail: Text) {
+  alphabet = [
+    "a",
+    "é",
+    "-",
+    " ",
+    "\n",
+    "\r",
+    "\t",
+    "\u{a0}",
+    "字",
+    "。",
+    "—",
+    "\u{200b}",
+    "\u{301}",
+  ]
+  text = picks.map(pick => alphabet[pick % alphabet.size]).join("") + tail
+  var done = 0
+  for words in passages(text) {
+    expect not words.is_empty()
+    for word in words {
+      expect word.start < word.end or words.size == 1
+      expect unicode.trim(text[done..word.start]).is_empty()
+      expect not text[word.start..word.end].chars.any(c => c is ' ' | '\t' | '\n' | '\r')
+      done = word.end
+    }
+  }
+
+  expect unicode.trim(text[done..]).is_empty()
+}
