@@ -1,0 +1,67 @@
+// Lengths and styles, and what a style comes to at a given size.
+//
+// Lengths are decimals, so that three lines of 14.4 fit a box of 43.2, which in floats they don't.
+// The upper limits keep size x ratio x spacing from overflowing.
+
+// A length in the caller's own unit, such as points or pixels.
+pub type Length = Decimal(3)
+
+// A box's width or height.
+pub type Extent = Length where 0 <= it <= 100_000_000
+
+pub type TypeSize = Length where 0 < it <= 100_000_000
+pub type Multiple = Decimal(3) where 0 <= it <= 100
+pub type Ratio = Multiple where it > 0
+
+// How far line spacing has gone from a style's usual toward its tightest, in percent.
+pub type Tightening = Int where 0 <= it <= 100
+
+pub const fully_tight: Tightening = 100
+
+// The height of a line, as a multiple of its type size.
+pub data Spacing { usual: Ratio, tightest: Ratio }
+  where tightest <= usual, "the tightest spacing is looser than the usual one"
+
+pub data Style {
+  font: Text,        // A name that's only passed on, to the measuring function and to the result.
+  ratio: Ratio = 1,  // This style's size, as a multiple of the body's.
+  spacing: Spacing = Spacing { usual: 1.2, tightest: 1 },
+  space_before: Multiple = 0,  // The gap above a paragraph, as a multiple of its type size.
+}
+
+// A body size to try, and the size that no text may go below.
+pub data Scale { body: TypeSize, minimum: TypeSize }
+
+pub fn Style.size(self, scale: Scale) -> Length {
+  claim result >= scale.minimum
+  claim if @ratio == 1 and scale.body >= scale.minimum { result == scale.body }
+
+  max(times(scale.body, @ratio), scale.minimum)
+}
+
+pub fn Style.line_height(self, scale: Scale, tightening: Tightening) -> Length {
+  claim 0 <= times(@size(scale), @spacing.tightest) <= result
+  claim result <= times(@size(scale), @spacing.usual)
+  claim if tightening == 0 { result == times(@size(scale), @spacing.usual) }
+  claim if tightening == fully_tight { result == times(@size(scale), @spacing.tightest) }
+
+  size = @size(scale)
+  usual = times(size, @spacing.usual)
+  slack = usual - times(size, @spacing.tightest)
+  usual - Length.units(slack.units * tightening / 100)
+}
+
+pub fn Style.gap(self, scale: Scale) -> Length {
+  claim result >= 0
+
+  times(@size(scale), @space_before)
+}
+
+// Multiplies, and rounds to the nearest thousandth.
+fn times(length: Length, multiple: Multiple) -> Length {
+  require length >= 0
+
+  claim (result.units * 1000 - length.units * multiple.units).abs() <= 500
+
+  Length.units((length.units * multiple.units + 500) / 1000)
+}
