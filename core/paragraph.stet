@@ -18,7 +18,7 @@ BadMeasurement is Shown {
 pub fn Paragraph.new(take text: Text, take style: Style) -> Paragraph { Paragraph { text, style } }
 
 // Measures `text[start..end]` as a whole, so that kerning and ligatures count.
-pub fn Paragraph.width<E>(
+internal fn Paragraph.width<E>(
   self,
   start: Size,
   end: Size,

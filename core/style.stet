@@ -32,14 +32,14 @@ pub data Style {
 // A body size to try, and the size that no text may go below.
 pub data Scale { body: TypeSize, minimum: TypeSize }
 
-pub fn Style.size(self, scale: Scale) -> Length {
+internal fn Style.size(self, scale: Scale) -> Length {
   claim result >= scale.minimum
   claim if @ratio == 1 and scale.body >= scale.minimum { result == scale.body }
 
   max(times(scale.body, @ratio), scale.minimum)
 }
 
-pub fn Style.line_height(self, scale: Scale, tightening: Tightening) -> Length {
+internal fn Style.line_height(self, scale: Scale, tightening: Tightening) -> Length {
   claim 0 <= times(@size(scale), @spacing.tightest) <= result
   claim result <= times(@size(scale), @spacing.usual)
   claim if tightening == 0 { result == times(@size(scale), @spacing.usual) }
@@ -51,7 +51,7 @@ pub fn Style.line_height(self, scale: Scale, tightening: Tightening) -> Length {
   usual - Length.units(slack.units * tightening / 100)
 }
 
-pub fn Style.gap(self, scale: Scale) -> Length {
+internal fn Style.gap(self, scale: Scale) -> Length {
   claim result >= 0
 
   times(@size(scale), @space_before)

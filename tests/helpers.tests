@@ -1,0 +1,14 @@
+import textfit { Extent, Group, Paragraph, Spacing, Style, TextBox }
+
+// A style whose lines are just as high as its size, and can't be tightened.
+pub const solid = Style { font: "mono", spacing: Spacing { usual: 1, tightest: 1 } }
+
+// Each character is half as wide as the type size.
+pub fn typewriter(text: Str, _font: Str, size: F64) -> F64 { F64(text.char_count()) * size / 2.0 }
+
+pub fn box(name: Str, width: Extent, height: Extent, text: Str, style: Style = solid) -> TextBox {
+  TextBox { name, width, height, paragraphs: [Paragraph(text, style)] }
+}
+
+// Links boxes, with the whole sizes from 8 to 20.
+pub fn linked(boxes: [TextBox]) -> Group { Group { boxes, sizes: textfit.sizes_between(8, 20) } }

@@ -1,0 +1,75 @@
+import textfit { Group, HeldBack, Paragraph, Style, TextBox, fit, sizes_between }
+import ./helpers { box, linked, solid, typewriter }
+
+test "text with room to spare gets the largest size, and nothing holds it back" {
+  roomy = fit(linked([box("a", 500, 500, "Hello")]), typewriter)
+  expect roomy.size == 20 and roomy.held_back is none
+}
+
+test "linked boxes share the size of the fullest, which is named" {
+  cards = [
+    box("short", 60, 30, "Tea"),
+    box("long", 60, 30, "Tea and two scones"),
+    box("middling", 60, 30, "Tea and cake"),
+  ]
+
+  expect cards.map(card => fit(linked([card]), typewriter).size) == [20, 12, 15]
+  row = fit(linked(cards), typewriter)
+  expect row.size == 12
+  expect row.held_back == HeldBack { index: 1, name: "long", size: 13, obstacle: :too_tall }
+  expect row.held_back?.text() == "long is too tall at 13"
+}
+
+test "of two boxes that hold a group back equally, the first is named" {
+  boxes = [box("a", 99, 15, "x"), box("b", 99, 10, "x"), box("c", 99, 10, "x")]
+  expect fit(linked(boxes), typewriter).held_back?.name == "b"
+}
+
+test "a long word isn't split to gain a size" {
+  badge = fit(linked([box("name", 60, 500, "Al Featherstone")]), typewriter)
+  expect badge.size == 10
+  expect badge.held_back?.text() == "\"Featherstone\" is too wide for name at 11"
+}
+
+test "a heading holds the body back by its ratio" {
+  paragraphs = [Paragraph("Heading", Style { ..solid, ratio: 2 }), Paragraph("Body", solid)]
+  card = TextBox { name: "card", width: 70, height: 500, paragraphs }
+  expect fit(linked([card]), typewriter).size == 10
+}
+
+test "text that fits no size gets the minimum, and its box is named" {
+  tiny = fit(linked([box("fine", 99, 99, "x"), box("tiny", 99, 7, "x")]), typewriter)
+  expect tiny.size == 8
+  expect tiny.held_back == HeldBack { index: 1, name: "tiny", size: 8, obstacle: :too_tall }
+}
+
+test "sizes can be in any order, and repeated" {
+  group = Group { boxes: [box("a", 99, 13, "x")], sizes: [10.5, 24, 9, 14, 10.5, 14] }
+  chosen = fit(group, typewriter)
+  expect chosen.size == 10.5 and chosen.held_back?.size == 14
+}
+
+test "the largest size is found even if smaller ones don't fit" {
+  hinted =
+    fit(linked([box("a", 50, 50, "x")]), (_, _, size) => if size == 19.0 { 50.0 } else { 51.0 })
+  expect hinted.size == 19
+}
+
+test "a group with no boxes or no text gets the largest size" {
+  expect fit(linked([]), typewriter).size == 20
+  expect fit(linked([box("empty", 0, 0, "")]), typewriter).size == 20
+}
+
+data NoSuchFont { name: Text }
+
+test "the measuring function's own failure reaches the caller" {
+  expect fit(linked([box("a", 50, 50, "x")]), (_, font, _) => fail NoSuchFont {
+    name: font,
+  }) fails NoSuchFont { name: "mono" }
+}
+
+test "a range of sizes has both of its ends" {
+  expect sizes_between(8, 9.5, step: 0.5) == [8, 8.5, 9, 9.5]
+  expect sizes_between(8, 13, step: 2) == [8, 10, 12, 13]
+  expect sizes_between(8, 8) == [8]
+}
