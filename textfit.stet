@@ -4,8 +4,10 @@
 pub module
 
 import ./core/flow { Flow }
+import ./core/lines
 import ./core/paragraph
 import ./core/sizing
+import ./core/spacing
 import ./core/style
 
 pub type Length = style.Length
@@ -21,6 +23,9 @@ pub type TextBox = flow.TextBox
 pub type Obstacle = flow.Obstacle
 pub type Sizes = sizing.Sizes
 pub type HeldBack = sizing.HeldBack
+pub type Tightening = style.Tightening
+pub type Line = lines.Line
+pub type FittedBox = lines.FittedBox
 
 // Boxes that are linked, and the body sizes that they may have. A box that stands alone is a group
 // of one.
@@ -30,9 +35,15 @@ pub data Fit {
   // The body size.
   size: TypeSize,
 
+  // How far every style's line spacing went from its usual toward its tightest, in percent.
+  tightening: Tightening,
+
   // A box that doesn't fit the next permitted size up, or that doesn't even fit the minimum. It's
   // none if the group fits the largest size.
   held_back: HeldBack?,
+
+  // One for each of the group's boxes, in the same order.
+  boxes: List<FittedBox>,
 }
 
 // Returns the sizes from `smallest` to `largest`, `step` apart. Both ends are always included.
@@ -44,7 +55,8 @@ pub fn sizes_between(smallest: TypeSize, largest: TypeSize, step: TypeSize = 1) 
   sizes + [largest]
 }
 
-// Sets a group at the largest permitted size at which all of its boxes fit.
+// Sets a group at the largest permitted size at which all of its boxes fit, and then at the
+// loosest spacing that keeps all of their lines.
 //
 // `measure` returns the width of some text in a font at a size, in the boxes' unit. It has to give
 // the same answer each time. If it fails, so does this.
@@ -52,5 +64,9 @@ pub fn fit<E>(group: Group, measure: fn(text: Str, font: Str, size: F64) -> F64 
     fails E | BadMeasurement {
   flows = group.boxes.map(box => Flow(box))
   choice = sizing.choose(flows, group.sizes, measure)
-  Fit { size: choice.scale.body, held_back: choice.held_back }
+  scale = choice.scale
+  wraps = flows.map(each_flow => each_flow.wrap(scale, measure))
+  tightening = spacing.choose(flows, wraps, scale)
+  boxes = List.filled_by(flows.size, at => lines.set_box(flows[at], wraps[at], scale, tightening))
+  Fit { size: scale.body, tightening, held_back: choice.held_back, boxes }
 }

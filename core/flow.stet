@@ -88,6 +88,10 @@ pub fn Flow.width<E>(
   paragraph.width(@words[first].start, @words[end - 1].end, paragraph.style.size(scale), measure)
 }
 
+pub fn Flow.height(self, rows: [Row], scale: Scale, tightening: Tightening) -> Length {
+  Length.units(rows.sum(row => @advance(row.first, scale, tightening).units))
+}
+
 // Returns how far down the box a row that starts at `first` takes the text.
 pub fn Flow.advance(self, first: Size, scale: Scale, tightening: Tightening) -> Length {
   style = @paragraph_of(first).style

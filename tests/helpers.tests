@@ -3,6 +3,9 @@ import textfit { Extent, Group, Paragraph, Spacing, Style, TextBox }
 // A style whose lines are just as high as its size, and can't be tightened.
 pub const solid = Style { font: "mono", spacing: Spacing { usual: 1, tightest: 1 } }
 
+// A style whose lines can be tightened from 1.5 times its size to 1.
+pub const airy = Style { font: "mono", spacing: Spacing { usual: 1.5, tightest: 1 } }
+
 // Each character is half as wide as the type size.
 pub fn typewriter(text: Str, _font: Str, size: F64) -> F64 { F64(text.char_count()) * size / 2.0 }
 

@@ -1,0 +1,22 @@
+// Chooses the line spacing that a group of linked boxes shares.
+
+import ./flow { Flow, Wrapped }
+import ./style { Scale, Tightening, fully_tight }
+
+// Returns the least tightening at which every box holds its rows. They were wrapped at the tightest
+// spacing, so that always holds them.
+pub fn choose(flows: [Flow], wraps: [Wrapped], scale: Scale) -> Tightening {
+  for tightening in 0..fully_tight {
+    if all_hold(flows, wraps, scale, tightening) { return tightening }
+  }
+
+  fully_tight
+}
+
+fn all_hold(flows: [Flow], wraps: [Wrapped], scale: Scale, tightening: Tightening) -> Bool {
+  for index, flow in flows {
+    if flow.height(wraps[index].rows, scale, tightening) > flow.box.height { return false }
+  }
+
+  true
+}
