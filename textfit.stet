@@ -24,6 +24,7 @@ pub type Obstacle = flow.Obstacle
 pub type Sizes = sizing.Sizes
 pub type HeldBack = sizing.HeldBack
 pub type Tightening = style.Tightening
+pub type Position = lines.Position
 pub type Line = lines.Line
 pub type FittedBox = lines.FittedBox
 
@@ -46,6 +47,9 @@ pub data Fit {
   boxes: List<FittedBox>,
 }
 
+// Says whether all of the text was placed, so that no box has a remainder.
+pub fn Fit.is_complete(self) -> Bool { @boxes.all(box => box.remainder.is_empty()) }
+
 // Returns the sizes from `smallest` to `largest`, `step` apart. Both ends are always included.
 pub fn sizes_between(smallest: TypeSize, largest: TypeSize, step: TypeSize = 1) -> Sizes {
   require smallest <= largest
@@ -56,7 +60,8 @@ pub fn sizes_between(smallest: TypeSize, largest: TypeSize, step: TypeSize = 1) 
 }
 
 // Sets a group at the largest permitted size at which all of its boxes fit, and then at the
-// loosest spacing that keeps all of their lines.
+// loosest spacing that keeps all of their lines. If no size will do, it's set at the minimum, and
+// what's left over is in each box's `remainder`.
 //
 // `measure` returns the width of some text in a font at a size, in the boxes' unit. It has to give
 // the same answer each time. If it fails, so does this.

@@ -95,8 +95,12 @@ pub fn Flow.height(self, rows: [Row], scale: Scale, tightening: Tightening) -> L
 // Returns how far down the box a row that starts at `first` takes the text.
 pub fn Flow.advance(self, first: Size, scale: Scale, tightening: Tightening) -> Length {
   style = @paragraph_of(first).style
-  follows_paragraph = first > 0 and @words[first - 1].paragraph != @words[first].paragraph
-  style.line_height(scale, tightening) + if follows_paragraph { style.gap(scale) } else { 0 }
+  has_gap = first > 0 and @starts_paragraph(first)
+  style.line_height(scale, tightening) + if has_gap { style.gap(scale) } else { 0 }
+}
+
+pub fn Flow.starts_paragraph(self, word: Size) -> Bool {
+  word == 0 or @words[word - 1].paragraph != @words[word].paragraph
 }
 
 pub fn Flow.paragraph_of(self, word: Size) -> read Paragraph {

@@ -1,6 +1,7 @@
-// Turns a box's rows into the lines that the caller draws.
+// Turns a box's rows into the lines that the caller draws, and the remainder.
 
 import ./flow { Flow, Row, Wrapped }
+import ./paragraph { Paragraph }
 import ./style { Length, Scale, Tightening }
 
 // A line fills a band of its box, from `top` down to `top + height`.
@@ -11,14 +12,18 @@ pub data Line {
   top: Length,
   height: Length,
   width: Length,
-  paragraph: Size,  // The index of the paragraph that the line comes from.
-  offset: Size,     // Where in that paragraph's text the line starts, in bytes.
+  start: Position,
 }
+
+// A place in a box's text: a paragraph's index, and a byte offset in that paragraph.
+pub data Position { paragraph: Size, offset: Size }
 
 pub data FittedBox {
   name: Text,
   lines: List<Line>,
-  height: Length,  // How much of the box's height the lines use.
+  height: Length,              // How much of the box's height the lines use.
+  cut_at: Position?,           // Where the remainder starts, if there is one.
+  remainder: List<Paragraph>,  // The text that didn't fit, ready to go in another box.
 }
 
 pub fn set_box(flow: Flow, wrapped: Wrapped, scale: Scale, tightening: Tightening) -> FittedBox {
@@ -28,7 +33,9 @@ pub fn set_box(flow: Flow, wrapped: Wrapped, scale: Scale, tightening: Tightenin
     lines.push(set_line(flow, row, bottom, scale, tightening))
   }
 
-  FittedBox { name: flow.box.name, lines, height: bottom }
+  cut_at = find_cut(flow, wrapped.placed)
+  remainder = if cut_at is some(cut) { text_from(flow.box.paragraphs, cut) } else { [] }
+  FittedBox { name: flow.box.name, lines, height: bottom, cut_at, remainder }
 }
 
 fn set_line(flow: Flow, row: Row, bottom: Length, scale: Scale, tightening: Tightening) -> Line {
@@ -42,7 +49,20 @@ fn set_line(flow: Flow, row: Row, bottom: Length, scale: Scale, tightening: Tigh
     top: bottom - height,
     height,
     width: row.width,
-    paragraph: first.paragraph,
-    offset: first.start,
+    start: Position { paragraph: first.paragraph, offset: first.start },
   }
+}
+
+// A paragraph that has no line in the box is returned whole, with any white space that it starts
+// with.
+fn find_cut(flow: Flow, placed: Size) -> Position? {
+  next = try flow.words.get(placed)
+  Position {
+    paragraph: next.paragraph,
+    offset: if flow.starts_paragraph(placed) { 0 } else { next.start },
+  }
+}
+
+fn text_from(paragraphs: [Paragraph], cut: Position) -> List<Paragraph> {
+  [paragraphs[cut.paragraph].rest(cut.offset)] + paragraphs[cut.paragraph + 1..]
 }

@@ -17,6 +17,11 @@ BadMeasurement is Shown {
 
 pub fn Paragraph.new(take text: Text, take style: Style) -> Paragraph { Paragraph { text, style } }
 
+// Returns the part of the paragraph from a byte offset on.
+internal fn Paragraph.rest(self, offset: Size) -> Paragraph {
+  Paragraph { text: @text[offset..], style: @style }
+}
+
 // Measures `text[start..end]` as a whole, so that kerning and ligatures count.
 internal fn Paragraph.width<E>(
   self,

@@ -21,7 +21,7 @@ pub fn passages(text: Str) -> List<Passage> {
     }
 
     if token_start.take() is some(start) { add_words(edit words, text, start, at) }
-    if not is_line_break(c) or text[at..].starts_with("\r\n") { continue }
+    if not is_line_break(c) or (c == '\n' and text[..at].ends_with("\r")) { continue }
     if words.is_empty() {
       if finished.is_empty() { continue }
       words.push(Word { start: at, end: at })
