@@ -32,6 +32,7 @@ pub type FittedBox = lines.FittedBox
 // of one.
 pub data Group { boxes: List<TextBox>, sizes: Sizes }
 
+// How a group was set.
 pub data Fit {
   // The body size.
   size: TypeSize,
@@ -74,4 +75,12 @@ pub fn fit<E>(group: Group, measure: fn(text: Str, font: Str, size: F64) -> F64 
   tightening = spacing.choose(flows, wraps, scale)
   boxes = List.filled_by(flows.size, at => lines.set_box(flows[at], wraps[at], scale, tightening))
   Fit { size: scale.body, tightening, held_back: choice.held_back, boxes }
+}
+
+// Fits each group on its own, and returns their results in the same order.
+pub fn fit_all<E>(
+  groups: [Group],
+  measure: fn(text: Str, font: Str, size: F64) -> F64 fails E,
+) -> List<Fit> fails E | BadMeasurement {
+  groups.map(group => fit(group, measure))
 }

@@ -1,4 +1,4 @@
-import textfit { Group, HeldBack, Paragraph, Style, TextBox, fit, sizes_between }
+import textfit { Group, HeldBack, Paragraph, Style, TextBox, fit, fit_all, sizes_between }
 import ./helpers { box, linked, solid, typewriter }
 
 test "text with room to spare gets the largest size, and nothing holds it back" {
@@ -58,6 +58,14 @@ test "the largest size is found even if smaller ones don't fit" {
 test "a group with no boxes or no text gets the largest size" {
   expect fit(linked([]), typewriter).size == 20
   expect fit(linked([box("empty", 0, 0, "")]), typewriter).size == 20
+}
+
+test "each group has its own size, and its own box to blame" {
+  title = Group { boxes: [box("title", 200, 30, "Menu")], sizes: [24, 36] }
+  cards = linked([box("left", 99, 99, "Tea"), box("right", 99, 12, "Cake")])
+  fits = fit_all([title, cards], typewriter)
+  expect fits.map(fitted => fitted.size) == [24, 12]
+  expect fits.filter_map(fitted => fitted.held_back?.name) == ["title", "right"]
 }
 
 data NoSuchFont { name: Text }
