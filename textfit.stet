@@ -17,6 +17,8 @@ pub type Multiple = style.Multiple
 pub type Ratio = style.Ratio
 pub type Spacing = style.Spacing
 pub type Style = style.Style
+pub type Span = paragraph.Span
+pub type Piece = paragraph.Piece
 pub type Paragraph = paragraph.Paragraph
 pub type BadMeasurement = paragraph.BadMeasurement
 pub type TextBox = flow.TextBox
@@ -73,7 +75,10 @@ pub fn fit<E>(group: Group, measure: fn(text: Str, font: Str, size: F64) -> F64 
   scale = choice.scale
   wraps = flows.map(each_flow => each_flow.wrap(scale, measure))
   tightening = spacing.choose(flows, wraps, scale)
-  boxes = List.filled_by(flows.size, at => lines.set_box(flows[at], wraps[at], scale, tightening))
+  boxes = List.filled_by(
+    flows.size,
+    at => lines.set_box(flows[at], wraps[at], scale, tightening, measure),
+  )
   Fit { size: scale.body, tightening, held_back: choice.held_back, boxes }
 }
 

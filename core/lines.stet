@@ -1,13 +1,13 @@
 // Turns a box's rows into the lines that the caller draws, and the remainder.
 
 import ./flow { Flow, Row, Wrapped }
-import ./paragraph { Paragraph }
+import ./paragraph { BadMeasurement, Paragraph, Piece }
 import ./style { Length, Scale, Tightening }
 
 // A line fills a band of its box, from `top` down to `top + height`.
 pub data Line {
-  text: Text,  // This has no white space at either end.
-  font: Text,
+  text: Text,           // This has no white space at either end.
+  pieces: List<Piece>,  // The same text, divided where its font changes. A blank line has none.
   size: Length,
   top: Length,
   height: Length,
@@ -26,11 +26,17 @@ pub data FittedBox {
   remainder: List<Paragraph>,  // The text that didn't fit, ready to go in another box.
 }
 
-pub fn set_box(flow: Flow, wrapped: Wrapped, scale: Scale, tightening: Tightening) -> FittedBox {
+pub fn set_box<E>(
+  flow: Flow,
+  wrapped: Wrapped,
+  scale: Scale,
+  tightening: Tightening,
+  measure: fn(Str, Str, F64) -> F64 fails E,
+) -> FittedBox fails E | BadMeasurement {
   var lines = List<Line>(), bottom: Length = 0
   for row in wrapped.rows {
     bottom += flow.advance(row.first, scale, tightening)
-    lines.push(set_line(flow, row, bottom, scale, tightening))
+    lines.push(set_line(flow, row, bottom, scale, tightening, measure))
   }
 
   cut_at = find_cut(flow, wrapped.placed)
@@ -38,14 +44,23 @@ pub fn set_box(flow: Flow, wrapped: Wrapped, scale: Scale, tightening: Tightenin
   FittedBox { name: flow.box.name, lines, height: bottom, cut_at, remainder }
 }
 
-fn set_line(flow: Flow, row: Row, bottom: Length, scale: Scale, tightening: Tightening) -> Line {
+fn set_line<E>(
+  flow: Flow,
+  row: Row,
+  bottom: Length,
+  scale: Scale,
+  tightening: Tightening,
+  measure: fn(Str, Str, F64) -> F64 fails E,
+) -> Line fails E | BadMeasurement {
   first = flow.words[row.first]
+  last = flow.words[row.end - 1]
   paragraph = flow.paragraph_of(row.first)
+  size = paragraph.style.size(scale)
   height = paragraph.style.line_height(scale, tightening)
   Line {
-    text: paragraph.text[first.start..flow.words[row.end - 1].end],
-    font: paragraph.style.font,
-    size: paragraph.style.size(scale),
+    text: paragraph.text[first.start..last.end],
+    pieces: paragraph.pieces(first.start, last.end, size, measure),
+    size,
     top: bottom - height,
     height,
     width: row.width,

@@ -14,8 +14,9 @@ test "lines say what to draw, and where" {
 
   card = fit(group, typewriter).boxes[0]
   expect card.name == "card" and card.height == 53
-  expect card.lines.map(line => (line.text, line.font, line.start.paragraph, line.start.offset))
-    == [("Tea", "bold", 0, 0), ("and two", "mono", 1, 1), ("scones", "mono", 1, 10)]
+  expect card.lines.map(
+    line => (line.text, line.pieces[0].font, line.start.paragraph, line.start.offset)
+  ) == [("Tea", "bold", 0, 0), ("and two", "mono", 1, 1), ("scones", "mono", 1, 10)]
 
   expect card.lines.map(line => line.size) == [15, 10, 10]
   expect card.lines.map(line => line.top) == [0, 23, 38]
