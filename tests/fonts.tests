@@ -1,4 +1,4 @@
-import textfit { BadMeasurement, Fit, Group, Paragraph, Piece, Span, TextBox, fit }
+import textfit { BadMeasurement, Group, Paragraph, Piece, Span, TextBox, fit }
 import ./helpers { solid, typewriter }
 
 // Bold is twice as wide.
