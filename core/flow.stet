@@ -12,6 +12,7 @@ pub data BoxWord { paragraph: Size, start: Size, end: Size, passage_end: Size }
 
 // A box with its words, which are found once and then wrapped at each size.
 pub type Flow { pub readonly box: read TextBox, pub readonly words: List<BoxWord> }
+  claim every index, word in @words { index < word.passage_end <= @words.size }
 
 // The words `first..end` of a Flow, which share a line.
 pub data Row { first: Size, end: Size, width: Length }
@@ -23,6 +24,8 @@ pub type Obstacle = too_tall | word_too_wide(Text)
 pub data Wrapped { rows: List<Row>, placed: Size, obstacle: Obstacle? }
 
 pub fn Flow.new(box: TextBox) -> Flow {
+  claim identical(result.box, box)
+
   var found = List<BoxWord>()
   for index, paragraph in box.paragraphs {
     for passage in words.passages(paragraph.text) {
@@ -40,8 +43,36 @@ pub fn Flow.new(box: TextBox) -> Flow {
 // much the box holds, and not on how much text there is.
 pub fn Flow.wrap<E>(self, scale: Scale, measure: fn(Str, Str, F64) -> F64 fails E) -> Wrapped
     fails E | BadMeasurement {
+  claim if succeeds {
+    result.placed <= @words.size and covers(result.rows, result.placed)
+  }
+
+  claim if succeeds {
+    every row in result.rows { @is_full(row, scale, measure) }
+  }
+
+  claim if succeeds {
+    @exact_height(result.rows, scale, fully_tight) <= @box.height.units
+  }
+
+  // It only stops short for the reason that it gives.
+  claim if succeeds { (result.obstacle is none) == (result.placed == @words.size) }
+  claim if succeeds and result.obstacle is some(:too_tall) {
+    @exact_height(result.rows, scale, fully_tight)
+        + @advance(result.placed, scale, fully_tight).units
+      > @box.height.units
+  }
+
+  claim if succeeds and result.obstacle is some(:word_too_wide(_)) {
+    @width(result.placed, result.placed + 1, scale, measure) > @box.width
+  }
+
   var rows = List<Row>(), placed: Size = 0, height: Length = 0
   while placed < @words.size {
+    invariant placed <= @words.size and covers(rows, placed)
+    invariant every row in rows { @is_full(row, scale, measure) }
+    invariant height.units == @exact_height(rows, scale, fully_tight) and height <= @box.height
+
     height += @advance(placed, scale, fully_tight)
     if height > @box.height { return Wrapped { rows, placed, obstacle: :too_tall } }
 
@@ -57,6 +88,32 @@ pub fn Flow.wrap<E>(self, scale: Scale, measure: fn(Str, Str, F64) -> F64 fails 
   Wrapped { rows, placed, obstacle: none }
 }
 
+// The rows hold the first `count` words, in order and once each.
+pub spec fn covers(rows: [Row], count: Int) -> Bool {
+  count == (if rows.size == 0 { 0 } else { rows[rows.size - 1].end }) and every index, row in rows {
+    row.first < row.end and row.first == if index == 0 { 0 } else { rows[index - 1].end }
+  }
+}
+
+// The row fits across the box, and wouldn't with another word of its passage.
+pub spec fn Flow.is_full<E>(
+  self,
+  row: Row,
+  scale: Scale,
+  measure: fn(Str, Str, F64) -> F64 fails E,
+) -> Bool {
+  row.first < row.end <= @words.size
+    and row.end <= @words[row.first].passage_end
+    and row.width <= @box.width
+    and (if @width(row.first, row.end, scale, measure) returns width { width == row.width })
+    and (row.end == @words[row.first].passage_end
+      or if @width(row.first, row.end + 1, scale, measure) returns longer { longer > @box.width })
+}
+
+pub spec fn Flow.exact_height(self, rows: [Row], scale: Scale, tightening: Tightening) -> Int {
+  rows.sum(row => @advance(row.first, scale, tightening).units)
+}
+
 // Returns the longest row that starts at `first`, which is empty if that word is too wide.
 fn Flow.fill_row<E>(
   self,
@@ -64,10 +121,27 @@ fn Flow.fill_row<E>(
   scale: Scale,
   measure: fn(Str, Str, F64) -> F64 fails E,
 ) -> Row fails E | BadMeasurement {
+  require first < @words.size
+
+  claim if succeeds { result.first == first }
+  claim if succeeds {
+    if result.end == first {
+      @width(first, first + 1, scale, measure) > @box.width
+    } else {
+      @is_full(result, scale, measure)
+    }
+  }
+
   // Each trial measures the whole row, so adding a word at a time would be quadratic. This doubles
   // the row until it's too long, and then bisects.
   var row = Row { first, end: first, width: 0 }, too_far = @words[first].passage_end + 1
   while row.end + 1 < too_far {
+    invariant row.first == first and first <= row.end < too_far <= @words[first].passage_end + 1
+    invariant row.end == first
+      or (row.width <= @box.width and @width(first, row.end, scale, measure) == row.width)
+    invariant too_far > @words[first].passage_end
+      or @width(first, too_far, scale, measure) > @box.width
+
     end = min(row.end + max(row.end - first, 1), (row.end + too_far) / 2)
     width = @width(first, end, scale, measure)
     if width <= @box.width { row = Row { first, end, width } } else { too_far = end }
