@@ -78,7 +78,7 @@ pub fn Flow.wrap<E>(self, scale: Scale, measure: fn(Str, Str, F64) -> F64 fails 
 
     row = @fill_row(placed, scale, measure)
     if row.end == placed {
-      return Wrapped { rows, placed, obstacle: :word_too_wide(@word_text(placed)) }
+      return Wrapped { rows, placed, obstacle: :word_too_wide(@text(placed, placed + 1)) }
     }
 
     rows.push(row)
@@ -181,6 +181,7 @@ pub fn Flow.paragraph_of(self, word: Size) -> read Paragraph {
   @box.paragraphs[@words[word].paragraph]
 }
 
-fn Flow.word_text(self, word: Size) -> Str {
-  @paragraph_of(word).text[@words[word].start..@words[word].end]
+// Returns the words `first..end`, with the spaces between them.
+pub fn Flow.text(self, first: Size, end: Size) -> Str {
+  @paragraph_of(first).text[@words[first].start..@words[end - 1].end]
 }

@@ -1,6 +1,6 @@
 // Turns a box's rows into the lines that the caller draws, and the remainder.
 
-import ./flow { Flow, Row, Wrapped }
+import ./flow { Flow, Row, TextBox, Wrapped }
 import ./paragraph { BadMeasurement, Paragraph, Piece }
 import ./style { Length, Scale, Tightening }
 
@@ -26,6 +26,35 @@ pub data FittedBox {
   remainder: List<Paragraph>,  // The text that didn't fit, ready to go in another box.
 }
 
+// No line sticks out of the box, or overlaps the one above it.
+pub spec fn is_inside(lines: [Line], box: TextBox) -> Bool {
+  every index, line in lines {
+    line.width <= box.width
+      and line.top >= 0
+      and line.top.units + line.height.units <= box.height.units
+      and (index == 0
+        or lines[index - 1].top.units + lines[index - 1].height.units <= line.top.units)
+  }
+}
+
+// A line's size and height depend only on its style, the scale and the tightening.
+pub spec fn is_styled(line: Line, box: TextBox, scale: Scale, tightening: Tightening) -> Bool {
+  box.paragraphs.get(line.start.paragraph) is some(paragraph)
+    and line.size == paragraph.style.size(scale)
+    and line.size >= scale.minimum
+    and line.height == paragraph.style.line_height(scale, tightening)
+}
+
+// The remainder is the text from the cut on, byte for byte, and in the same styles.
+pub spec fn is_rest_of(remainder: [Paragraph], paragraphs: [Paragraph], cut: Position) -> Bool {
+  cut.paragraph < paragraphs.size
+    and remainder.size == paragraphs.size - cut.paragraph
+    and cut.offset <= paragraphs[cut.paragraph].text.size
+    and remainder[0].text.bytes == paragraphs[cut.paragraph].text.bytes[cut.offset..]
+    and remainder[0].style == paragraphs[cut.paragraph].style
+    and every later in 1..remainder.size { remainder[later] == paragraphs[cut.paragraph + later] }
+}
+
 pub fn set_box<E>(
   flow: Flow,
   wrapped: Wrapped,
@@ -33,8 +62,49 @@ pub fn set_box<E>(
   tightening: Tightening,
   measure: fn(Str, Str, F64) -> F64 fails E,
 ) -> FittedBox fails E | BadMeasurement {
+  spec rows = wrapped.rows
+  spec has_room = flow.exact_height(rows, scale, tightening) <= flow.box.height.units
+    and every row in rows { row.width <= flow.box.width }
+
+  claim if succeeds and has_room { is_inside(result.lines, flow.box) }
+  claim if succeeds {
+    every line in result.lines { is_styled(line, flow.box, scale, tightening) }
+  }
+
+  claim if succeeds {
+    result.lines.size == rows.size
+      and every at, row in rows { result.lines[at].text == flow.text(row.first, row.end) }
+  }
+
+  claim if succeeds {
+    result.remainder.is_empty() == (wrapped.placed >= flow.words.size)
+  }
+
+  claim if succeeds { result.remainder.is_empty() == (result.cut_at is none) }
+  claim if succeeds and result.cut_at is some(cut) {
+    spec next = flow.words[wrapped.placed]
+    is_rest_of(result.remainder, flow.box.paragraphs, cut)
+      and cut.paragraph == next.paragraph
+      and cut.offset == if flow.starts_paragraph(wrapped.placed) { 0 } else { next.start }
+  }
+
   var lines = List<Line>(), bottom: Length = 0
-  for row in wrapped.rows {
+  for at, row in wrapped.rows {
+    invariant lines.size == at
+      and bottom >= 0
+      and bottom.units == flow.exact_height(rows[..at], scale, tightening)
+    invariant every line in lines { is_styled(line, flow.box, scale, tightening) }
+    invariant every index, line in lines {
+      line.text == flow.text(rows[index].first, rows[index].end) and line.width == rows[index].width
+    }
+
+    invariant every index, line in lines {
+      line.top >= 0
+        and line.top.units + line.height.units <= bottom.units
+        and (index == 0
+          or lines[index - 1].top.units + lines[index - 1].height.units <= line.top.units)
+    }
+
     bottom += flow.advance(row.first, scale, tightening)
     lines.push(set_line(flow, row, bottom, scale, tightening, measure))
   }
@@ -58,7 +128,7 @@ fn set_line<E>(
   size = paragraph.style.size(scale)
   height = paragraph.style.line_height(scale, tightening)
   Line {
-    text: paragraph.text[first.start..last.end],
+    text: flow.text(row.first, row.end),
     pieces: paragraph.pieces(first.start, last.end, size, measure),
     size,
     top: bottom - height,

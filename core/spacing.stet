@@ -6,6 +6,11 @@ import ./style { Scale, Tightening, fully_tight }
 // Returns the least tightening at which every box holds its rows. They were wrapped at the tightest
 // spacing, so that always holds them.
 pub fn choose(flows: [Flow], wraps: [Wrapped], scale: Scale) -> Tightening {
+  require wraps.size == flows.size
+
+  claim result == fully_tight or all_hold(flows, wraps, scale, result)
+  claim every looser in 0..result { not all_hold(flows, wraps, scale, looser) }
+
   for tightening in 0..fully_tight {
     if all_hold(flows, wraps, scale, tightening) { return tightening }
   }
@@ -14,6 +19,12 @@ pub fn choose(flows: [Flow], wraps: [Wrapped], scale: Scale) -> Tightening {
 }
 
 fn all_hold(flows: [Flow], wraps: [Wrapped], scale: Scale, tightening: Tightening) -> Bool {
+  require wraps.size == flows.size
+
+  claim result == every index, flow in flows {
+    flow.exact_height(wraps[index].rows, scale, tightening) <= flow.box.height.units
+  }
+
   for index, flow in flows {
     if flow.height(wraps[index].rows, scale, tightening) > flow.box.height { return false }
   }
