@@ -71,15 +71,13 @@ pub fn sizes_between(smallest: TypeSize, largest: TypeSize, step: TypeSize = 1) 
 pub fn fit<E>(group: Group, measure: fn(text: Str, font: Str, size: F64) -> F64 fails E) -> Fit
     fails E | BadMeasurement {
   flows = group.boxes.map(box => Flow(box))
-  choice = sizing.choose(flows, group.sizes, measure)
-  scale = choice.scale
-  wraps = flows.map(each_flow => each_flow.wrap(scale, measure))
+  sizing.Choice { scale, wraps, held_back } = sizing.choose(flows, group.sizes, measure)
   tightening = spacing.choose(flows, wraps, scale)
   boxes = List.filled_by(
     flows.size,
     at => lines.set_box(flows[at], wraps[at], scale, tightening, measure),
   )
-  Fit { size: scale.body, tightening, held_back: choice.held_back, boxes }
+  Fit { size: scale.body, tightening, held_back, boxes }
 }
 
 // Fits each group on its own, and returns their results in the same order.

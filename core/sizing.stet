@@ -1,6 +1,6 @@
 // Chooses the size that a group of linked boxes shares.
 
-import ./flow { Flow, Obstacle }
+import ./flow { Flow, Obstacle, Wrapped }
 import ./paragraph { BadMeasurement }
 import ./style { Scale, TypeSize }
 
@@ -20,7 +20,11 @@ HeldBack is Shown {
   }
 }
 
-pub data Choice { scale: Scale, held_back: HeldBack? }
+// `wraps` has each box's rows at the chosen size. They come from the trial that chose it, so the
+// lines and the blame agree even if the measuring function wouldn't repeat its answers.
+pub data Choice { scale: Scale, wraps: List<Wrapped>, held_back: HeldBack? }
+
+type Trial = fits(List<Wrapped>) | refused(HeldBack)
 
 pub spec fn all_fit<E>(
   flows: [Flow],
@@ -29,6 +33,17 @@ pub spec fn all_fit<E>(
 ) -> Bool {
   every flow in flows {
     flow.wrap(scale, measure) returns wrapped and wrapped.obstacle is none
+  }
+}
+
+pub spec fn are_wraps_of<E>(
+  wraps: [Wrapped],
+  flows: [Flow],
+  scale: Scale,
+  measure: fn(Str, Str, F64) -> F64 fails E,
+) -> Bool {
+  wraps.size == flows.size and every index, flow in flows {
+    flow.wrap(scale, measure) returns wrapped and wrapped == wraps[index]
   }
 }
 
@@ -87,52 +102,67 @@ pub fn choose<E>(flows: [Flow], sizes: Sizes, measure: fn(Str, Str, F64) -> F64 
       not all_fit(flows, Scale { body: ascending[tried], minimum }, measure)
     }
 
-    invariant (held_back is none) == (at == ascending.size)
+    invariant at > 0 and (held_back is none) == (at == ascending.size)
     invariant if held_back is some(blamed) {
-      blamed.size == ascending[at] and is_to_blame(blamed, flows, minimum, measure)
+      minimum < blamed.size == ascending[at] and is_to_blame(blamed, flows, minimum, measure)
     }
 
+    if body == minimum { break }
     scale = Scale { body, minimum }
-    misfit = find_misfit(flows, scale, held_back?.index, measure)
-    if misfit is none { return Choice { scale, held_back } }
-    held_back = misfit
+    match try_size(flows, scale, held_back?.index, measure) {
+      :fits(wraps) => return Choice { scale, wraps, held_back }
+      :refused(blamed) => held_back = blamed
+    }
   }
 
-  Choice { scale: Scale { body: minimum, minimum }, held_back }
+  // There's no smaller size to try, so every box is wrapped, whether or not it fits.
+  scale = Scale { body: minimum, minimum }
+  wraps = flows.map(flow => flow.wrap(scale, measure))
+  for index, wrapped in wraps {
+    if blame(flows, index, wrapped, scale) is some(blamed) {
+      return Choice { scale, wraps, held_back: blamed }
+    }
+  }
+
+  Choice { scale, wraps, held_back }
 }
 
-// Returns a box that doesn't fit. The one that didn't fit the previous size is tried first, since
-// it usually settles the matter without the others being wrapped.
-fn find_misfit<E>(
+// Wraps the boxes until one doesn't fit. The suspect, which didn't fit the previous size, is tried
+// first, since it usually settles the matter without the others being wrapped.
+fn try_size<E>(
   flows: [Flow],
   scale: Scale,
   suspect: Size?,
   measure: fn(Str, Str, F64) -> F64 fails E,
-) -> HeldBack? fails E | BadMeasurement {
-  claim if succeeds and result is none { all_fit(flows, scale, measure) }
-  claim if succeeds and result is some(blamed) {
+) -> Trial fails E | BadMeasurement {
+  claim if succeeds and result is :fits(wraps) {
+    all_fit(flows, scale, measure) and are_wraps_of(wraps, flows, scale, measure)
+  }
+
+  claim if succeeds and result is :refused(blamed) {
     blamed.size == scale.body and is_to_blame(blamed, flows, scale.minimum, measure)
   }
 
-  if suspect is some(index) and try_box(flows, index, scale, measure) is some(misfit) {
-    return misfit
+  if suspect is some(index) {
+    wrapped = flows[index].wrap(scale, measure)
+    if blame(flows, index, wrapped, scale) is some(blamed) { return :refused(blamed) }
   }
 
-  for index in 0..flows.size {
+  var wraps = List<Wrapped>()
+  for index, flow in flows {
     invariant all_fit(flows[..index], scale, measure)
+      and are_wraps_of(wraps, flows[..index], scale, measure)
 
-    if index != suspect and try_box(flows, index, scale, measure) is some(misfit) { return misfit }
+    wrapped = flow.wrap(scale, measure)
+    if blame(flows, index, wrapped, scale) is some(blamed) { return :refused(blamed) }
+    wraps.push(wrapped)
   }
 
-  none
+  :fits(wraps)
 }
 
-fn try_box<E>(
-  flows: [Flow],
-  index: Size,
-  scale: Scale,
-  measure: fn(Str, Str, F64) -> F64 fails E,
-) -> HeldBack? fails E | BadMeasurement {
-  obstacle = try flows[index].wrap(scale, measure).obstacle
+// Returns none if the box fits.
+fn blame(flows: [Flow], index: Size, wrapped: Wrapped, scale: Scale) -> HeldBack? {
+  obstacle = try wrapped.obstacle
   HeldBack { index, name: flows[index].box.name, size: scale.body, obstacle }
 }

@@ -55,6 +55,24 @@ test "the largest size is found even if smaller ones don't fit" {
   expect hinted.size == 19
 }
 
+test "a box that fitted a larger size is tried again at a smaller one" {
+  boxes = [box("a", 50, 50, "a"), box("b", 50, 19, "b")]
+  hinted =
+    fit(linked(boxes), (text, _, size) => if text == "a" and size == 19.0 { 51.0 } else { 50.0 })
+  expect hinted.size == 18 and hinted.held_back?.name == "a"
+}
+
+test "a cut is always blamed on a box, even if the measuring function changes its answer" {
+  honest_calls = each(0..4)
+  var calls = 0
+  fickle = fit(Group { boxes: [box("a", 50, 50, "x")], sizes: [8, 9] }, (_, _, _) => {
+    calls += 1
+    if calls <= honest_calls { 1.0 } else { 99.0 }
+  })
+
+  expect fickle.is_complete() or (fickle.size == 8 and fickle.held_back?.name == "a")
+}
+
 test "a group with no boxes or no text gets the largest size" {
   expect fit(linked([]), typewriter).size == 20
   expect fit(linked([box("empty", 0, 0, "")]), typewriter).size == 20
