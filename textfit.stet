@@ -8,7 +8,7 @@ import ./core/lines
 import ./core/paragraph
 import ./core/sizing
 import ./core/spacing
-import ./core/style
+import ./core/style { Scale }
 
 pub type Length = style.Length
 pub type Extent = style.Extent
@@ -70,14 +70,87 @@ pub fn sizes_between(smallest: TypeSize, largest: TypeSize, step: TypeSize = 1) 
 // the same answer each time. If it fails, so does this.
 pub fn fit<E>(group: Group, measure: fn(text: Str, font: Str, size: F64) -> F64 fails E) -> Fit
     fails E | BadMeasurement {
+  spec minimum = group.sizes.min() else group.sizes[0]
+
+  // The size is the largest permitted one at which every box fits, or else the minimum.
+  claim if succeeds {
+    group.sizes.has(result.size) and result.boxes.size == group.boxes.size
+  }
+
+  claim if succeeds {
+    every body in group.sizes {
+      if body > result.size {
+        any box in group.boxes { not fits(box, Scale { body, minimum }, measure) }
+      }
+    }
+  }
+
+  // A box is only cut if it doesn't fit at the minimum, with the tightest spacing.
+  claim if succeeds {
+    every at, box in group.boxes {
+      result.boxes[at].remainder.is_empty()
+          == fits(box, Scale { body: result.size, minimum }, measure)
+        and (result.boxes[at].remainder.is_empty() or result.size == minimum)
+    }
+  }
+
+  // Nothing sticks out, every box has the same scale and tightening, and remainders are exact.
+  claim if succeeds {
+    every at, box in group.boxes {
+      lines.is_well_set(
+        result.boxes[at],
+        box,
+        Scale { body: result.size, minimum },
+        result.tightening,
+      )
+    }
+  }
+
+  // The box that's blamed doesn't fit the next size up, or the minimum if text was cut.
+  claim if succeeds and result.held_back is some(blamed) {
+    group.boxes.get(blamed.index) is some(box)
+      and box.name == blamed.name
+      and not fits(box, Scale { body: blamed.size, minimum }, measure)
+      and group.sizes.has(blamed.size)
+      and (blamed.size > result.size) == result.is_complete()
+      and every size in group.sizes { size <= result.size or size >= blamed.size }
+  }
+
+  claim if succeeds and result.held_back is none {
+    result.is_complete() and every size in group.sizes { size <= result.size }
+  }
+
   flows = group.boxes.map(box => Flow(box))
   sizing.Choice { scale, wraps, held_back } = sizing.choose(flows, group.sizes, measure)
   tightening = spacing.choose(flows, wraps, scale)
-  boxes = List.filled_by(
-    flows.size,
-    at => lines.set_box(flows[at], wraps[at], scale, tightening, measure),
-  )
+  prove scale.minimum == minimum
+  prove flows.size == group.boxes.size
+    and every at, box in group.boxes { identical(flows[at].box, box) }
+  prove every at, box in group.boxes { (wraps[at].obstacle is none) == fits(box, scale, measure) }
+  prove every at, box_flow in flows { box_flow.is_sound(wraps[at], scale) }
+  prove every at, box_flow in flows { box_flow.holds(wraps[at].rows, scale, tightening) }
+
+  var boxes = List<FittedBox>()
+  for at, box_flow in flows {
+    invariant boxes.size == at
+    invariant every done, fitted in boxes {
+      lines.is_well_set(fitted, group.boxes[done], scale, tightening)
+    }
+
+    invariant every done, fitted in boxes {
+      fitted.remainder.is_empty() == (wraps[done].obstacle is none)
+    }
+
+    boxes.push(lines.set_box(box_flow, wraps[at], scale, tightening, measure))
+  }
+
+  prove boxes.all(box => box.remainder.is_empty())
+    == not wraps.any(wrapped => wrapped.obstacle is not none)
   Fit { size: scale.body, tightening, held_back, boxes }
+}
+
+spec fn fits<E>(box: TextBox, scale: Scale, measure: fn(Str, Str, F64) -> F64 fails E) -> Bool {
+  Flow(box).wrap(scale, measure) returns wrapped and wrapped.obstacle is none
 }
 
 // Fits each group on its own, and returns their results in the same order.

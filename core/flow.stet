@@ -51,12 +51,9 @@ pub fn Flow.wrap<E>(self, scale: Scale, measure: fn(Str, Str, F64) -> F64 fails 
     every row in result.rows { @is_full(row, scale, measure) }
   }
 
-  claim if succeeds {
-    @exact_height(result.rows, scale, fully_tight) <= @box.height.units
-  }
+  claim if succeeds { @is_sound(result, scale) }
 
   // It only stops short for the reason that it gives.
-  claim if succeeds { (result.obstacle is none) == (result.placed == @words.size) }
   claim if succeeds and result.obstacle is some(:too_tall) {
     @exact_height(result.rows, scale, fully_tight)
         + @advance(result.placed, scale, fully_tight).units
@@ -108,6 +105,18 @@ pub spec fn Flow.is_full<E>(
     and (if @width(row.first, row.end, scale, measure) returns width { width == row.width })
     and (row.end == @words[row.first].passage_end
       or if @width(row.first, row.end + 1, scale, measure) returns longer { longer > @box.width })
+}
+
+// The rows fit at the tightest spacing, and there's an obstacle exactly if a word was left out.
+pub spec fn Flow.is_sound(self, wrapped: Wrapped, scale: Scale) -> Bool {
+  @holds(wrapped.rows, scale, fully_tight)
+    and (wrapped.obstacle is none) == (wrapped.placed >= @words.size)
+}
+
+// The rows fit both across the box and down it.
+pub spec fn Flow.holds(self, rows: [Row], scale: Scale, tightening: Tightening) -> Bool {
+  @exact_height(rows, scale, tightening) <= @box.height.units
+    and every row in rows { row.width <= @box.width }
 }
 
 pub spec fn Flow.exact_height(self, rows: [Row], scale: Scale, tightening: Tightening) -> Int {

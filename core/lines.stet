@@ -26,8 +26,25 @@ pub data FittedBox {
   remainder: List<Paragraph>,  // The text that didn't fit, ready to go in another box.
 }
 
+pub spec fn is_well_set(
+  fitted: FittedBox,
+  box: TextBox,
+  scale: Scale,
+  tightening: Tightening,
+) -> Bool {
+  opaque
+
+  is_inside(fitted.lines, box)
+    and (every line in fitted.lines { is_styled(line, box, scale, tightening) })
+    and if fitted.cut_at is some(cut) {
+      is_rest_of(fitted.remainder, box.paragraphs, cut)
+    } else {
+      fitted.remainder.is_empty()
+    }
+}
+
 // No line sticks out of the box, or overlaps the one above it.
-pub spec fn is_inside(lines: [Line], box: TextBox) -> Bool {
+spec fn is_inside(lines: [Line], box: TextBox) -> Bool {
   every index, line in lines {
     line.width <= box.width
       and line.top >= 0
@@ -38,7 +55,7 @@ pub spec fn is_inside(lines: [Line], box: TextBox) -> Bool {
 }
 
 // A line's size and height depend only on its style, the scale and the tightening.
-pub spec fn is_styled(line: Line, box: TextBox, scale: Scale, tightening: Tightening) -> Bool {
+spec fn is_styled(line: Line, box: TextBox, scale: Scale, tightening: Tightening) -> Bool {
   box.paragraphs.get(line.start.paragraph) is some(paragraph)
     and line.size == paragraph.style.size(scale)
     and line.size >= scale.minimum
@@ -46,7 +63,7 @@ pub spec fn is_styled(line: Line, box: TextBox, scale: Scale, tightening: Tighte
 }
 
 // The remainder is the text from the cut on, byte for byte, and in the same styles.
-pub spec fn is_rest_of(remainder: [Paragraph], paragraphs: [Paragraph], cut: Position) -> Bool {
+spec fn is_rest_of(remainder: [Paragraph], paragraphs: [Paragraph], cut: Position) -> Bool {
   cut.paragraph < paragraphs.size
     and remainder.size == paragraphs.size - cut.paragraph
     and cut.offset <= paragraphs[cut.paragraph].text.size
@@ -63,12 +80,9 @@ pub fn set_box<E>(
   measure: fn(Str, Str, F64) -> F64 fails E,
 ) -> FittedBox fails E | BadMeasurement {
   spec rows = wrapped.rows
-  spec has_room = flow.exact_height(rows, scale, tightening) <= flow.box.height.units
-    and every row in rows { row.width <= flow.box.width }
 
-  claim if succeeds and has_room { is_inside(result.lines, flow.box) }
-  claim if succeeds {
-    every line in result.lines { is_styled(line, flow.box, scale, tightening) }
+  claim if succeeds and flow.holds(rows, scale, tightening) {
+    is_well_set(result, flow.box, scale, tightening)
   }
 
   claim if succeeds {

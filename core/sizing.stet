@@ -36,6 +36,7 @@ pub spec fn all_fit<E>(
   }
 }
 
+// These are the boxes' rows at this scale.
 pub spec fn are_wraps_of<E>(
   wraps: [Wrapped],
   flows: [Flow],
@@ -43,7 +44,9 @@ pub spec fn are_wraps_of<E>(
   measure: fn(Str, Str, F64) -> F64 fails E,
 ) -> Bool {
   wraps.size == flows.size and every index, flow in flows {
-    flow.wrap(scale, measure) returns wrapped and wrapped == wraps[index]
+    flow.is_sound(wraps[index], scale)
+      and flow.wrap(scale, measure) returns wrapped
+      and wrapped == wraps[index]
   }
 }
 
@@ -71,6 +74,8 @@ pub fn choose<E>(flows: [Flow], sizes: Sizes, measure: fn(Str, Str, F64) -> F64 
     every size in sizes { result.scale.minimum <= size }
   }
 
+  claim if succeeds { are_wraps_of(result.wraps, flows, result.scale, measure) }
+
   claim if succeeds {
     all_fit(flows, result.scale, measure) or result.scale.body == result.scale.minimum
   }
@@ -92,7 +97,13 @@ pub fn choose<E>(flows: [Flow], sizes: Sizes, measure: fn(Str, Str, F64) -> F64 
       and every size in sizes { size <= result.scale.body or size >= blamed.size }
   }
 
-  ascending = sizes.sorted()
+  claim if succeeds {
+    (result.held_back is some(blamed) and blamed.size <= result.scale.body)
+      == result.wraps.any(wrapped => wrapped.obstacle is not none)
+  }
+
+  var ascending = sizes.sorted()
+  ascending.dedup()
   minimum = ascending[0]
 
   // This can't bisect. A hinted or optically sized font may fit at 12 and not at 11.

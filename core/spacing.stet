@@ -8,7 +8,10 @@ import ./style { Scale, Tightening, fully_tight }
 pub fn choose(flows: [Flow], wraps: [Wrapped], scale: Scale) -> Tightening {
   require wraps.size == flows.size
 
-  claim result == fully_tight or all_hold(flows, wraps, scale, result)
+  claim every index, flow in flows {
+    if flow.is_sound(wraps[index], scale) { flow.holds(wraps[index].rows, scale, result) }
+  }
+
   claim every looser in 0..result { not all_hold(flows, wraps, scale, looser) }
 
   for tightening in 0..fully_tight {
