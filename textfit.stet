@@ -106,6 +106,13 @@ pub fn fit<E>(group: Group, measure: fn(text: Str, font: Str, size: F64) -> F64 
     }
   }
 
+  // The lines are the box's own words, as they wrap at that size, and the cut is where they stop.
+  claim if succeeds {
+    every at, box in group.boxes {
+      is_wrapped(result.boxes[at], box, Scale { body: result.size, minimum }, measure)
+    }
+  }
+
   // The box that's blamed doesn't fit the next size up, or the minimum if text was cut.
   claim if succeeds and result.held_back is some(blamed) {
     group.boxes.get(blamed.index) is some(box)
@@ -127,12 +134,18 @@ pub fn fit<E>(group: Group, measure: fn(text: Str, font: Str, size: F64) -> F64 
   prove flows.size == group.boxes.size
     and every at, box in group.boxes { identical(flows[at].box, box) }
   prove every at, box in group.boxes { (wraps[at].obstacle is none) == fits(box, scale, measure) }
+  prove every at, box in group.boxes { identical(flows[at], Flow(box)) }
+  prove every at, box in group.boxes {
+    if Flow(box).wrap(scale, measure) returns wrapped { identical(wrapped, wraps[at]) }
+  }
+
   prove every at, box_flow in flows { box_flow.is_sound(wraps[at], scale) }
   prove every at, box_flow in flows { box_flow.holds(wraps[at].rows, scale, tightening) }
 
   var boxes = List<FittedBox>()
   for at, box_flow in flows {
     invariant boxes.size == at
+    invariant every done, fitted in boxes { is_wrapped(fitted, group.boxes[done], scale, measure) }
     invariant every done, fitted in boxes {
       lines.is_well_set(fitted, group.boxes[done], scale, tightening)
     }
@@ -141,7 +154,11 @@ pub fn fit<E>(group: Group, measure: fn(text: Str, font: Str, size: F64) -> F64 
       fitted.remainder.is_empty() == (wraps[done].obstacle is none)
     }
 
-    boxes.push(lines.set_box(box_flow, wraps[at], scale, tightening, measure))
+    fitted_box = lines.set_box(box_flow, wraps[at], scale, tightening, measure)
+    prove identical(box_flow, Flow(group.boxes[at]))
+    prove lines.shows(fitted_box, group.boxes[at], Flow(group.boxes[at]).words, wraps[at])
+    prove is_wrapped(fitted_box, group.boxes[at], scale, measure)
+    boxes.push(fitted_box)
   }
 
   prove boxes.all(box => box.remainder.is_empty())
@@ -151,6 +168,18 @@ pub fn fit<E>(group: Group, measure: fn(text: Str, font: Str, size: F64) -> F64 
 
 spec fn fits<E>(box: TextBox, scale: Scale, measure: fn(Str, Str, F64) -> F64 fails E) -> Bool {
   Flow(box).wrap(scale, measure) returns wrapped and wrapped.obstacle is none
+}
+
+spec fn is_wrapped<E>(
+  fitted: FittedBox,
+  box: TextBox,
+  scale: Scale,
+  measure: fn(Str, Str, F64) -> F64 fails E,
+) -> Bool {
+  opaque
+
+  Flow(box).wrap(scale, measure) returns wrapped
+    and lines.shows(fitted, box, Flow(box).words, wrapped)
 }
 
 // Fits each group on its own, and returns their results in the same order.

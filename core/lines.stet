@@ -1,6 +1,6 @@
 // Turns a box's rows into the lines that the caller draws, and the remainder.
 
-import ./flow { Flow, Row, TextBox, Wrapped }
+import ./flow { BoxWord, Flow, Row, TextBox, Wrapped }
 import ./paragraph { BadMeasurement, Paragraph, Piece }
 import ./style { Length, Scale, Tightening }
 
@@ -26,6 +26,7 @@ pub data FittedBox {
   remainder: List<Paragraph>,  // The text that didn't fit, ready to go in another box.
 }
 
+// The lines are inside the box and in their styles, and the remainder is exact.
 pub spec fn is_well_set(
   fitted: FittedBox,
   box: TextBox,
@@ -72,6 +73,31 @@ spec fn is_rest_of(remainder: [Paragraph], paragraphs: [Paragraph], cut: Positio
     and every later in 1..remainder.size { remainder[later] == paragraphs[cut.paragraph + later] }
 }
 
+// There's a line for each row, and the cut is at the first word that no row holds.
+pub spec fn shows(fitted: FittedBox, box: TextBox, words: [BoxWord], wrapped: Wrapped) -> Bool {
+  opaque
+
+  fitted.lines.size == wrapped.rows.size
+    and (every at, row in wrapped.rows { is_line_of(fitted.lines[at], row, box, words) })
+    and if words.get(wrapped.placed) is some(next) {
+      spec is_first = wrapped.placed == 0 or words[wrapped.placed - 1].paragraph != next.paragraph
+      fitted.cut_at is some(cut)
+        and cut.paragraph == next.paragraph
+        and cut.offset == if is_first { 0 } else { next.start }
+    } else {
+      fitted.cut_at is none
+    }
+}
+
+spec fn is_line_of(line: Line, row: Row, box: TextBox, words: [BoxWord]) -> Bool {
+  words.get(row.first) is some(first)
+    and words.get(row.end - 1) is some(last)
+    and box.paragraphs.get(first.paragraph) is some(paragraph)
+    and first.start <= last.end <= paragraph.text.size
+    and line.text.bytes == paragraph.text.bytes[first.start..last.end]
+    and line.width == row.width
+}
+
 pub fn set_box<E>(
   flow: Flow,
   wrapped: Wrapped,
@@ -85,21 +111,9 @@ pub fn set_box<E>(
     is_well_set(result, flow.box, scale, tightening)
   }
 
-  claim if succeeds {
-    result.lines.size == rows.size
-      and every at, row in rows { result.lines[at].text == flow.text(row.first, row.end) }
-  }
-
+  claim if succeeds { shows(result, flow.box, flow.words, wrapped) }
   claim if succeeds {
     result.remainder.is_empty() == (wrapped.placed >= flow.words.size)
-  }
-
-  claim if succeeds { result.remainder.is_empty() == (result.cut_at is none) }
-  claim if succeeds and result.cut_at is some(cut) {
-    spec next = flow.words[wrapped.placed]
-    is_rest_of(result.remainder, flow.box.paragraphs, cut)
-      and cut.paragraph == next.paragraph
-      and cut.offset == if flow.starts_paragraph(wrapped.placed) { 0 } else { next.start }
   }
 
   var lines = List<Line>(), bottom: Length = 0
@@ -108,9 +122,7 @@ pub fn set_box<E>(
       and bottom >= 0
       and bottom.units == flow.exact_height(rows[..at], scale, tightening)
     invariant every line in lines { is_styled(line, flow.box, scale, tightening) }
-    invariant every index, line in lines {
-      line.text == flow.text(rows[index].first, rows[index].end) and line.width == rows[index].width
-    }
+    invariant every index, line in lines { is_line_of(line, rows[index], flow.box, flow.words) }
 
     invariant every index, line in lines {
       line.top >= 0

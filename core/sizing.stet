@@ -46,7 +46,7 @@ pub spec fn are_wraps_of<E>(
   wraps.size == flows.size and every index, flow in flows {
     flow.is_sound(wraps[index], scale)
       and flow.wrap(scale, measure) returns wrapped
-      and wrapped == wraps[index]
+      and identical(wrapped, wraps[index])
   }
 }
 
