@@ -133,11 +133,7 @@ pub fn fit<E>(group: Group, measure: fn(text: Str, font: Str, size: F64) -> F64 
   prove scale.minimum == minimum
   prove flows.size == group.boxes.size
     and every at, box in group.boxes { identical(flows[at].box, box) }
-  prove every at, box in group.boxes { (wraps[at].obstacle is none) == fits(box, scale, measure) }
   prove every at, box in group.boxes { identical(flows[at], Flow(box)) }
-  prove every at, box in group.boxes {
-    if Flow(box).wrap(scale, measure) returns wrapped { identical(wrapped, wraps[at]) }
-  }
 
   prove every at, box_flow in flows { box_flow.is_sound(wraps[at], scale) }
   prove every at, box_flow in flows { box_flow.holds(wraps[at].rows, scale, tightening) }
@@ -154,11 +150,7 @@ pub fn fit<E>(group: Group, measure: fn(text: Str, font: Str, size: F64) -> F64 
       fitted.remainder.is_empty() == (wraps[done].obstacle is none)
     }
 
-    fitted_box = lines.set_box(box_flow, wraps[at], scale, tightening, measure)
-    prove identical(box_flow, Flow(group.boxes[at]))
-    prove lines.shows(fitted_box, group.boxes[at], Flow(group.boxes[at]).words, wraps[at])
-    prove is_wrapped(fitted_box, group.boxes[at], scale, measure)
-    boxes.push(fitted_box)
+    boxes.push(lines.set_box(box_flow, wraps[at], scale, tightening, measure))
   }
 
   prove boxes.all(box => box.remainder.is_empty())

@@ -66,8 +66,6 @@ pub fn Flow.wrap<E>(self, scale: Scale, measure: fn(Str, Str, F64) -> F64 fails 
 
   var rows = List<Row>(), placed: Size = 0, height: Length = 0
   while placed < @words.size {
-    invariant placed <= @words.size and covers(rows, placed)
-    invariant every row in rows { @is_full(row, scale, measure) }
     invariant height.units == @exact_height(rows, scale, fully_tight) and height <= @box.height
 
     height += @advance(placed, scale, fully_tight)

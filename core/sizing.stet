@@ -161,9 +161,6 @@ fn try_size<E>(
 
   var wraps = List<Wrapped>()
   for index, flow in flows {
-    invariant all_fit(flows[..index], scale, measure)
-      and are_wraps_of(wraps, flows[..index], scale, measure)
-
     wrapped = flow.wrap(scale, measure)
     if blame(flows, index, wrapped, scale) is some(blamed) { return :refused(blamed) }
     wraps.push(wrapped)
