@@ -1,0 +1,121 @@
+// Prints a slide as SVG, with a title, a row of linked cards and a row of linked badges. A note
+// under each row says what held it back.
+
+import markup
+import textfit {
+  Fit, FittedBox, Group, Length, Paragraph, Spacing, Span, Style, TextBox, sizes_between,
+}
+import ./helvetica { bold, regular }
+
+const body = Style {
+  font: regular,
+  spacing: Spacing { usual: 1.4, tightest: 1.15 },
+  space_before: 0.5,
+}
+
+const heading = Style { font: bold, ratio: 1.4, spacing: Spacing { usual: 1.15, tightest: 1.05 } }
+const caption = Style { font: regular, ratio: 0.6, space_before: 0.3 }
+
+const margin: Length = 36
+const padding: Length = 16
+const gutter: Length = 18
+
+fn title() -> Group {
+  paragraphs = [Paragraph("Open day at the Harbor Street Observatory", Style { font: bold })]
+  Group {
+    boxes: [TextBox { name: "title", width: 856, height: 56, paragraphs }],
+    sizes: [28, 32, 36, 40, 44, 48],
+  }
+}
+
+fn card(name: Str, spans: [Span]) -> TextBox {
+  paragraphs = [Paragraph(name, heading), Paragraph.of_spans(spans, body)]
+  TextBox { name, width: 252, height: 190, paragraphs }
+}
+
+fn cards() -> Group {
+  boxes = [
+    card("Sunspots", [Span { text: "See them safely from the roof, all afternoon." }]),
+    card("Grind your own mirror", [
+      Span { text: "Start with a disk of plain glass, and leave with the heart of a telescope. " },
+      Span { text: "Book ahead,", font: bold },
+      Span { text: " since the workshop only has twelve benches." },
+    ]),
+    card("Saturn", [Span { text: "The big refractor opens at dusk.\nBring a warm coat." }]),
+  ]
+
+  Group { boxes, sizes: sizes_between(12, 28, step: 0.5) }
+}
+
+fn badge(name: Str, role: Str) -> TextBox {
+  paragraphs = [Paragraph(name, Style { font: bold }), Paragraph(role, caption)]
+  TextBox { name, width: 176.5, height: 70, paragraphs }
+}
+
+fn badges() -> Group {
+  boxes = [
+    badge("Bo Li", "Director"),
+    badge("Priya Venkataraghavan", "Optics"),
+    badge("Sam Okafor", "Night guide"),
+    badge("Ida Marsh", "Keeper of the clocks"),
+  ]
+
+  Group { boxes, sizes: sizes_between(12, 32) }
+}
+
+// Draws a box's frame with its corner at (x, y), and its lines inside that.
+fn draw(box: TextBox, fitted: FittedBox, x: Length, y: Length) -> Html {
+  var texts = List<Html>()
+  for line in fitted.lines {
+    // This puts a capital letter in the middle of the line's band.
+    baseline = F64(line.top) + F64(line.height) / 2.0 + F64(line.size) * 0.36
+    for piece in line.pieces {
+      weight = if piece.font == bold { "bold" } else { "normal" }
+      texts.push("""
+        <text x="{piece.left}" y="{baseline.to_fixed(2)}" font-size="{line.size}" font-weight="{weight}">{piece.text}</text>
+        """)
+    }
+  }
+
+  """
+    <rect x="{x}" y="{y}" width="{box.width + padding * 2}" height="{box.height + padding * 2}" rx="10" fill="#fdf8ee"/>
+    <g transform="translate({x + padding} {y + padding})">{texts}</g>
+    """
+}
+
+// Says what the group came to, and why.
+fn describe(fit: Fit) -> Text {
+  reason = fit.held_back?.text() else "that's the largest"
+  var note =
+    "Size {fit.size.text().without_trailing_zeros()}, {fit.tightening}% tightened: {reason}."
+  for box in fit.boxes {
+    for paragraph in box.remainder { note.add(" Left out of {box.name}: {paragraph.text}") }
+  }
+
+  note
+}
+
+fn main() {
+  groups = [title(), cards(), badges()]
+  var drawn = List<Html>(), y = margin
+  for index, fit in textfit.fit_all(groups, helvetica.measure) {
+    var x = margin, bottom = y
+    for at, box in groups[index].boxes {
+      drawn.push(draw(box, fit.boxes[at], x, y))
+      x += box.width + padding * 2 + gutter
+      bottom = max(bottom, y + box.height + padding * 2)
+    }
+
+    drawn.push("""
+      <text x="{margin + padding}" y="{bottom + 19}" font-size="13" fill="#b9c3e6">{describe(fit)}</text>
+      """)
+    y = bottom + margin
+  }
+
+  slide: Html = """
+    <svg xmlns="http://www.w3.org/2000/svg" width="960" height="{y + 12}" font-family="Helvetica, Arial, sans-serif" fill="#1d2747" xml:space="preserve">
+    <rect width="960" height="{y + 12}"/>{drawn}</svg>
+    """
+
+  Console.print(slide.text())
+}
