@@ -42,7 +42,8 @@ fn add_words(edit words: List<Word>, text: Str, start: Size, end: Size) {
   var word_start = start
   if not token.is_ascii() {
     for segment in breaks.wrap_segments(token) {
-      before = token[..segment.offset].chars.last() else continue
+      // `last` reads every character that it's given, so it only gets enough bytes for one.
+      before = token[..segment.offset].last_bytes(4).chars.last() else continue
       after = token[segment.offset..].chars.first() else continue
       if separates_words(before) or separates_words(after) {
         words.push(Word { start: word_start, end: start + segment.offset })
