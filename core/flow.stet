@@ -66,6 +66,7 @@ pub fn Flow.wrap<E>(self, scale: Scale, measure: fn(Str, Str, F64) -> F64 fails 
 
   var rows = List<Row>(), placed: Size = 0, height: Length = 0
   while placed < @words.size {
+    decreases @words.size - placed
     invariant height.units == @exact_height(rows, scale, fully_tight) and height <= @box.height
 
     height += @advance(placed, scale, fully_tight)

@@ -1,7 +1,8 @@
 // Splits text into words, which are the pieces that a line may never divide.
 
 import unicode
-import extra/ucd/breaks
+
+const small_kana = "ぁぃぅぇぉっゃゅょゎゕゖァィゥェォッャュョヮヵヶ"
 
 // The bytes `start..end` of a text. A blank line is an empty word.
 pub data Word { start: Size, end: Size } where start <= end
@@ -41,29 +42,59 @@ fn add_words(edit words: List<Word>, text: Str, start: Size, end: Size) {
   token = text[start..end]
   var word_start = start
   if not token.is_ascii() {
-    for segment in breaks.wrap_segments(token) {
-      // `last` reads every character that it's given, so it only gets enough bytes for one.
-      before = token[..segment.offset].last_bytes(4).chars.last() else continue
-      after = token[segment.offset..].chars.first() else continue
-      if separates_words(before) or separates_words(after) {
-        words.push(Word { start: word_start, end: start + segment.offset })
-        word_start = start + segment.offset
+    var at = start, previous: Str? = none
+    for grapheme in unicode.graphemes(token) {
+      if previous is some(before) and is_word_boundary(before, grapheme) {
+        words.push(Word { start: word_start, end: at })
+        word_start = at
       }
+
+      previous = grapheme
+      at += grapheme.size
     }
   }
 
   words.push(Word { start: word_start, end })
 }
 
-// Unicode also lets a line end after a hyphen or a slash, and between Korean syllables or katakana.
-// Those would split a word, so only the breaks beside one of these characters are used.
+// Says whether a line may end between two graphemes that have no space between them.
+fn is_word_boundary(before: Str, after: Str) -> Bool {
+  (before.chars.any(separates_words) or after.chars.any(separates_words))
+    and not before.chars.any(clings_to_next)
+    and not after.chars.any(clings_to_previous)
+}
+
+// Hyphens, slashes, Korean syllables and katakana aren't among these, though browsers end lines
+// beside them, because that would split a word.
 fn separates_words(c: Char) -> Bool {
   c is '—' | '\u{200b}'
     or unicode.script(c) is :han | :hiragana
     or (unicode.char_width(c) == 2 and unicode.is_punctuation_or_symbol(c))
 }
 
+// A line can't end with one of these.
+fn clings_to_next(c: Char) -> Bool {
+  is_glue(c) or unicode.category(c) is :open_punctuation | :initial_punctuation | :currency_symbol
+}
+
+// A line can't start with one of these. The modifier letters include the marks that lengthen or
+// repeat a Japanese syllable.
+fn clings_to_previous(c: Char) -> Bool {
+  is_glue(c)
+    or c == '\u{200b}'
+    or small_kana.chars.has(c)
+    or unicode.category(c) is :close_punctuation | :final_punctuation | :other_punctuation
+      | :dash_punctuation | :modifier_letter
+}
+
+// Straight quotes are here because they might either open or close.
+fn is_glue(c: Char) -> Bool {
+  is_no_break_space(c) or c is '\u{2060}' | '\u{feff}' | '"' | '\''
+}
+
+fn is_no_break_space(c: Char) -> Bool { c is '\u{a0}' | '\u{2007}' | '\u{202f}' }
+
 // White space that a line may end at, which is all but the no-break spaces.
-fn is_gap(c: Char) -> Bool { c.is_space() and c is not '\u{a0}' | '\u{2007}' | '\u{202f}' }
+fn is_gap(c: Char) -> Bool { c.is_space() and not is_no_break_space(c) }
 
 fn is_line_break(c: Char) -> Bool { c is '\n'..='\r' | '\u{85}' | '\u{2028}' | '\u{2029}' }

@@ -18,6 +18,7 @@ test "hyphens, slashes and no-break spaces don't separate words" {
     "안녕하세요",
     "アレクサンダー",
     "สวัสดีครับ",
+    "王\u{2060}小\u{2060}明",
     "👩‍👩‍👧",
   )
 
@@ -27,9 +28,15 @@ test "hyphens, slashes and no-break spaces don't separate words" {
 test "text without spaces wraps where its readers expect" {
   expect split("你好，世界。") == "你|好，|世|界。"
   expect split("「カメラ」を買う") == "「カメラ」|を|買|う"
-  expect split("wait—what") == "wait|—|what"
+  expect split("wait—what") == "wait—|what"
   expect split("สวัสดี\u{200b}ครับ") == "สวัสดี\u{200b}|ครับ"
   expect split("🎉🎉") == "🎉|🎉"
+}
+
+test "punctuation and small kana stay with their neighbors" {
+  expect split("他说：“好”（￥5）吧") == "他|说：|“好”|（￥5）|吧"
+  expect split("ちょっと人々") == "ちょっ|と|人々"
+  expect split("字\u{a0}字\"字\"") == "字\u{a0}字\"字\""
 }
 
 test "every kind of line break ends a passage" {
