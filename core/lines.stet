@@ -96,6 +96,8 @@ spec fn is_line_of(line: Line, row: Row, box: TextBox, words: [BoxWord]) -> Bool
     and first.start <= last.end <= paragraph.text.size
     and line.text.bytes == paragraph.text.bytes[first.start..last.end]
     and line.width == row.width
+    and line.start.paragraph == first.paragraph
+    and line.start.offset == first.start
 }
 
 pub fn set_box<E>(

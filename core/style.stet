@@ -34,6 +34,7 @@ pub data Scale { body: TypeSize, minimum: TypeSize }
 
 internal fn Style.size(self, scale: Scale) -> Length {
   claim result >= scale.minimum
+  claim result == max(times(scale.body, @ratio), scale.minimum)
   claim if @ratio == 1 and scale.body >= scale.minimum { result == scale.body }
 
   max(times(scale.body, @ratio), scale.minimum)
