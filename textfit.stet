@@ -57,6 +57,13 @@ pub fn Fit.is_complete(self) -> Bool { @boxes.all(box => box.remainder.is_empty(
 pub fn sizes_between(smallest: TypeSize, largest: TypeSize, step: TypeSize = 1) -> Sizes {
   require smallest <= largest
 
+  claim result[0] == smallest and result[result.size - 1] == largest
+  claim every at in 0..result.size - 1 { result[at].units == smallest.units + at * step.units }
+
+  // No size is out of range or repeated, and none is skipped.
+  claim every size in result { smallest <= size <= largest }
+  claim every at in 1..result.size { 0 < result[at].units - result[at - 1].units <= step.units }
+
   var sizes = List<TypeSize>()
   for units in smallest.units..largest.units by step.units { sizes.push(TypeSize.units(units)) }
   sizes + [largest]
@@ -127,6 +134,8 @@ pub fn fit<E>(group: Group, measure: fn(text: Str, font: Str, size: F64) -> F64 
     result.is_complete() and every size in group.sizes { size <= result.size }
   }
 
+  claim terminates
+
   flows = group.boxes.map(box => Flow(box))
   sizing.Choice { scale, wraps, held_back } = sizing.choose(flows, group.sizes, measure)
   tightening = spacing.choose(flows, wraps, scale)
@@ -179,5 +188,14 @@ pub fn fit_all<E>(
   groups: [Group],
   measure: fn(text: Str, font: Str, size: F64) -> F64 fails E,
 ) -> List<Fit> fails E | BadMeasurement {
+  // Each result is just what `fit` gives, so all of its claims hold, and no group affects another.
+  claim succeeds == every group in groups { fit(group, measure) returns _ }
+  claim if succeeds {
+    result.size == groups.size
+      and every at, group in groups { fit(group, measure) returns alone and result[at] == alone }
+  }
+
+  claim terminates
+
   groups.map(group => fit(group, measure))
 }

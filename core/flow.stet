@@ -144,6 +144,7 @@ fn Flow.fill_row<E>(
   // the row until it's too long, and then bisects.
   var row = Row { first, end: first, width: 0 }, too_far = @words[first].passage_end + 1
   while row.end + 1 < too_far {
+    decreases too_far - row.end
     invariant row.first == first and first <= row.end < too_far <= @words[first].passage_end + 1
     invariant row.end == first
       or (row.width <= @box.width and @width(first, row.end, scale, measure) == row.width)

@@ -99,3 +99,18 @@ test "a range of sizes has both of its ends" {
   expect sizes_between(8, 13, step: 2) == [8, 10, 12, 13]
   expect sizes_between(8, 8) == [8]
 }
+
+test "a step that's larger than the range leaves just its ends" {
+  expect sizes_between(0.001, 100_000_000, step: 100_000_000) == [0.001, 100_000_000]
+}
+
+test "no groups give no results, and one group's failure fails them all" {
+  expect fit_all([], typewriter).is_empty()
+
+  groups = [linked([box("a", 50, 50, "x")]), linked([box("b", 50, 50, "?")])]
+  expect fit_all(groups, (text, _, _) => if text == "?" {
+    -1.0
+  } else {
+    1.0
+  }) fails textfit.BadMeasurement { text: "?", font: "mono", size: 20 }
+}
