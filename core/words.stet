@@ -59,9 +59,19 @@ fn add_words(edit words: List<Word>, text: Str, start: Size, end: Size) {
 
 // Says whether a line may end between two graphemes that have no space between them.
 fn is_word_boundary(before: Str, after: Str) -> Bool {
-  (before.chars.any(separates_words) or after.chars.any(separates_words))
+  (is_separator(before) or is_separator(after))
     and not before.chars.any(clings_to_next)
     and not after.chars.any(clings_to_previous)
+}
+
+// A letter with a stray skin tone after it is one grapheme, and is still part of its word.
+fn is_separator(grapheme: Str) -> Bool {
+  grapheme.chars.any(separates_words) and not grapheme.chars.any(spells_words)
+}
+
+// A letter or a digit, in a script that doesn't wrap between characters.
+fn spells_words(c: Char) -> Bool {
+  unicode.script(c) is not :han | :hiragana and (unicode.is_letter(c) or unicode.is_digit(c))
 }
 
 // Hyphens, slashes, Korean syllables and katakana aren't among these, though browsers end lines
@@ -70,7 +80,11 @@ fn separates_words(c: Char) -> Bool {
   c is '—' | '\u{200b}'
     or unicode.script(c) is :han | :hiragana
     or (unicode.char_width(c) == 2 and unicode.is_punctuation_or_symbol(c))
+    or makes_emoji(c)
 }
+
+// The mark that turns a narrow symbol into an emoji, and the halves of a flag.
+fn makes_emoji(c: Char) -> Bool { c is '\u{fe0f}' | '\u{1f1e6}'..='\u{1f1ff}' }
 
 // A line can't end with one of these.
 fn clings_to_next(c: Char) -> Bool {
@@ -89,8 +103,10 @@ fn clings_to_previous(c: Char) -> Bool {
 
 // Straight quotes are here because they might either open or close.
 fn is_glue(c: Char) -> Bool {
-  is_no_break_space(c) or c is '\u{2060}' | '\u{feff}' | '"' | '\''
+  is_no_break_space(c) or is_hyphen_or_slash(c) or c is '\u{2060}' | '\u{feff}' | '"' | '\''
 }
+
+fn is_hyphen_or_slash(c: Char) -> Bool { c is '-' | '\u{ad}' | '\u{2010}' | '\u{2011}' | '/' }
 
 fn is_no_break_space(c: Char) -> Bool { c is '\u{a0}' | '\u{2007}' | '\u{202f}' }
 

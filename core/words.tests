@@ -25,6 +25,23 @@ test "hyphens, slashes and no-break spaces don't separate words" {
   expect passages(word) == [[Word { start: 0, end: word.size }]]
 }
 
+test "a stray skin tone doesn't take a letter from its word" {
+  word = each("Hello\u{1f3fd}", "Hel\u{1f3fd}lo", "cafe\u{301}s\u{1f3fd}", "2027\u{16ff0}")
+  expect split(word) == word
+  expect split("ok☝\u{1f3fd}ok") == "ok|☝\u{1f3fd}|ok"
+}
+
+test "a line doesn't end at a hyphen or a slash, even in Chinese" {
+  joiner = each("-", "\u{ad}", "\u{2010}", "\u{2011}", "/")
+  expect split("北京{joiner}上海") == "北|京{joiner}上|海"
+}
+
+test "a line may end beside a flag, or an emoji that's made from a narrow symbol" {
+  expect split("I❤\u{fe0f}tea") == "I|❤\u{fe0f}|tea"
+  expect split("🇫🇷🇩🇪") == "🇫🇷|🇩🇪"
+  expect split("Acme™") == "Acme™"
+}
+
 test "text without spaces wraps where its readers expect" {
   expect split("你好，世界。") == "你|好，|世|界。"
   expect split("「カメラ」を買う") == "「カメラ」|を|買|う"
