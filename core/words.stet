@@ -13,60 +13,169 @@ pub type Passage = List<Word>
 // Returns the text's passages, in order. White space at either end of the text is left out, so a
 // blank text has none.
 pub fn passages(text: Str) -> List<Passage> {
-  var finished = List<Passage>(), words = Passage()
-  var token_start: Size? = none
-  for (at, c) in unicode.char_indices(text) {
-    if not is_gap(c) {
-      if token_start is none { token_start = at }
-      continue
-    }
-
-    if token_start.take() is some(start) { add_words(edit words, text, start, at) }
-    if not is_line_break(c) or (c == '\n' and text[..at].ends_with("\r")) { continue }
-    if words.is_empty() {
-      if finished.is_empty() { continue }
-      words.push(Word { start: at, end: at })
-    }
-
-    finished.push(replace(edit words, []))
+  claim are_passages(text, result)
+  claim if result.last() is some(last) {
+    is_last(text, last[last.size - 1])
+  } else {
+    is_blank(text, 0, text.size)
   }
 
-  if token_start is some(start) { add_words(edit words, text, start, text.size) }
+  var finished = List<Passage>(), words = Passage()
+  var start = stretch_end(text, 0, of_gaps: true)
+  while start < text.size {
+    decreases text.size - start
+    invariant text.is_boundary(start) and not is_gap_at(text, start)
+    invariant are_passages(text, finished) and is_open(text, finished, words, start)
+    invariant start < text.size or (finished.is_empty() and words.is_empty())
+
+    end = stretch_end(text, start, of_gaps: false)
+    add_words(edit words, text, start, end)
+    start = stretch_end(text, end, of_gaps: true)
+    if start == text.size { break }
+
+    for at in end..start {
+      invariant are_passages(text, finished) and is_open(text, finished, words, at)
+      invariant finished.size > 0 or words.size > 0
+
+      if not breaks_line(text, at) { continue }
+      if words.is_empty() { words.push(Word { start: at, end: at }) }
+      finished.push(replace(edit words, []))
+    }
+  }
+
   if not words.is_empty() { finished.push(words) }
-  while finished.last() is some([word]) and word.start == word.end { _ = finished.pop() }
   finished
+}
+
+// Returns where the white space that starts at `start` ends, or else where the next of it starts.
+fn stretch_end(text: Str, start: Size, of_gaps: Bool) -> Size {
+  proved require text.is_boundary(start)
+
+  claim start <= result and text.is_boundary(result)
+  claim if of_gaps { is_blank(text, start, result) } else { is_solid(text, start, result) }
+  claim result == text.size or is_gap_at(text, result) != of_gaps
+
+  var end = start
+  while text.bytes.decode_char(end) is some((c, size)) and is_gap(c) == of_gaps {
+    decreases text.size - end
+    invariant start <= end and text.is_boundary(end)
+    invariant every at in start..end {
+      if char_at(text, at) is some(seen) { is_gap(seen) == of_gaps }
+    }
+
+    proof char_is_whole(text, end)
+    end += size
+  }
+
+  proof char_is_whole(text, end)
+  end
+}
+
+// Says whether a line break starts at this byte. A CR LF is one line break.
+fn breaks_line(text: Str, at: Size) -> Bool {
+  claim result == is_break_at(text, at)
+
+  text.bytes.decode_char(at) is some((c, _))
+    and is_line_break(c)
+    and not (c == '\n' and at > 0 and text[at - 1] == '\r')
 }
 
 // Adds the words of `text[start..end]`, which has no gaps. That's nearly always a single word.
 fn add_words(edit words: List<Word>, text: Str, start: Size, end: Size) {
+  require start < end
+  proved require is_solid(text, start, end) and may_end_line(text, end)
+  proved require is_passage(text, words)
+  proved require if words.last() is some(last) { is_followed_at(text, last, start) }
+
+  spec first_start = (old words).first()?.start else start
+
+  claim words.size > 0 and is_passage(text, words)
+  claim words[0].start == first_start < words[0].end
+  claim words[words.size - 1].start < words[words.size - 1].end == end
+
   token = text[start..end]
   var word_start = start
   if not token.is_ascii() {
-    var at = start, previous: Str? = none
+    var previous = start, at = start
     for grapheme in unicode.graphemes(token) {
-      if previous is some(before) and is_word_boundary(before, grapheme) {
+      invariant start <= word_start <= previous <= at and at + _rest.rest.size == end
+      invariant text.is_boundary(at) and text.is_boundary(previous) and text.is_boundary(word_start)
+      invariant word_start < end
+      invariant is_passage(text, words)
+      invariant if words.last() is some(last) {
+        is_followed_at(text, last, word_start) and words[0].start == first_start < words[0].end
+      } else {
+        word_start == first_start
+      }
+
+      next = at + grapheme.size
+      if previous < at and is_word_boundary(text, previous, at, next) {
         words.push(Word { start: word_start, end: at })
         word_start = at
       }
 
-      previous = grapheme
-      at += grapheme.size
+      previous = at
+      at = next
     }
   }
 
   words.push(Word { start: word_start, end })
 }
 
-// Says whether a line may end between two graphemes that have no space between them.
-fn is_word_boundary(before: Str, after: Str) -> Bool {
-  (is_separator(before) or is_separator(after))
-    and not before.chars.any(clings_to_next)
-    and not after.chars.any(clings_to_previous)
+// Says whether a line may end between the graphemes `before..at` and `at..after`.
+fn is_word_boundary(text: Str, before: Size, at: Size, after: Size) -> Bool {
+  proved require before < at < after <= text.size
+    and text.is_boundary(before)
+    and text.is_boundary(at)
+  proved require is_solid(text, before, after)
+
+  claim if result { may_divide(text, at) }
+
+  proof char_is_whole(text, at)
+  prove every earlier in 0..before {
+    if char_at(text, earlier) is not none { earlier + utf8_width(text[earlier]) <= before }
+  }
+
+  (is_separator(text, before, at) or is_separator(text, at, after))
+    and find_char(text, before, at, clings_to_next) is none
+    and find_char(text, at, after, clings_to_previous) is none
 }
 
 // A letter with a stray skin tone after it is one grapheme, and is still part of its word.
-fn is_separator(grapheme: Str) -> Bool {
-  grapheme.chars.any(separates_words) and not grapheme.chars.any(spells_words)
+fn is_separator(text: Str, start: Size, end: Size) -> Bool {
+  proved require text.is_boundary(start)
+
+  find_char(text, start, end, separates_words) is not none
+    and find_char(text, start, end, spells_words) is none
+}
+
+// Returns where the first character in `start..end` that passes a test is.
+fn find_char(text: Str, start: Size, end: Size, test: fn(Char) -> Bool) -> Size? {
+  proved require text.is_boundary(start)
+
+  claim if result is some(at) {
+    start <= at < end and char_at(text, at) is some(c) and test(c)
+  } else {
+    every at in start..end {
+      if char_at(text, at) is some(c) { not test(c) }
+    }
+  }
+
+  var at = start
+  while at < end and text.bytes.decode_char(at) is some((c, size)) {
+    decreases end - at
+    invariant start <= at and text.is_boundary(at)
+    invariant every done in start..at {
+      if char_at(text, done) is some(seen) { not test(seen) }
+    }
+
+    if test(c) { return at }
+    proof char_is_whole(text, at)
+    at += size
+  }
+
+  proof char_is_whole(text, at)
+  none
 }
 
 // A letter or a digit, in a script that doesn't wrap between characters.
@@ -111,6 +220,178 @@ fn is_hyphen_or_slash(c: Char) -> Bool { c is '-' | '\u{ad}' | '\u{2010}' | '\u{
 fn is_no_break_space(c: Char) -> Bool { c is '\u{a0}' | '\u{2007}' | '\u{202f}' }
 
 // White space that a line may end at, which is all but the no-break spaces.
-fn is_gap(c: Char) -> Bool { c.is_space() and not is_no_break_space(c) }
+fn is_gap(c: Char) -> Bool {
+  // This is all that may be left out between lines.
+  claim result
+    == (c is ' ' | '\t'..='\r' | '\u{85}' | '\u{1680}' | '\u{2000}'..='\u{2006}'
+      | '\u{2008}'..='\u{200a}' | '\u{2028}' | '\u{2029}' | '\u{205f}' | '\u{3000}')
+
+  c.is_space() and not is_no_break_space(c)
+}
 
 fn is_line_break(c: Char) -> Bool { c is '\n'..='\r' | '\u{85}' | '\u{2028}' | '\u{2029}' }
+
+// The rest of this file says what the right words are, in terms of the text's own characters.
+
+// The words are in order, with a line break between passages and nowhere else.
+pub spec fn are_passages(text: Str, passages: [Passage]) -> Bool {
+  every index, words in passages {
+    words.size > 0
+      and is_passage(text, words)
+      and if index == 0 {
+        is_first(text, words[0])
+      } else {
+        passages[index - 1].last() is some(before)
+          and is_space(text, before.end, words[0].start, breaks: 1)
+      }
+  }
+}
+
+pub spec fn is_passage(text: Str, words: [Word]) -> Bool {
+  every index, word in words {
+    is_word(text, word) and (index == 0 or is_next(text, words[index - 1], word))
+  }
+}
+
+// A word has no white space in it, and ends where a line may. A blank line is at its line break.
+pub spec fn is_word(text: Str, word: Word) -> Bool {
+  opaque
+
+  text.is_boundary(word.start)
+    and text.is_boundary(word.end)
+    and is_solid(text, word.start, word.end)
+    and (word.start < word.end or is_break_at(text, word.start))
+    and may_end_line(text, word.end)
+}
+
+pub spec fn is_first(text: Str, word: Word) -> Bool {
+  word.start < word.end and is_blank(text, 0, word.start)
+}
+
+pub spec fn is_last(text: Str, word: Word) -> Bool {
+  word.start < word.end and is_blank(text, word.end, text.size)
+}
+
+// These are neighbors in a passage, so neither is a blank line.
+pub spec fn is_next(text: Str, before: Word, after: Word) -> Bool {
+  before.start < before.end
+    and after.start < after.end
+    and is_space(text, before.end, after.start, breaks: 0)
+}
+
+// There's only white space in `start..end`, with this many line breaks.
+pub spec fn is_space(text: Str, start: Int, end: Int, breaks: Int) -> Bool {
+  opaque
+
+  start <= end and is_blank(text, start, end) and line_breaks(text, start, end) == breaks
+}
+
+pub spec fn line_breaks(text: Str, start: Int, end: Int) -> Int {
+  decreases end - start
+  claim result >= 0
+
+  if end <= start { return 0 }
+  line_breaks(text, start, end - 1) + if is_break_at(text, end - 1) { 1 } else { 0 }
+}
+
+pub spec fn is_blank(text: Str, start: Int, end: Int) -> Bool {
+  every at in start..end {
+    if char_at(text, at) is some(c) { is_gap(c) }
+  }
+}
+
+spec fn is_solid(text: Str, start: Int, end: Int) -> Bool {
+  every at in start..end { not is_gap_at(text, at) }
+}
+
+// A line that ends here doesn't split a word.
+pub spec fn may_end_line(text: Str, at: Int) -> Bool {
+  at == text.size or is_gap_at(text, at) or may_divide(text, at)
+}
+
+// Without a space, that takes a separator such as a Chinese character, and nothing that clings.
+spec fn may_divide(text: Str, at: Int) -> Bool {
+  opaque
+
+  (any other in 0..text.size { is_separator_beside(text, other, at) })
+    and (char_at(text, at) is some(after) and not clings_to_previous(after))
+    and every earlier in 0..at {
+      if char_in(text, earlier, at) is some(before) { not clings_to_next(before) }
+    }
+}
+
+// There's a separator at `other`, and no letter, digit or space from there to `at`.
+spec fn is_separator_beside(text: Str, other: Int, at: Int) -> Bool {
+  char_at(text, other) is some(separator)
+    and separates_words(separator)
+    and every between in min(other, at)..max(other + 1, at) {
+      if char_at(text, between) is some(c) { not spells_words(c) and not is_gap(c) }
+    }
+}
+
+// Whatever the separators are, a line never ends between two letters, or at a hyphen or a slash.
+pub proof fn words_stay_whole(text: Str, earlier: Int, at: Int) {
+  claim if char_in(text, earlier, at) is some(before)
+      and char_at(text, at) is some(after)
+      and not is_gap(after)
+      and may_end_line(text, at) {
+    not (spells_words(before) and spells_words(after))
+      and before is not '-' | '\u{ad}' | '/' | '\u{a0}' | '\u{2060}'
+      and after is not '-' | '\u{ad}' | '/' | '\u{a0}' | '\u{2060}'
+  }
+}
+
+spec fn is_gap_at(text: Str, at: Int) -> Bool { char_at(text, at) is some(c) and is_gap(c) }
+
+spec fn is_break_at(text: Str, at: Int) -> Bool {
+  char_at(text, at) is some(c)
+    and is_line_break(c)
+    and not (c == '\n' and char_at(text, at - 1) == '\r')
+}
+
+// The character that starts at a byte offset, if one does.
+spec fn char_at(text: Str, at: Int) -> Char? {
+  if 0 <= at < text.size and text.bytes.decode_char(at) is some((c, _)) { c } else { none }
+}
+
+// The character that's the bytes `start..end`, if one is.
+spec fn char_in(text: Str, start: Int, end: Int) -> Char? {
+  if char_at(text, start) is some(c) and start + utf8_width(text[start]) == end { c } else { none }
+}
+
+// `words` is the start of the passage after the finished ones, and the text is read as far as `at`.
+spec fn is_open(text: Str, finished: [Passage], words: [Word], at: Int) -> Bool {
+  is_passage(text, words)
+    and if words.last() is some(last) {
+      is_followed_at(text, last, at)
+        and words[0].start < words[0].end
+        and is_next_passage(text, finished, words[0].start)
+    } else {
+      is_next_passage(text, finished, at)
+    }
+}
+
+spec fn is_followed_at(text: Str, word: Word, at: Int) -> Bool {
+  word.start < word.end and is_space(text, word.end, at, breaks: 0)
+}
+
+spec fn is_next_passage(text: Str, finished: [Passage], at: Int) -> Bool {
+  if finished.last() is some(words) {
+    words.last() is some(last) and is_space(text, last.end, at, breaks: 1)
+  } else {
+    is_blank(text, 0, at)
+  }
+}
+
+proof fn char_is_whole(text: Str, at: Int) {
+  require text.is_boundary(at)
+
+  claim if at < text.size {
+    utf8_whole(text, at) and text.is_boundary(at + utf8_width(text[at]))
+  }
+
+  if at < text.size {
+    utf8_chars_cut(text, at)
+    utf8_rest(text.bytes[at..])
+  }
+}

@@ -97,3 +97,20 @@ test "the words are in order, and only white space is left out" (picks: List<u8>
 
   expect unicode.trim(text[done..]).is_empty()
 }
+
+// The claims take the Unicode tables as they are, so these check them.
+
+test "no two ASCII characters are divided, even in a word that has others" {
+  for first in '!'..='~' {
+    for second in '!'..='~' { expect passages("é{first}{second}é")[0].size == 1 }
+  }
+}
+
+test "a word in any alphabet stays whole" {
+  for code in 0..0x11_0000 {
+    c = Char.of(code) else continue
+    if unicode.is_letter(c) and unicode.script(c) is not :han | :hiragana {
+      expect passages("{c}{c}\u{301}{c}")[0].size == 1
+    }
+  }
+}
