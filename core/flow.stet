@@ -2,17 +2,19 @@
 
 import ./paragraph { BadMeasurement, Paragraph }
 import ./style { Extent, Length, Scale, Style, Tightening, fully_tight }
-import ./words
+import ./words { Passage, Word }
 
 pub data TextBox { name: Text, width: Extent, height: Extent, paragraphs: List<Paragraph> }
 
 // The bytes `start..end` of one of a box's paragraphs. A line that starts with this word has to end
 // before the word whose index is `passage_end`, since a line break or the paragraph's end is there.
-pub data BoxWord { paragraph: Size, start: Size, end: Size, passage_end: Size }
+pub data BoxWord { paragraph: Size, start: Size, end: Size, passage_end: Size } where start <= end
 
 // A box with its words, which are found once and then wrapped at each size.
 pub type Flow { pub readonly box: read TextBox, pub readonly words: List<BoxWord> }
   claim every index, word in @words { index < word.passage_end <= @words.size }
+  claim are_in_order(@words, @box.paragraphs)
+  claim is_read_to(@words, @box.paragraphs, @box.paragraphs.size)
 
 // The words `first..end` of a Flow, which share a line.
 pub data Row { first: Size, end: Size, width: Length }
@@ -27,16 +29,118 @@ pub fn Flow.new(box: TextBox) -> Flow {
   claim identical(result.box, box)
 
   var found = List<BoxWord>()
-  for index, paragraph in box.paragraphs {
-    for passage in words.passages(paragraph.text) {
-      passage_end = found.size + passage.size
-      for word in passage {
-        found.push(BoxWord { paragraph: index, start: word.start, end: word.end, passage_end })
-      }
-    }
+  for index, _ in box.paragraphs {
+    invariant every at, word in found { at < word.passage_end <= found.size }
+    invariant are_in_order(found, box.paragraphs) and is_read_to(found, box.paragraphs, index)
+
+    add_paragraph(edit found, box.paragraphs, index)
   }
 
   Flow { box, words: found }
+}
+
+fn add_paragraph(edit found: List<BoxWord>, paragraphs: [Paragraph], index: Size) {
+  require index < paragraphs.size
+  proved require every at, word in found { at < word.passage_end <= found.size }
+  proved require are_in_order(found, paragraphs) and is_read_to(found, paragraphs, index)
+
+  claim every at, word in found { at < word.passage_end <= found.size }
+  claim are_in_order(found, paragraphs) and is_read_to(found, paragraphs, index + 1)
+
+  passages = words.passages(paragraphs[index].text)
+  for done, passage in passages {
+    invariant every at, word in found { at < word.passage_end <= found.size }
+    invariant are_in_order(found, paragraphs)
+    invariant if done == 0 {
+      is_read_to(found, paragraphs, index)
+    } else {
+      found.last() is some(last)
+        and last.paragraph == index
+        and passages[done - 1].last() == last.bytes()
+    }
+
+    passage_end = found.size + passage.size
+    spec earlier = found
+    for placed, word in passage {
+      invariant found.size + passage.size - placed == passage_end
+      invariant every at, each_word in found { at < each_word.passage_end <= passage_end }
+      invariant are_in_order(found, paragraphs)
+      invariant if placed == 0 {
+        found == earlier
+      } else {
+        found.last() is some(last)
+          and last.paragraph == index
+          and passage[placed - 1] == last.bytes()
+          and last.passage_end == passage_end
+      }
+
+      box_word = BoxWord { paragraph: index, start: word.start, end: word.end, passage_end }
+      prove follows(paragraphs, found.last(), box_word, found.size)
+      found.push(box_word)
+    }
+  }
+}
+
+// Each is a word of its paragraph, and there's only white space before it, back to the last one.
+pub spec fn are_in_order(found: [BoxWord], paragraphs: [Paragraph]) -> Bool {
+  opaque
+
+  every at, word in found { follows(paragraphs, found.get(at - 1), word, at) }
+}
+
+// `word` has the index `at`. A passage ends at each line break and paragraph's end, and nowhere
+// else.
+pub spec fn follows(paragraphs: [Paragraph], previous: BoxWord?, word: BoxWord, at: Int) -> Bool {
+  opaque
+
+  paragraphs.get(word.paragraph) is some(paragraph)
+    and words.is_word(paragraph.text, word.bytes())
+    and is_blank_between(paragraphs, end_of(previous), Place {
+      paragraph: word.paragraph,
+      offset: word.start,
+    })
+    and if previous is some(before) and before.paragraph == word.paragraph {
+      if before.passage_end == at {
+        words.is_space(paragraph.text, before.end, word.start, breaks: 1)
+      } else {
+        before.passage_end == word.passage_end
+          and words.is_next(paragraph.text, before.bytes(), word.bytes())
+      }
+    } else {
+      word.start < word.end
+        and if previous is some(before) { before.start < before.end and before.passage_end == at }
+    }
+}
+
+// The first `count` paragraphs have no words after these.
+pub spec fn is_read_to(found: [BoxWord], paragraphs: [Paragraph], count: Int) -> Bool {
+  opaque
+
+  is_blank_between(paragraphs, end_of(found.last()), Place { paragraph: count, offset: 0 })
+    and if found.last() is some(last) { last.start < last.end and last.paragraph < count }
+}
+
+// A Position, for claims.
+pub spec data Place { paragraph: Int, offset: Int }
+
+pub spec fn end_of(word: BoxWord?) -> Place {
+  Place { paragraph: word?.paragraph else 0, offset: word?.end else 0 }
+}
+
+pub spec fn BoxWord.bytes(self) -> Word { Word { start: @start, end: @end } }
+
+// `to` isn't before `from`, and there's only white space between them.
+pub spec fn is_blank_between(paragraphs: [Paragraph], from: Place, to: Place) -> Bool {
+  (from.paragraph < to.paragraph or (from.paragraph == to.paragraph and from.offset <= to.offset))
+    and every index, paragraph in paragraphs {
+      if from.paragraph <= index <= to.paragraph {
+        words.is_blank(
+          paragraph.text,
+          if index == from.paragraph { from.offset } else { 0 },
+          if index == to.paragraph { to.offset } else { paragraph.text.size },
+        )
+      }
+    }
 }
 
 // Fills the box at the tightest spacing. It stops at the first obstacle, so the work depends on how
