@@ -120,6 +120,31 @@ pub spec fn is_read_to(found: [BoxWord], paragraphs: [Paragraph], count: Int) ->
     and if found.last() is some(last) { last.start < last.end and last.paragraph < count }
 }
 
+// Any words of one passage make a line.
+pub proof fn Flow.words_make_line(self, first: Size, last: Size) {
+  require first <= last < @words.size and last < @words[first].passage_end
+  decreases last
+
+  claim @words[last].paragraph == @words[first].paragraph < @box.paragraphs.size
+  claim @words[last].passage_end == @words[first].passage_end
+    and @words[first].start <= @words[last].start
+  claim words.is_line(
+    @box.paragraphs[@words[first].paragraph].text,
+    @words[first].start,
+    @words[last].end,
+  )
+
+  prove follows(@box.paragraphs, @words.get(last - 1), @words[last], last)
+
+  text = @box.paragraphs[@words[last].paragraph].text
+  if first == last {
+    words.word_is_line(text, @words[last].bytes())
+  } else {
+    @words_make_line(first, last - 1)
+    words.line_takes_word(text, @words[first].start, @words[last - 1].bytes(), @words[last].bytes())
+  }
+}
+
 // A Position, for claims.
 pub spec data Place { paragraph: Int, offset: Int }
 
@@ -148,10 +173,6 @@ pub spec fn is_blank_between(paragraphs: [Paragraph], from: Place, to: Place) ->
 pub fn Flow.wrap<E>(self, scale: Scale, measure: fn(Str, Str, F64) -> F64 fails E) -> Wrapped
     fails E | BadMeasurement {
   claim if succeeds {
-    result.placed <= @words.size and covers(result.rows, result.placed)
-  }
-
-  claim if succeeds {
     every row in result.rows { @is_full(row, scale, measure) }
   }
 
@@ -171,6 +192,8 @@ pub fn Flow.wrap<E>(self, scale: Scale, measure: fn(Str, Str, F64) -> F64 fails 
   var rows = List<Row>(), placed: Size = 0, height: Length = 0
   while placed < @words.size {
     decreases @words.size - placed
+    invariant @covers(rows, placed)
+    invariant every row in rows { @is_full(row, scale, measure) }
     invariant height.units == @exact_height(rows, scale, fully_tight) and height <= @box.height
 
     height += @advance(placed, scale, fully_tight)
@@ -188,10 +211,14 @@ pub fn Flow.wrap<E>(self, scale: Scale, measure: fn(Str, Str, F64) -> F64 fails 
   Wrapped { rows, placed, obstacle: none }
 }
 
-// The rows hold the first `count` words, in order and once each.
-pub spec fn covers(rows: [Row], count: Int) -> Bool {
-  count == (if rows.size == 0 { 0 } else { rows[rows.size - 1].end }) and every index, row in rows {
-    row.first < row.end and row.first == if index == 0 { 0 } else { rows[index - 1].end }
+// The rows hold the first `count` words, in order and once each. None runs past a line break.
+pub spec fn Flow.covers(self, rows: [Row], count: Int) -> Bool {
+  opaque
+
+  count == (rows.last()?.end else 0) and every index, row in rows {
+    row.first == (rows.get(index - 1)?.end else 0)
+      and row.first < row.end <= @words.size
+      and row.end <= @words[row.first].passage_end
   }
 }
 
@@ -210,9 +237,11 @@ pub spec fn Flow.is_full<E>(
       or if @width(row.first, row.end + 1, scale, measure) returns longer { longer > @box.width })
 }
 
-// The rows fit at the tightest spacing, and there's an obstacle exactly if a word was left out.
+// The rows are the first words, and fit at the tightest spacing. There's an obstacle exactly if a
+// word was left out.
 pub spec fn Flow.is_sound(self, wrapped: Wrapped, scale: Scale) -> Bool {
-  @holds(wrapped.rows, scale, fully_tight)
+  @covers(wrapped.rows, wrapped.placed)
+    and @holds(wrapped.rows, scale, fully_tight)
     and (wrapped.obstacle is none) == (wrapped.placed >= @words.size)
 }
 

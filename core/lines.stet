@@ -1,8 +1,9 @@
 // Turns a box's rows into the lines that the caller draws, and the remainder.
 
-import ./flow { BoxWord, Flow, Row, TextBox, Wrapped }
+import ./flow { BoxWord, Flow, Place, Row, TextBox, Wrapped, follows, is_blank_between }
 import ./paragraph { BadMeasurement, Paragraph, Piece }
 import ./style { Length, Scale, Tightening }
+import ./words { is_line }
 
 // A line fills a band of its box, from `top` down to `top + height`.
 pub data Line {
@@ -100,6 +101,67 @@ spec fn is_line_of(line: Line, row: Row, box: TextBox, words: [BoxWord]) -> Bool
     and line.start.offset == first.start
 }
 
+// The lines are whole words of the box's text, in order. All that's left out before each, and
+// from the last one to the cut or the end, is white space. This doesn't mention the word finder.
+pub spec fn keeps_text(fitted: FittedBox, box: TextBox) -> Bool {
+  opaque
+
+  stop = fitted.cut_at?.place() else Place { paragraph: box.paragraphs.size, offset: 0 }
+  is_blank_between(box.paragraphs, end_of(fitted.lines.last()), stop)
+    and every at, line in fitted.lines { is_next_line(box, fitted.lines.get(at - 1), line) }
+}
+
+spec fn is_next_line(box: TextBox, previous: Line?, line: Line) -> Bool {
+  opaque
+
+  start = line.start.offset
+  end = start + line.text.size
+  box.paragraphs.get(line.start.paragraph) is some(paragraph)
+    and end <= paragraph.text.size
+    and line.text.bytes == paragraph.text.bytes[start..end]
+    and is_line(paragraph.text, start, end)
+    and is_blank_between(box.paragraphs, end_of(previous), line.start.place())
+}
+
+spec fn Position.place(self) -> Place { Place { paragraph: @paragraph, offset: @offset } }
+
+spec fn end_of(previous: Line?) -> Place {
+  line = previous else return Place { paragraph: 0, offset: 0 }
+  Place { paragraph: line.start.paragraph, offset: line.start.offset + line.text.size }
+}
+
+proof fn shown_text_is_kept(fitted: FittedBox, flow: Flow, wrapped: Wrapped) {
+  require shows(fitted, flow.box, flow.words, wrapped)
+  require flow.covers(wrapped.rows, wrapped.placed)
+
+  claim keeps_text(fitted, flow.box)
+
+  prove every at, row in wrapped.rows {
+    identical(end_of(fitted.lines[at]), Place {
+      paragraph: flow.words[row.end - 1].paragraph,
+      offset: flow.words[row.end - 1].end,
+    })
+  } by {
+    flow.words_make_line(row.first, row.end - 1)
+  }
+
+  prove every at, row in wrapped.rows {
+    is_next_line(flow.box, fitted.lines.get(at - 1), fitted.lines[at])
+  } by {
+    flow.words_make_line(row.first, row.end - 1)
+    prove follows(
+      flow.box.paragraphs,
+      flow.words.get(row.first - 1),
+      flow.words[row.first],
+      row.first,
+    )
+  }
+
+  if flow.words.get(wrapped.placed) is some(next) {
+    prove follows(flow.box.paragraphs, flow.words.get(wrapped.placed - 1), next, wrapped.placed)
+  }
+}
+
 pub fn set_box<E>(
   flow: Flow,
   wrapped: Wrapped,
@@ -114,6 +176,10 @@ pub fn set_box<E>(
   }
 
   claim if succeeds { shows(result, flow.box, flow.words, wrapped) }
+  claim if succeeds and flow.covers(rows, wrapped.placed) { keeps_text(result, flow.box) } by {
+    shown_text_is_kept(result, flow, wrapped)
+  }
+
   claim if succeeds {
     result.remainder.is_empty() == (wrapped.placed >= flow.words.size)
   }

@@ -304,6 +304,48 @@ spec fn is_solid(text: Str, start: Int, end: Int) -> Bool {
   every at in start..end { not is_gap_at(text, at) }
 }
 
+// The bytes `start..end` can be a line. They split no word, and have no line break, nor white space
+// at either end.
+pub spec fn is_line(text: Str, start: Int, end: Int) -> Bool {
+  opaque
+
+  0 <= start <= end <= text.size
+    and may_end_line(text, end)
+    and line_breaks(text, start, end) == 0
+    and (start == end or not is_gap_at(text, start))
+    and every at in start..end {
+      if char_in(text, at, end) is some(last) { not is_gap(last) }
+    }
+}
+
+pub proof fn word_is_line(text: Str, word: Word) {
+  require is_word(text, word)
+
+  claim is_line(text, word.start, word.end)
+
+  prove every end in word.start..=word.end { line_breaks(text, word.start, end) == 0 }
+}
+
+pub proof fn line_takes_word(text: Str, start: Int, before: Word, word: Word) {
+  require start <= before.start,
+    is_line(text, start, before.end),
+    is_next(text, before, word),
+    is_word(text, word)
+
+  claim is_line(text, start, word.end)
+
+  word_is_line(text, word)
+  breaks_add_up(text, start, before.end, word.start)
+  breaks_add_up(text, start, word.start, word.end)
+}
+
+proof fn breaks_add_up(text: Str, start: Int, middle: Int, end: Int) {
+  require start <= middle <= end
+
+  claim line_breaks(text, start, end)
+    == line_breaks(text, start, middle) + line_breaks(text, middle, end)
+}
+
 // A line that ends here doesn't split a word.
 pub spec fn may_end_line(text: Str, at: Int) -> Bool {
   at == text.size or is_gap_at(text, at) or may_divide(text, at)
