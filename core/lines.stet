@@ -64,13 +64,16 @@ spec fn is_styled(line: Line, box: TextBox, scale: Scale, tightening: Tightening
     and line.height == paragraph.style.line_height(scale, tightening)
 }
 
-// The remainder is the text from the cut on, byte for byte, and in the same styles.
+// The remainder is the text from the cut on, byte for byte, and in the same styles and fonts.
 spec fn is_rest_of(remainder: [Paragraph], paragraphs: [Paragraph], cut: Position) -> Bool {
   cut.paragraph < paragraphs.size
     and remainder.size == paragraphs.size - cut.paragraph
     and cut.offset <= paragraphs[cut.paragraph].text.size
     and remainder[0].text.bytes == paragraphs[cut.paragraph].text.bytes[cut.offset..]
     and remainder[0].style == paragraphs[cut.paragraph].style
+    and (every at in 0..remainder[0].text.size {
+      remainder[0].font_at(at) == paragraphs[cut.paragraph].font_at(cut.offset + at)
+    })
     and every later in 1..remainder.size { remainder[later] == paragraphs[cut.paragraph + later] }
 }
 

@@ -8,8 +8,8 @@ pub data Span { text: Text, font: Text? = none }
 // The bytes `start..end` of a paragraph's text, which are in one font.
 data Run { start: Size, end: Size, font: Text }
 
-// The runs cover the text in order. None is empty, and neighbors have different fonts.
 pub type Paragraph { pub readonly text: Text, pub readonly style: Style, runs: List<Run> }
+  claim are_runs_of(@runs, @text)
 
 pub Paragraph is Equal
 
@@ -26,22 +26,55 @@ BadMeasurement is Shown {
 }
 
 pub fn Paragraph.new(text: Str, style: Style) -> Paragraph {
+  claim result.text == text and result.style == style
+  claim every at in 0..text.size { result.font_at(at) == style.font }
+
   Paragraph.of_spans([Span { text }], style)
 }
 
 // Makes a paragraph that changes font along the way, as for a name in bold. A change of font in
 // the middle of a word doesn't divide the word.
 pub fn Paragraph.of_spans(spans: [Span], take style: Style) -> Paragraph {
+  claim result.text.bytes == spans.flat_map(span => span.text.bytes) and result.style == old style
+  claim every index, span in spans {
+    is_in_font(
+      result.runs,
+      size_of(spans[..index]),
+      span.text.size,
+      span.font else result.style.font,
+    )
+  }
+
   var text = "", runs = List<Run>()
-  for span in spans {
+  for done, span in spans {
+    invariant are_runs_of(runs, text) and text.size == size_of(spans[..done])
+    invariant text.bytes == spans[..done].flat_map(each_span => each_span.text.bytes)
+    invariant every index in 0..done {
+      size_of(spans[..index]) + spans[index].text.size <= text.size
+    }
+
+    invariant every index in 0..done {
+      is_in_font(
+        runs,
+        size_of(spans[..index]),
+        spans[index].text.size,
+        spans[index].font else style.font,
+      )
+    }
+
     if span.text.is_empty() { continue }
     font = span.font else style.font
     start = text.size
+    spec before = runs
     text.add(span.text)
     if edit runs.last() is some(last) and last.font == font {
       last.end = text.size
     } else {
       runs.push(Run { start, end: text.size, font })
+    }
+
+    prove every at in 0..text.size {
+      font_in(runs, at) == if at < start { font_in(before, at) } else { font }
     }
   }
 
@@ -50,11 +83,29 @@ pub fn Paragraph.of_spans(spans: [Span], take style: Style) -> Paragraph {
 
 // Returns the text with its fonts. Each span names its font, even if that's the style's.
 pub fn Paragraph.spans(self) -> List<Span> {
-  @runs.map(run => Span { text: @text[run.start..run.end], font: run.font })
+  claim result.flat_map(span => span.text.bytes) == @text.bytes
+  claim every index, span in result {
+    span.font is some(font) and is_in_font(@runs, size_of(result[..index]), span.text.size, font)
+  }
+
+  spans = @runs.map(run => Span { text: @text[run.start..run.end], font: run.font })
+  prove every count in 0..=spans.size {
+    size_of(spans[..count]) == (@runs.get(count - 1)?.end else 0)
+  }
+
+  prove every count in 0..=spans.size {
+    spans[..count].flat_map(span => span.text.bytes)
+      == @text.bytes[..(@runs.get(count - 1)?.end else 0)]
+  }
+
+  spans
 }
 
 // Returns the part of the paragraph from a byte offset on.
 internal fn Paragraph.rest(self, offset: Size) -> Paragraph {
+  claim result.text.bytes == @text.bytes[offset..] and result.style == @style
+  claim every at in 0..result.text.size { result.font_at(at) == @font_at(offset + at) }
+
   runs = @runs_touching(offset, @text.size).map(run => {
     Run { start: max(run.start - offset, 0), end: run.end - offset, font: run.font }
   })
@@ -125,4 +176,47 @@ fn width_after<E>(
 fn to_length(width: F64) -> Length? {
   if width < 0.0 { return none }
   Length.units(try (width * 1000.0).round().to_int())
+}
+
+// The font of the byte at an offset.
+pub spec fn Paragraph.font_at(self, at: Int) -> Text? { font_in(@runs, at) }
+
+spec fn font_in(runs: [Run], at: Int) -> Text? {
+  opaque
+
+  claim if are_in_order(runs) {
+    every run in runs {
+      if run.start <= at < run.end { result == run.font }
+    }
+  }
+
+  claim if are_in_order(runs) and 0 <= at < (runs.last()?.end else 0) {
+    any run in runs { run.start <= at < run.end }
+  }
+
+  last = runs.last() else return none
+  if at >= last.start { last.font } else { font_in(runs[..runs.size - 1], at) }
+}
+
+// The runs cover the text in order. None is empty, and neighbors have different fonts.
+spec fn are_runs_of(runs: [Run], text: Str) -> Bool {
+  opaque
+
+  are_in_order(runs) and (runs.last()?.end else 0) == text.size and every index, run in runs {
+    text.is_boundary(run.start) and (index == 0 or runs[index - 1].font != run.font)
+  }
+}
+
+spec fn are_in_order(runs: [Run]) -> Bool {
+  every index, run in runs {
+    run.start < run.end
+      and run.start == (runs.get(index - 1)?.end else 0)
+      and every earlier in 0..index { runs[earlier].end <= run.start }
+  }
+}
+
+spec fn size_of(spans: [Span]) -> Int { spans.sum(span => span.text.size) }
+
+spec fn is_in_font(runs: [Run], start: Int, size: Int, font: Text) -> Bool {
+  every at in start..start + size { font_in(runs, at) == font }
 }

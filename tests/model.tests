@@ -222,3 +222,17 @@ test "no text is lost or repeated, wherever it's cut" (case: Case) {
     expect reassembled(box, fitted) == box.paragraphs.map(paragraph => paragraph.text)
   }
 }
+
+// Returns the font of each byte.
+fn fonts_of(spans: [Span]) -> List<Text?> {
+  spans.flat_map(span => List.filled(span.text.size, span.font))
+}
+
+test "a remainder has the fonts that it had before the cut" (case: Case) {
+  group = group_of(case)
+  for index, fitted in textfit.fit(group, measure).boxes {
+    cut = fitted.cut_at else continue
+    whole = group.boxes[index].paragraphs[cut.paragraph]
+    expect fonts_of(fitted.remainder[0].spans()) == fonts_of(whole.spans())[cut.offset..]
+  }
+}
