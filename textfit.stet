@@ -125,6 +125,11 @@ pub fn fit<E>(group: Group, measure: fn(text: Str, font: Str, size: F64) -> F64 
     every at, box in group.boxes { lines.keeps_text(result.boxes[at], box) }
   }
 
+  // Each line's pieces and width are what `measure` gives for its text and fonts.
+  claim if succeeds {
+    every at, box in group.boxes { lines.are_measured(result.boxes[at].lines, box, measure) }
+  }
+
   // The box that's blamed doesn't fit the next size up, or the minimum if text was cut.
   claim if succeeds and result.held_back is some(blamed) {
     group.boxes.get(blamed.index) is some(box)
@@ -155,6 +160,10 @@ pub fn fit<E>(group: Group, measure: fn(text: Str, font: Str, size: F64) -> F64 
   var boxes = List<FittedBox>()
   for at, box_flow in flows {
     invariant boxes.size == at
+    invariant every done, fitted in boxes {
+      lines.are_measured(fitted.lines, group.boxes[done], measure)
+    }
+
     invariant every done, fitted in boxes { lines.keeps_text(fitted, group.boxes[done]) }
     invariant every done, fitted in boxes { is_wrapped(fitted, group.boxes[done], scale, measure) }
     invariant every done, fitted in boxes {

@@ -172,9 +172,7 @@ pub spec fn is_blank_between(paragraphs: [Paragraph], from: Place, to: Place) ->
 // much the box holds, and not on how much text there is.
 pub fn Flow.wrap<E>(self, scale: Scale, measure: fn(Str, Str, F64) -> F64 fails E) -> Wrapped
     fails E | BadMeasurement {
-  claim if succeeds {
-    every row in result.rows { @is_full(row, scale, measure) }
-  }
+  claim if succeeds { @are_full(result.rows, scale, measure) }
 
   claim if succeeds { @is_sound(result, scale) }
 
@@ -186,14 +184,14 @@ pub fn Flow.wrap<E>(self, scale: Scale, measure: fn(Str, Str, F64) -> F64 fails 
   }
 
   claim if succeeds and result.obstacle is some(:word_too_wide(_)) {
-    @width(result.placed, result.placed + 1, scale, measure) > @box.width
+    @exact_width(result.placed, result.placed + 1, scale, measure) > @box.width.units
   }
 
   var rows = List<Row>(), placed: Size = 0, height: Length = 0
   while placed < @words.size {
     decreases @words.size - placed
     invariant @covers(rows, placed)
-    invariant every row in rows { @is_full(row, scale, measure) }
+    invariant @are_full(rows, scale, measure)
     invariant height.units == @exact_height(rows, scale, fully_tight) and height <= @box.height
 
     height += @advance(placed, scale, fully_tight)
@@ -222,6 +220,17 @@ pub spec fn Flow.covers(self, rows: [Row], count: Int) -> Bool {
   }
 }
 
+pub spec fn Flow.are_full<E>(
+  self,
+  rows: [Row],
+  scale: Scale,
+  measure: fn(Str, Str, F64) -> F64 fails E,
+) -> Bool {
+  opaque
+
+  every row in rows { @is_full(row, scale, measure) }
+}
+
 // The row fits across the box, and wouldn't with another word of its passage.
 pub spec fn Flow.is_full<E>(
   self,
@@ -232,9 +241,9 @@ pub spec fn Flow.is_full<E>(
   row.first < row.end <= @words.size
     and row.end <= @words[row.first].passage_end
     and row.width <= @box.width
-    and (if @width(row.first, row.end, scale, measure) returns width { width == row.width })
+    and row.width.units == @exact_width(row.first, row.end, scale, measure)
     and (row.end == @words[row.first].passage_end
-      or if @width(row.first, row.end + 1, scale, measure) returns longer { longer > @box.width })
+      or @exact_width(row.first, row.end + 1, scale, measure) > @box.width.units)
 }
 
 // The rows are the first words, and fit at the tightest spacing. There's an obstacle exactly if a
@@ -249,6 +258,22 @@ pub spec fn Flow.is_sound(self, wrapped: Wrapped, scale: Scale) -> Bool {
 pub spec fn Flow.holds(self, rows: [Row], scale: Scale, tightening: Tightening) -> Bool {
   @exact_height(rows, scale, tightening) <= @box.height.units
     and every row in rows { row.width <= @box.width }
+}
+
+// The width of the words `first..end` in thousandths, with the spaces between them.
+pub spec fn Flow.exact_width<E>(
+  self,
+  first: Int,
+  end: Int,
+  scale: Scale,
+  measure: fn(Str, Str, F64) -> F64 fails E,
+) -> Int {
+  opaque
+
+  from = @words.get(first) else return 0
+  to = @words.get(end - 1) else return 0
+  paragraph = @box.paragraphs.get(from.paragraph) else return 0
+  paragraph.exact_width(from.start, to.end, paragraph.style.size(scale), measure)
 }
 
 pub spec fn Flow.exact_height(self, rows: [Row], scale: Scale, tightening: Tightening) -> Int {
@@ -267,7 +292,7 @@ fn Flow.fill_row<E>(
   claim if succeeds { result.first == first }
   claim if succeeds {
     if result.end == first {
-      @width(first, first + 1, scale, measure) > @box.width
+      @exact_width(first, first + 1, scale, measure) > @box.width.units
     } else {
       @is_full(result, scale, measure)
     }
@@ -280,9 +305,10 @@ fn Flow.fill_row<E>(
     decreases too_far - row.end
     invariant row.first == first and first <= row.end < too_far <= @words[first].passage_end + 1
     invariant row.end == first
-      or (row.width <= @box.width and @width(first, row.end, scale, measure) == row.width)
+      or (row.width <= @box.width
+        and @exact_width(first, row.end, scale, measure) == row.width.units)
     invariant too_far > @words[first].passage_end
-      or @width(first, too_far, scale, measure) > @box.width
+      or @exact_width(first, too_far, scale, measure) > @box.width.units
 
     end = min(row.end + max(row.end - first, 1), (row.end + too_far) / 2)
     width = @width(first, end, scale, measure)
@@ -300,6 +326,11 @@ pub fn Flow.width<E>(
   scale: Scale,
   measure: fn(Str, Str, F64) -> F64 fails E,
 ) -> Length fails E | BadMeasurement {
+  proved require first < end <= @words.size and end <= @words[first].passage_end
+
+  claim if succeeds { result.units == @exact_width(first, end, scale, measure) }
+
+  proof @words_make_line(first, end - 1)
   paragraph = @paragraph_of(first)
   paragraph.width(@words[first].start, @words[end - 1].end, paragraph.style.size(scale), measure)
 }

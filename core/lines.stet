@@ -64,6 +64,31 @@ spec fn is_styled(line: Line, box: TextBox, scale: Scale, tightening: Tightening
     and line.height == paragraph.style.line_height(scale, tightening)
 }
 
+pub spec fn are_measured<E>(
+  lines: [Line],
+  box: TextBox,
+  measure: fn(Str, Str, F64) -> F64 fails E,
+) -> Bool {
+  opaque
+
+  every line in lines { is_measured(line, box, measure) }
+}
+
+// A line's pieces are its text in its own fonts, side by side, and its width is the sum of theirs.
+spec fn is_measured<E>(
+  line: Line,
+  box: TextBox,
+  measure: fn(Str, Str, F64) -> F64 fails E,
+) -> Bool {
+  opaque
+
+  start = line.start.offset
+  end = start + line.text.size
+  box.paragraphs.get(line.start.paragraph) is some(paragraph)
+    and paragraph.are_pieces(line.pieces, start, end, line.size, measure)
+    and line.width.units == paragraph.exact_width(start, end, line.size, measure)
+}
+
 // The remainder is the text from the cut on, byte for byte, and in the same styles and fonts.
 spec fn is_rest_of(remainder: [Paragraph], paragraphs: [Paragraph], cut: Position) -> Bool {
   cut.paragraph < paragraphs.size
@@ -172,6 +197,8 @@ pub fn set_box<E>(
   tightening: Tightening,
   measure: fn(Str, Str, F64) -> F64 fails E,
 ) -> FittedBox fails E | BadMeasurement {
+  proved require flow.covers(wrapped.rows, wrapped.placed)
+
   spec rows = wrapped.rows
 
   claim if succeeds and flow.holds(rows, scale, tightening) {
@@ -179,8 +206,12 @@ pub fn set_box<E>(
   }
 
   claim if succeeds { shows(result, flow.box, flow.words, wrapped) }
-  claim if succeeds and flow.covers(rows, wrapped.placed) { keeps_text(result, flow.box) } by {
+  claim if succeeds { keeps_text(result, flow.box) } by {
     shown_text_is_kept(result, flow, wrapped)
+  }
+
+  claim if succeeds and flow.are_full(rows, scale, measure) {
+    are_measured(result.lines, flow.box, measure)
   }
 
   claim if succeeds {
@@ -192,6 +223,7 @@ pub fn set_box<E>(
     invariant lines.size == at
       and bottom >= 0
       and bottom.units == flow.exact_height(rows[..at], scale, tightening)
+    invariant if flow.are_full(rows, scale, measure) { are_measured(lines, flow.box, measure) }
     invariant every line in lines { is_styled(line, flow.box, scale, tightening) }
     invariant every index, line in lines { is_line_of(line, rows[index], flow.box, flow.words) }
 
@@ -219,6 +251,12 @@ fn set_line<E>(
   tightening: Tightening,
   measure: fn(Str, Str, F64) -> F64 fails E,
 ) -> Line fails E | BadMeasurement {
+  proved require row.first < row.end <= flow.words.size
+    and row.end <= flow.words[row.first].passage_end
+
+  claim if succeeds and flow.is_full(row, scale, measure) { is_measured(result, flow.box, measure) }
+
+  proof flow.words_make_line(row.first, row.end - 1)
   first = flow.words[row.first]
   last = flow.words[row.end - 1]
   paragraph = flow.paragraph_of(row.first)

@@ -121,11 +121,20 @@ internal fn Paragraph.width<E>(
   size: Length,
   measure: fn(Str, Str, F64) -> F64 fails E,
 ) -> Length fails E | BadMeasurement {
+  proved require @text.is_boundary(start) and @text.is_boundary(end) and start <= end
+
+  claim if succeeds { result.units == @exact_width(start, end, size, measure) }
+
   var width: Length = 0
-  for run in @runs_touching(start, end) {
+  runs = @runs_touching(start, end)
+  for done, run in runs {
+    invariant width.units
+      == runs[..done].sum(earlier => @width_in(earlier, start, end, size, measure))
+
     width = width_after(width, @text_of(run, start, end), run.font, size, measure)
   }
 
+  proof @other_runs_add_nothing(start, end, size, measure)
   width
 }
 
@@ -137,8 +146,25 @@ internal fn Paragraph.pieces<E>(
   size: Length,
   measure: fn(Str, Str, F64) -> F64 fails E,
 ) -> List<Piece> fails E | BadMeasurement {
+  proved require @text.is_boundary(start) and @text.is_boundary(end) and start <= end
+
+  claim if succeeds { @are_pieces(result, start, end, size, measure) }
+
   var pieces = List<Piece>(), left: Length = 0
-  for run in @runs_touching(start, end) {
+  runs = @runs_touching(start, end)
+  for done, run in runs {
+    spec reached = if done == 0 { start } else { min(runs[done - 1].end, end) }
+
+    invariant pieces.size == done and left == (pieces.last()?.left else 0)
+    invariant done == 0 or pieces[done - 1].font == runs[done - 1].font
+    invariant pieces.sum(piece => piece.text.size) == reached - start
+    invariant pieces.flat_map(piece => piece.text.bytes) == @text.bytes[start..reached]
+    invariant width_of(pieces, size, measure)
+      == runs[..done].sum(earlier => @width_in(earlier, start, end, size, measure))
+    invariant every index in 0..done {
+      @is_piece(pieces[index], pieces[..index], start, size, measure)
+    }
+
     if pieces.last() is some(last) {
       left = width_after(left, last.text, last.font, size, measure)
     }
@@ -146,10 +172,24 @@ internal fn Paragraph.pieces<E>(
     pieces.push(Piece { text: @text_of(run, start, end), font: run.font, left })
   }
 
+  proof @other_runs_add_nothing(start, end, size, measure)
   pieces
 }
 
 fn Paragraph.runs_touching(self, start: Size, end: Size) -> [Run] {
+  claim if start <= end <= @text.size {
+    (result.size == 0) == (start == end) and every index, run in result {
+      run.start < end
+        and start < run.end
+        and run.start < run.end
+        and (index > 0 or run.start <= start)
+        and (index < result.size - 1 or end <= run.end)
+        and (index == 0
+          or (result[index - 1].end == run.start and result[index - 1].font != run.font))
+        and is_in_font(@runs, run.start, run.end - run.start, run.font)
+    }
+  }
+
   if start == end { return [] }
   first = @runs.partition_point(run => run.end <= start)
   @runs[first..@runs.partition_point(run => run.start < end)]
@@ -168,14 +208,137 @@ fn width_after<E>(
   size: Length,
   measure: fn(Str, Str, F64) -> F64 fails E,
 ) -> Length fails E | BadMeasurement {
+  claim if succeeds {
+    result.units == width.units + measured(text, font, size, measure)
+  }
+
   added = to_length(measure(text, font, F64(size)))
   added?.checked_add(width) else fail BadMeasurement { text, font, size }
 }
 
 // Rounding forgives the noise in a float, so that text which is just as wide as its box fits.
 fn to_length(width: F64) -> Length? {
+  claim if 0.0 <= width <= 1e9 {
+    result is some(length) and (F64(length.units) - width * 1000.0).abs() <= 0.501
+  }
+
+  claim if result is some(length) { length >= 0 }
+
   if width < 0.0 { return none }
   Length.units(try (width * 1000.0).round().to_int())
+}
+
+// The width of `text[start..end]` in thousandths, which is the sum of its parts in each font.
+pub spec fn Paragraph.exact_width<E>(
+  self,
+  start: Int,
+  end: Int,
+  size: Length,
+  measure: fn(Str, Str, F64) -> F64 fails E,
+) -> Int {
+  opaque
+
+  @runs.sum(run => @width_in(run, start, end, size, measure))
+}
+
+spec fn Paragraph.width_in<E>(
+  self,
+  run: Run,
+  start: Int,
+  end: Int,
+  size: Length,
+  measure: fn(Str, Str, F64) -> F64 fails E,
+) -> Int {
+  from = max(run.start, start)
+  to = min(run.end, end)
+  if from < to and @text.slice(from, to) is some(part) {
+    measured(part, run.font, size, measure)
+  } else {
+    0
+  }
+}
+
+// What the measuring function says, in thousandths.
+spec fn measured<E>(
+  text: Str,
+  font: Str,
+  size: Length,
+  measure: fn(Str, Str, F64) -> F64 fails E,
+) -> Int {
+  opaque
+
+  if measure(text, font, F64(size)) returns width and to_length(width) is some(length) {
+    length.units
+  } else {
+    0
+  }
+}
+
+// The pieces are `text[start..end]`, divided just where its font changes.
+pub spec fn Paragraph.are_pieces<E>(
+  self,
+  pieces: [Piece],
+  start: Int,
+  end: Int,
+  size: Length,
+  measure: fn(Str, Str, F64) -> F64 fails E,
+) -> Bool {
+  opaque
+
+  0 <= start <= end <= @text.size
+    and pieces.flat_map(piece => piece.text.bytes) == @text.bytes[start..end]
+    and width_of(pieces, size, measure) == @exact_width(start, end, size, measure)
+    and every index, piece in pieces { @is_piece(piece, pieces[..index], start, size, measure) }
+}
+
+spec fn Paragraph.is_piece<E>(
+  self,
+  piece: Piece,
+  before: [Piece],
+  start: Int,
+  size: Length,
+  measure: fn(Str, Str, F64) -> F64 fails E,
+) -> Bool {
+  piece.text.size > 0
+    and is_in_font(
+      @runs,
+      start + before.sum(earlier => earlier.text.size),
+      piece.text.size,
+      piece.font,
+    )
+    and piece.font != before.last()?.font
+    and piece.left.units == width_of(before, size, measure)
+}
+
+spec fn width_of<E>(
+  pieces: [Piece],
+  size: Length,
+  measure: fn(Str, Str, F64) -> F64 fails E,
+) -> Int {
+  pieces.sum(piece => measured(piece.text, piece.font, size, measure))
+}
+
+proof fn Paragraph.other_runs_add_nothing<E>(
+  self,
+  start: Size,
+  end: Size,
+  size: Length,
+  measure: fn(Str, Str, F64) -> F64 fails E,
+) {
+  require start <= end <= @text.size
+
+  claim @exact_width(start, end, size, measure)
+    == @runs_touching(start, end).sum(run => @width_in(run, start, end, size, measure))
+
+  if start < end {
+    first = @runs.partition_point(run => run.end <= start)
+    last = @runs.partition_point(run => run.start < end)
+    prove first <= last and @runs_touching(start, end) == @runs[first..last]
+    prove every run in @runs[..first] { run.end <= start }
+    prove every run in @runs[last..] { run.start >= end }
+    prove @runs[..first].sum(run => @width_in(run, start, end, size, measure)) == 0
+    prove @runs[last..].sum(run => @width_in(run, start, end, size, measure)) == 0
+  }
 }
 
 // The font of the byte at an offset.

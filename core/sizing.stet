@@ -45,6 +45,7 @@ pub spec fn are_wraps_of<E>(
 ) -> Bool {
   wraps.size == flows.size and every index, flow in flows {
     flow.is_sound(wraps[index], scale)
+      and flow.are_full(wraps[index].rows, scale, measure)
       and flow.wrap(scale, measure) returns wrapped
       and identical(wrapped, wraps[index])
   }

@@ -309,7 +309,9 @@ spec fn is_solid(text: Str, start: Int, end: Int) -> Bool {
 pub spec fn is_line(text: Str, start: Int, end: Int) -> Bool {
   opaque
 
-  0 <= start <= end <= text.size
+  start <= end
+    and text.is_boundary(start)
+    and text.is_boundary(end)
     and may_end_line(text, end)
     and line_breaks(text, start, end) == 0
     and (start == end or not is_gap_at(text, start))

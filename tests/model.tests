@@ -236,3 +236,22 @@ test "a remainder has the fonts that it had before the cut" (case: Case) {
     expect fonts_of(fitted.remainder[0].spans()) == fonts_of(whole.spans())[cut.offset..]
   }
 }
+
+test "a line's pieces stand side by side, each in its own font" (case: Case) {
+  group = group_of(case)
+  for index, fitted in textfit.fit(group, measure).boxes {
+    for line in fitted.lines {
+      whole = group.boxes[index].paragraphs[line.start.paragraph]
+      drawn = line.pieces.map(piece => Span { text: piece.text, font: piece.font })
+      expect fonts_of(drawn) == fonts_of(whole.spans())[line.start.offset..][..line.text.size]
+
+      var left = 0
+      for piece in line.pieces {
+        expect piece.left.units == left
+        left += piece.text.size * letter_width(piece.font == "bold", line.size.units)
+      }
+
+      expect line.width.units == left
+    }
+  }
+}
