@@ -178,8 +178,7 @@ pub fn Flow.wrap<E>(self, scale: Scale, measure: fn(Str, Str, F64) -> F64 fails 
 
   // It only stops short for the reason that it gives.
   claim if succeeds and result.obstacle is some(:too_tall) {
-    @exact_height(result.rows, scale, fully_tight)
-        + @advance(result.placed, scale, fully_tight).units
+    @exact_height(result.rows, scale, fully_tight) + @room(result.placed, scale, fully_tight)
       > @box.height.units
   }
 
@@ -277,7 +276,34 @@ pub spec fn Flow.exact_width<E>(
 }
 
 pub spec fn Flow.exact_height(self, rows: [Row], scale: Scale, tightening: Tightening) -> Int {
-  rows.sum(row => @advance(row.first, scale, tightening).units)
+  rows.sum(row => @room(row.first, scale, tightening))
+}
+
+// The room that a line takes down the box, if it starts with this word.
+pub spec fn Flow.room(self, first: Int, scale: Scale, tightening: Tightening) -> Int {
+  opaque
+
+  claim result >= 0
+
+  word = @words.get(first) else return 0
+  @box.room(word.paragraph, @words.get(first - 1)?.paragraph, scale, tightening)
+}
+
+// A line of a paragraph takes its style's line height, and its gap if the line above is another's.
+internal spec fn TextBox.room(
+  self,
+  paragraph: Size,
+  above: Size?,
+  scale: Scale,
+  tightening: Tightening,
+) -> Int {
+  opaque
+
+  claim result >= 0
+
+  style = @paragraphs.get(paragraph)?.style else return 0
+  has_gap = above is some(other) and other != paragraph
+  style.line_height(scale, tightening).units + if has_gap { style.gap(scale).units } else { 0 }
 }
 
 // Returns the longest row that starts at `first`, which is empty if that word is too wide.
@@ -336,11 +362,15 @@ pub fn Flow.width<E>(
 }
 
 pub fn Flow.height(self, rows: [Row], scale: Scale, tightening: Tightening) -> Length {
+  claim result.units == @exact_height(rows, scale, tightening)
+
   Length.units(rows.sum(row => @advance(row.first, scale, tightening).units))
 }
 
 // Returns how far down the box a row that starts at `first` takes the text.
 pub fn Flow.advance(self, first: Size, scale: Scale, tightening: Tightening) -> Length {
+  claim result.units == @room(first, scale, tightening)
+
   style = @paragraph_of(first).style
   has_gap = first > 0 and @starts_paragraph(first)
   style.line_height(scale, tightening) + if has_gap { style.gap(scale) } else { 0 }

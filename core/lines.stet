@@ -27,7 +27,7 @@ pub data FittedBox {
   remainder: List<Paragraph>,  // The text that didn't fit, ready to go in another box.
 }
 
-// The lines are inside the box and in their styles, and the remainder is exact.
+// The lines are inside the box, in their places and in their styles, and the remainder is exact.
 pub spec fn is_well_set(
   fitted: FittedBox,
   box: TextBox,
@@ -36,7 +36,10 @@ pub spec fn is_well_set(
 ) -> Bool {
   opaque
 
-  is_inside(fitted.lines, box)
+  fitted.name == box.name
+    and is_inside(fitted.lines, box)
+    and is_stacked(fitted.lines, box, scale, tightening)
+    and fitted.height.units == height_of(fitted.lines, box, scale, tightening)
     and (every line in fitted.lines { is_styled(line, box, scale, tightening) })
     and if fitted.cut_at is some(cut) {
       is_rest_of(fitted.remainder, box.paragraphs, cut)
@@ -54,6 +57,23 @@ spec fn is_inside(lines: [Line], box: TextBox) -> Bool {
       and (index == 0
         or lines[index - 1].top.units + lines[index - 1].height.units <= line.top.units)
   }
+}
+
+// Nothing lies between lines but the gap above a paragraph.
+spec fn is_stacked(lines: [Line], box: TextBox, scale: Scale, tightening: Tightening) -> Bool {
+  every index, line in lines {
+    line.top.units + line.height.units == height_of(lines[..index + 1], box, scale, tightening)
+  }
+}
+
+// How high these lines would be at some tightening, in thousandths.
+pub spec fn height_of(lines: [Line], box: TextBox, scale: Scale, tightening: Tightening) -> Int {
+  opaque
+
+  last = lines.last() else return 0
+  above = lines[..lines.size - 1]
+  height_of(above, box, scale, tightening)
+    + box.room(last.start.paragraph, above.last()?.start.paragraph, scale, tightening)
 }
 
 // A line's size and height depend only on its style, the scale and the tightening.
@@ -190,6 +210,28 @@ proof fn shown_text_is_kept(fitted: FittedBox, flow: Flow, wrapped: Wrapped) {
   }
 }
 
+// The lines and the rows are as high as each other, at any tightening.
+pub spec fn has_height_of(lines: [Line], flow: Flow, rows: [Row], scale: Scale) -> Bool {
+  opaque
+
+  every tightening: Tightening {
+    height_of(lines, flow.box, scale, tightening) == flow.exact_height(rows, scale, tightening)
+  }
+}
+
+proof fn line_takes_rows_room(lines: [Line], line: Line, flow: Flow, rows: [Row], scale: Scale) {
+  require rows.size == lines.size + 1 and flow.covers(rows, rows[lines.size].end)
+  require has_height_of(lines, flow, rows[..lines.size], scale)
+  require line.start.paragraph == flow.words[rows[lines.size].first].paragraph
+  require if lines.last() is some(last) {
+    last.start.paragraph == flow.words[rows[lines.size - 1].first].paragraph
+  }
+
+  claim has_height_of(lines + [line], flow, rows, scale)
+
+  if rows.get(lines.size - 1) is some(above) { flow.words_make_line(above.first, above.end - 1) }
+}
+
 pub fn set_box<E>(
   flow: Flow,
   wrapped: Wrapped,
@@ -205,6 +247,7 @@ pub fn set_box<E>(
     is_well_set(result, flow.box, scale, tightening)
   }
 
+  claim if succeeds { has_height_of(result.lines, flow, rows, scale) }
   claim if succeeds { shows(result, flow.box, flow.words, wrapped) }
   claim if succeeds { keeps_text(result, flow.box) } by {
     shown_text_is_kept(result, flow, wrapped)
@@ -224,6 +267,8 @@ pub fn set_box<E>(
       and bottom >= 0
       and bottom.units == flow.exact_height(rows[..at], scale, tightening)
     invariant if flow.are_full(rows, scale, measure) { are_measured(lines, flow.box, measure) }
+    invariant has_height_of(lines, flow, rows[..at], scale)
+      and is_stacked(lines, flow.box, scale, tightening)
     invariant every line in lines { is_styled(line, flow.box, scale, tightening) }
     invariant every index, line in lines { is_line_of(line, rows[index], flow.box, flow.words) }
 
@@ -235,7 +280,9 @@ pub fn set_box<E>(
     }
 
     bottom += flow.advance(row.first, scale, tightening)
-    lines.push(set_line(flow, row, bottom, scale, tightening, measure))
+    line = set_line(flow, row, bottom, scale, tightening, measure)
+    proof line_takes_rows_room(lines, line, flow, rows[..at + 1], scale)
+    lines.push(line)
   }
 
   cut_at = find_cut(flow, wrapped.placed)

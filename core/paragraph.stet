@@ -229,7 +229,7 @@ fn to_length(width: F64) -> Length? {
 }
 
 // The width of `text[start..end]` in thousandths, which is the sum of its parts in each font.
-pub spec fn Paragraph.exact_width<E>(
+internal spec fn Paragraph.exact_width<E>(
   self,
   start: Int,
   end: Int,
@@ -275,7 +275,7 @@ spec fn measured<E>(
 }
 
 // The pieces are `text[start..end]`, divided just where its font changes.
-pub spec fn Paragraph.are_pieces<E>(
+internal spec fn Paragraph.are_pieces<E>(
   self,
   pieces: [Piece],
   start: Int,

@@ -34,7 +34,10 @@ pub data Scale { body: TypeSize, minimum: TypeSize }
 
 internal fn Style.size(self, scale: Scale) -> Length {
   claim result >= scale.minimum
-  claim result == max(times(scale.body, @ratio), scale.minimum)
+  claim result.units * 1000 > scale.body.units * @ratio.units - 500
+  claim result == scale.minimum or is_product(result, scale.body, @ratio)
+  claim result <= 10_000_000_000
+  claim never panics
   claim if @ratio == 1 and scale.body >= scale.minimum { result == scale.body }
 
   max(times(scale.body, @ratio), scale.minimum)
@@ -46,6 +49,14 @@ internal fn Style.line_height(self, scale: Scale, tightening: Tightening) -> Len
   claim if tightening == 0 { result == times(@size(scale), @spacing.usual) }
   claim if tightening == fully_tight { result == times(@size(scale), @spacing.tightest) }
 
+  // In between, it's the two limits' weighted average, rounded up to a thousandth.
+  claim 0
+    <= result.units * 100
+      - times(@size(scale), @spacing.usual).units * (100 - tightening)
+      - times(@size(scale), @spacing.tightest).units * tightening
+    < 100
+  claim never panics
+
   size = @size(scale)
   usual = times(size, @spacing.usual)
   slack = usual - times(size, @spacing.tightest)
@@ -54,15 +65,23 @@ internal fn Style.line_height(self, scale: Scale, tightening: Tightening) -> Len
 
 internal fn Style.gap(self, scale: Scale) -> Length {
   claim result >= 0
+  claim is_product(result, @size(scale), @space_before)
+  claim never panics
 
   times(@size(scale), @space_before)
 }
 
 // Multiplies, and rounds to the nearest thousandth.
 fn times(length: Length, multiple: Multiple) -> Length {
-  require length >= 0
+  require 0 <= length <= 10_000_000_000
 
-  claim (result.units * 1000 - length.units * multiple.units).abs() <= 500
+  claim is_product(result, length, multiple)
+  claim never panics
 
   Length.units((length.units * multiple.units + 500) / 1000)
+}
+
+// It's the nearest thousandth, or the larger of two that are as near.
+spec fn is_product(product: Length, length: Length, multiple: Multiple) -> Bool {
+  -500 < product.units * 1000 - length.units * multiple.units <= 500
 }

@@ -165,6 +165,7 @@ test "the size, the spacing, the lines and the blame agree with the model" (case
     expect lines.map(line => (line.text, line.width.units, line.size.units))
       == shown.map(line => (line.text, line.width, line.size))
 
+    expect fitted.boxes[index].height.units == model_height(shown, percent)
     for at, line in lines {
       expect (line.top + line.height).units == model_height(shown[..=at], percent)
     }
