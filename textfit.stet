@@ -113,6 +113,16 @@ pub fn fit<E>(group: Group, measure: fn(text: Str, font: Str, size: F64) -> F64 
     }
   }
 
+  // At any looser spacing, some box's lines would run past its bottom.
+  claim if succeeds {
+    every looser in 0..result.tightening {
+      any at, box in group.boxes {
+        lines.height_of(result.boxes[at].lines, box, Scale { body: result.size, minimum }, looser)
+          > box.height.units
+      }
+    }
+  }
+
   // The lines are the box's own words, as they wrap at that size, and the cut is where they stop.
   claim if succeeds {
     every at, box in group.boxes {
@@ -140,6 +150,12 @@ pub fn fit<E>(group: Group, measure: fn(text: Str, font: Str, size: F64) -> F64 
       and every size in group.sizes { size <= result.size or size >= blamed.size }
   }
 
+  // The reason that's given is the true one.
+  claim if succeeds and result.held_back is some(blamed) {
+    group.boxes.get(blamed.index) is some(box)
+      and is_stopped_by(blamed.obstacle, box, Scale { body: blamed.size, minimum }, measure)
+  }
+
   claim if succeeds and result.held_back is none {
     result.is_complete() and every size in group.sizes { size <= result.size }
   }
@@ -161,6 +177,10 @@ pub fn fit<E>(group: Group, measure: fn(text: Str, font: Str, size: F64) -> F64 
   for at, box_flow in flows {
     invariant boxes.size == at
     invariant every done, fitted in boxes {
+      lines.has_height_of(fitted.lines, flows[done], wraps[done].rows, scale)
+    }
+
+    invariant every done, fitted in boxes {
       lines.are_measured(fitted.lines, group.boxes[done], measure)
     }
 
@@ -177,6 +197,7 @@ pub fn fit<E>(group: Group, measure: fn(text: Str, font: Str, size: F64) -> F64 
     boxes.push(lines.set_box(box_flow, wraps[at], scale, tightening, measure))
   }
 
+  proof looser_overflows(boxes, group.boxes, flows, wraps, scale, tightening)
   prove boxes.all(box => box.remainder.is_empty())
     == not wraps.any(wrapped => wrapped.obstacle is not none)
   Fit { size: scale.body, tightening, held_back, boxes }
@@ -196,6 +217,40 @@ spec fn is_wrapped<E>(
 
   Flow(box).wrap(scale, measure) returns wrapped
     and lines.shows(fitted, box, Flow(box).words, wrapped)
+}
+
+spec fn is_stopped_by<E>(
+  obstacle: Obstacle,
+  box: TextBox,
+  scale: Scale,
+  measure: fn(Str, Str, F64) -> F64 fails E,
+) -> Bool {
+  Flow(box).wrap(scale, measure) returns wrapped
+    and wrapped.obstacle == obstacle
+    and Flow(box).has_true_obstacle(wrapped, scale, measure)
+}
+
+proof fn looser_overflows(
+  fitted: [FittedBox],
+  boxes: [TextBox],
+  flows: [Flow],
+  wraps: [flow.Wrapped],
+  scale: Scale,
+  tightening: Tightening,
+) {
+  require fitted.size == boxes.size == flows.size == wraps.size
+  require every at, box in boxes {
+    identical(flows[at].box, box)
+      and lines.has_height_of(fitted[at].lines, flows[at], wraps[at].rows, scale)
+  }
+
+  require spacing.is_loosest(flows, wraps, scale, tightening)
+
+  claim every looser in 0..tightening {
+    any at, box in boxes {
+      lines.height_of(fitted[at].lines, box, scale, looser) > box.height.units
+    }
+  }
 }
 
 // Fits each group on its own, and returns their results in the same order.

@@ -177,14 +177,7 @@ pub fn Flow.wrap<E>(self, scale: Scale, measure: fn(Str, Str, F64) -> F64 fails 
   claim if succeeds { @is_sound(result, scale) }
 
   // It only stops short for the reason that it gives.
-  claim if succeeds and result.obstacle is some(:too_tall) {
-    @exact_height(result.rows, scale, fully_tight) + @room(result.placed, scale, fully_tight)
-      > @box.height.units
-  }
-
-  claim if succeeds and result.obstacle is some(:word_too_wide(_)) {
-    @exact_width(result.placed, result.placed + 1, scale, measure) > @box.width.units
-  }
+  claim if succeeds { @has_true_obstacle(result, scale, measure) }
 
   var rows = List<Row>(), placed: Size = 0, height: Length = 0
   while placed < @words.size {
@@ -251,6 +244,27 @@ pub spec fn Flow.is_sound(self, wrapped: Wrapped, scale: Scale) -> Bool {
   @covers(wrapped.rows, wrapped.placed)
     and @holds(wrapped.rows, scale, fully_tight)
     and (wrapped.obstacle is none) == (wrapped.placed >= @words.size)
+}
+
+// Another line really is too tall, or the word that's named is the next one and really is too wide.
+pub spec fn Flow.has_true_obstacle<E>(
+  self,
+  wrapped: Wrapped,
+  scale: Scale,
+  measure: fn(Str, Str, F64) -> F64 fails E,
+) -> Bool {
+  opaque
+
+  next = wrapped.placed
+  match wrapped.obstacle {
+    none => true
+    some(:too_tall) => @exact_height(wrapped.rows, scale, fully_tight)
+        + @room(next, scale, fully_tight)
+      > @box.height.units
+    some(:word_too_wide(text)) => @words.get(next) is some(word)
+      and @box.paragraphs.get(word.paragraph)?.text.slice(word.start, word.end) == text
+      and @exact_width(next, next + 1, scale, measure) > @box.width.units
+  }
 }
 
 // The rows fit both across the box and down it.

@@ -62,6 +62,11 @@ pub spec fn is_to_blame<E>(
     and blamed.name == flows[blamed.index].box.name
     and flows[blamed.index].wrap(Scale { body: blamed.size, minimum }, measure) returns wrapped
     and wrapped.obstacle == blamed.obstacle
+    and flows[blamed.index].has_true_obstacle(
+      wrapped,
+      Scale { body: blamed.size, minimum },
+      measure,
+    )
 }
 
 // Returns the largest size at which every box fits, or else the minimum.

@@ -12,13 +12,31 @@ pub fn choose(flows: [Flow], wraps: [Wrapped], scale: Scale) -> Tightening {
     if flow.is_sound(wraps[index], scale) { flow.holds(wraps[index].rows, scale, result) }
   }
 
-  claim every looser in 0..result { not all_hold(flows, wraps, scale, looser) }
+  claim is_loosest(flows, wraps, scale, result)
 
   for tightening in 0..fully_tight {
+    invariant is_loosest(flows, wraps, scale, tightening)
+
     if all_hold(flows, wraps, scale, tightening) { return tightening }
   }
 
   fully_tight
+}
+
+// With any less tightening, some box's rows are too tall for it.
+pub spec fn is_loosest(
+  flows: [Flow],
+  wraps: [Wrapped],
+  scale: Scale,
+  tightening: Tightening,
+) -> Bool {
+  opaque
+
+  wraps.size == flows.size and every looser in 0..tightening {
+    any index, flow in flows {
+      flow.exact_height(wraps[index].rows, scale, looser) > flow.box.height.units
+    }
+  }
 }
 
 fn all_hold(flows: [Flow], wraps: [Wrapped], scale: Scale, tightening: Tightening) -> Bool {

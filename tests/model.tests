@@ -99,6 +99,17 @@ fn model_shown(card: Card, body: Int, minimum: Int) -> List<ModelLine> {
   lines
 }
 
+// Looks at the first line that's left out. One that's both too low and too wide is too tall.
+fn model_obstacle(card: Card, body: Int, minimum: Int) -> textfit.Obstacle {
+  lines = model_lines(card, body, minimum)
+  next = model_shown(card, body, minimum).size
+  if model_height(lines[..=next], 100) > card.high() {
+    :too_tall
+  } else {
+    :word_too_wide(lines[next].text)
+  }
+}
+
 // The same case, as the package takes it.
 
 fn paragraph_of(block: Block) -> Paragraph {
@@ -147,6 +158,7 @@ test "the size, the spacing, the lines and the blame agree with the model" (case
   expect fitted.held_back?.size.units == refused
   if fitted.held_back is some(blamed) {
     expect not model_fits(case.cards[blamed.index], blamed.size.units, minimum)
+    expect blamed.obstacle == model_obstacle(case.cards[blamed.index], blamed.size.units, minimum)
   }
 
   var percent = 0
