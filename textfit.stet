@@ -87,7 +87,7 @@ pub fn fit<E>(group: Group, measure: fn(text: Str, font: Str, size: F64) -> F64 
   claim if succeeds {
     every body in group.sizes {
       if body > result.size {
-        any box in group.boxes { not fits(box, Scale { body, minimum }, measure) }
+        any box in group.boxes { overflows(box, Scale { body, minimum }, measure) }
       }
     }
   }
@@ -144,7 +144,7 @@ pub fn fit<E>(group: Group, measure: fn(text: Str, font: Str, size: F64) -> F64 
   claim if succeeds and result.held_back is some(blamed) {
     group.boxes.get(blamed.index) is some(box)
       and box.name == blamed.name
-      and not fits(box, Scale { body: blamed.size, minimum }, measure)
+      and overflows(box, Scale { body: blamed.size, minimum }, measure)
       and group.sizes.has(blamed.size)
       and (blamed.size > result.size) == result.is_complete()
       and every size in group.sizes { size <= result.size or size >= blamed.size }
@@ -205,6 +205,15 @@ pub fn fit<E>(group: Group, measure: fn(text: Str, font: Str, size: F64) -> F64 
 
 spec fn fits<E>(box: TextBox, scale: Scale, measure: fn(Str, Str, F64) -> F64 fails E) -> Bool {
   Flow(box).wrap(scale, measure) returns wrapped and wrapped.obstacle is none
+}
+
+// core/breaking.stet proves that no other line breaks would get such a box's words in.
+spec fn overflows<E>(
+  box: TextBox,
+  scale: Scale,
+  measure: fn(Str, Str, F64) -> F64 fails E,
+) -> Bool {
+  Flow(box).wrap(scale, measure) returns wrapped and wrapped.obstacle is not none
 }
 
 spec fn is_wrapped<E>(

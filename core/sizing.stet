@@ -36,6 +36,17 @@ pub spec fn all_fit<E>(
   }
 }
 
+// This is more than `not all_fit`, which a measuring function that fails would also make true.
+pub spec fn any_overflows<E>(
+  flows: [Flow],
+  scale: Scale,
+  measure: fn(Str, Str, F64) -> F64 fails E,
+) -> Bool {
+  any flow in flows {
+    flow.wrap(scale, measure) returns wrapped and wrapped.obstacle is not none
+  }
+}
+
 // These are the boxes' rows at this scale.
 pub spec fn are_wraps_of<E>(
   wraps: [Wrapped],
@@ -88,7 +99,9 @@ pub fn choose<E>(flows: [Flow], sizes: Sizes, measure: fn(Str, Str, F64) -> F64 
 
   claim if succeeds {
     every body in sizes {
-      if body > result.scale.body { not all_fit(flows, Scale { ..result.scale, body }, measure) }
+      if body > result.scale.body {
+        any_overflows(flows, Scale { ..result.scale, body }, measure)
+      }
     }
   }
 
@@ -116,7 +129,7 @@ pub fn choose<E>(flows: [Flow], sizes: Sizes, measure: fn(Str, Str, F64) -> F64 
   var held_back: HeldBack? = none
   for at, body in reverse ascending {
     invariant every tried in at..ascending.size {
-      not all_fit(flows, Scale { body: ascending[tried], minimum }, measure)
+      any_overflows(flows, Scale { body: ascending[tried], minimum }, measure)
     }
 
     invariant at > 0 and (held_back is none) == (at == ascending.size)
