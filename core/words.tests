@@ -114,3 +114,13 @@ test "a word in any alphabet stays whole" {
     }
   }
 }
+
+// No claim says that a break is never missed where there's no space, which would cost a size.
+test "a line may end on either side of any Chinese character" {
+  for code in 0..0x11_0000 {
+    c = Char.of(code) else continue
+    if unicode.script(c) == :han and unicode.category(c) == :other_letter {
+      expect split("a{c}{c}b") == "a|{c}|{c}|b"
+    }
+  }
+}

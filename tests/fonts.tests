@@ -48,6 +48,11 @@ test "a blank line has nothing to draw" {
   expect fit(group_of([plain("a\n\nb")], 99, 99), measure).boxes[0].lines[1].pieces.is_empty()
 }
 
+test "a bad measurement says what was being measured" {
+  expect BadMeasurement { text: "Ann", font: "bold", size: 10 }.text()
+    == "the measuring function gave no usable width for \"Ann\" in bold at 10.000"
+}
+
 test "widths that are too large to add up are reported" {
   expect fit(group_of([plain("a"), bold("b")], 99, 99), (_, _, _) => 9.0e15) fails BadMeasurement {
     text: "b",
