@@ -162,13 +162,10 @@ pub fn fit<E>(group: Group, measure: fn(text: Str, font: Str, size: F64) -> F64 
 
   claim terminates
 
-  flows = group.boxes.map(box => Flow(box))
+  flows = flows_of(group.boxes)
   sizing.Choice { scale, wraps, held_back } = sizing.choose(flows, group.sizes, measure)
   tightening = spacing.choose(flows, wraps, scale)
   prove scale.minimum == minimum
-  prove flows.size == group.boxes.size
-    and every at, box in group.boxes { identical(flows[at].box, box) }
-  prove every at, box in group.boxes { identical(flows[at], Flow(box)) }
 
   prove every at, box_flow in flows { box_flow.is_sound(wraps[at], scale) }
   prove every at, box_flow in flows { box_flow.holds(wraps[at].rows, scale, tightening) }
@@ -201,6 +198,18 @@ pub fn fit<E>(group: Group, measure: fn(text: Str, font: Str, size: F64) -> F64 
   prove boxes.all(box => box.remainder.is_empty())
     == not wraps.any(wrapped => wrapped.obstacle is not none)
   Fit { size: scale.body, tightening, held_back, boxes }
+}
+
+// This is a loop, since the prover doesn't reliably carry Flow's claims through a `map`.
+fn flows_of(boxes: [TextBox]) -> List<Flow> {
+  claim result.size == boxes.size
+  claim every at, box in boxes {
+    identical(result[at].box, box) and identical(result[at], Flow(box))
+  }
+
+  var flows = List<Flow>()
+  for box in boxes { flows.push(Flow(box)) }
+  flows
 }
 
 spec fn fits<E>(box: TextBox, scale: Scale, measure: fn(Str, Str, F64) -> F64 fails E) -> Bool {
