@@ -182,7 +182,10 @@ pub fn fit<E>(group: Group, measure: fn(text: Str, font: Str, size: F64) -> F64 
     }
 
     invariant every done, fitted in boxes { lines.keeps_text(fitted, group.boxes[done]) }
-    invariant every done, fitted in boxes { is_wrapped(fitted, group.boxes[done], scale, measure) }
+    invariant every done, fitted in boxes {
+      lines.shows(fitted, flows[done].box, flows[done].words, wraps[done])
+    }
+
     invariant every done, fitted in boxes {
       lines.is_well_set(fitted, group.boxes[done], scale, tightening)
     }
@@ -194,6 +197,7 @@ pub fn fit<E>(group: Group, measure: fn(text: Str, font: Str, size: F64) -> F64 
     boxes.push(lines.set_box(box_flow, wraps[at], scale, tightening, measure))
   }
 
+  proof boxes_are_wrapped(boxes, group.boxes, flows, wraps, scale, measure)
   proof looser_overflows(boxes, group.boxes, flows, wraps, scale, tightening)
   prove boxes.all(box => box.remainder.is_empty())
     == not wraps.any(wrapped => wrapped.obstacle is not none)
@@ -202,14 +206,17 @@ pub fn fit<E>(group: Group, measure: fn(text: Str, font: Str, size: F64) -> F64 
 
 // This is a loop, since the prover doesn't reliably carry Flow's claims through a `map`.
 fn flows_of(boxes: [TextBox]) -> List<Flow> {
-  claim result.size == boxes.size
-  claim every at, box in boxes {
-    identical(result[at].box, box) and identical(result[at], Flow(box))
-  }
+  claim are_flows_of(result, boxes)
 
   var flows = List<Flow>()
   for box in boxes { flows.push(Flow(box)) }
   flows
+}
+
+spec fn are_flows_of(flows: [Flow], boxes: [TextBox]) -> Bool {
+  flows.size == boxes.size and every at, box in boxes {
+    identical(flows[at].box, box) and Flow(box) returns _ and identical(flows[at], Flow(box))
+  }
 }
 
 spec fn fits<E>(box: TextBox, scale: Scale, measure: fn(Str, Str, F64) -> F64 fails E) -> Bool {
@@ -235,6 +242,24 @@ spec fn is_wrapped<E>(
 
   Flow(box).wrap(scale, measure) returns wrapped
     and lines.shows(fitted, box, Flow(box).words, wrapped)
+}
+
+proof fn boxes_are_wrapped<E>(
+  fitted: [FittedBox],
+  boxes: [TextBox],
+  flows: [Flow],
+  wraps: [flow.Wrapped],
+  scale: Scale,
+  measure: fn(Str, Str, F64) -> F64 fails E,
+) {
+  require fitted.size == boxes.size
+    and are_flows_of(flows, boxes)
+    and sizing.are_wraps_of(wraps, flows, scale, measure)
+  require every at, box_flow in flows {
+    lines.shows(fitted[at], box_flow.box, box_flow.words, wraps[at])
+  }
+
+  claim every at, box in boxes { is_wrapped(fitted[at], box, scale, measure) }
 }
 
 spec fn is_stopped_by<E>(
