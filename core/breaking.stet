@@ -81,7 +81,6 @@ proof fn stays_ahead<E>(
 
   last = other[other.size - 1]
   above = other[..other.size - 1]
-  prove flow.covers(above, last.first)
   if next < last.first {
     stays_ahead(flow, full, next, above, last.first, scale, tightening, measure)
   } else {
@@ -94,9 +93,6 @@ proof fn stays_ahead<E>(
         part_is_narrower(flow, last.first, row.first, next + 1, last.end, scale, measure)
       }
 
-      prove row.first < last.first
-      prove flow.covers(full[..full.size - 1], row.first)
-        and flow.are_full(full[..full.size - 1], scale, measure)
       stays_ahead(
         flow,
         full[..full.size - 1],
@@ -128,7 +124,6 @@ proof fn part_is_narrower<E>(
   claim flow.exact_width(from, to, scale, measure) <= flow.exact_width(first, end, scale, measure)
 
   if first < from {
-    flow.words_make_line(first, first + 1)
     part_is_narrower(flow, first + 1, from, to, end, scale, measure)
   } else if to < end {
     part_is_narrower(flow, first, from, to, end - 1, scale, measure)
@@ -147,6 +142,5 @@ proof fn takes_no_more_room(
 
   claim flow.room(later, scale, fully_tight) <= flow.room(first, scale, tightening)
 
-  flow.words_make_line(first, later)
   if first < later { flow.words_make_line(first, later - 1) }
 }

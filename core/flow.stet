@@ -29,16 +29,12 @@ pub fn Flow.new(box: TextBox) -> Flow {
   claim identical(result.box, box)
 
   var found = List<BoxWord>()
-  for index, _ in box.paragraphs {
-    invariant every at, word in found { at < word.passage_end <= found.size }
-    invariant are_in_order(found, box.paragraphs) and is_read_to(found, box.paragraphs, index)
-
-    add_paragraph(edit found, box.paragraphs, index)
-  }
+  for index, _ in box.paragraphs { add_paragraph(edit found, box.paragraphs, index) }
 
   Flow { box, words: found }
 }
 
+// Adds a paragraph's words after those of the paragraphs before it.
 fn add_paragraph(edit found: List<BoxWord>, paragraphs: [Paragraph], index: Size) {
   require index < paragraphs.size
   proved require every at, word in found { at < word.passage_end <= found.size }
@@ -134,8 +130,6 @@ pub proof fn Flow.words_make_line(self, first: Size, last: Size) {
     @words[last].end,
   )
 
-  prove follows(@box.paragraphs, @words.get(last - 1), @words[last], last)
-
   text = @box.paragraphs[@words[last].paragraph].text
   if first == last {
     words.word_is_line(text, @words[last].bytes())
@@ -182,8 +176,9 @@ pub fn Flow.wrap<E>(self, scale: Scale, measure: fn(Str, Str, F64) -> F64 fails 
   var rows = List<Row>(), placed: Size = 0, height: Length = 0
   while placed < @words.size {
     decreases @words.size - placed
-    invariant @covers(rows, placed)
-    invariant @are_full(rows, scale, measure)
+
+    // The rows so far hold the first words, and none has room for another.
+    invariant @covers(rows, placed) and @are_full(rows, scale, measure)
     invariant height.units == @exact_height(rows, scale, fully_tight) and height <= @box.height
 
     height += @advance(placed, scale, fully_tight)
@@ -212,6 +207,7 @@ pub spec fn Flow.covers(self, rows: [Row], count: Int) -> Bool {
   }
 }
 
+// Every row is as long as the box allows.
 pub spec fn Flow.are_full<E>(
   self,
   rows: [Row],

@@ -204,10 +204,6 @@ proof fn shown_text_is_kept(fitted: FittedBox, flow: Flow, wrapped: Wrapped) {
       row.first,
     )
   }
-
-  if flow.words.get(wrapped.placed) is some(next) {
-    prove follows(flow.box.paragraphs, flow.words.get(wrapped.placed - 1), next, wrapped.placed)
-  }
 }
 
 // The lines and the rows are as high as each other, at any tightening.
@@ -266,7 +262,6 @@ pub fn set_box<E>(
     invariant lines.size == at
       and bottom >= 0
       and bottom.units == flow.exact_height(rows[..at], scale, tightening)
-    invariant if flow.are_full(rows, scale, measure) { are_measured(lines, flow.box, measure) }
     invariant has_height_of(lines, flow, rows[..at], scale)
       and is_stacked(lines, flow.box, scale, tightening)
     invariant every line in lines { is_styled(line, flow.box, scale, tightening) }
@@ -303,7 +298,6 @@ fn set_line<E>(
 
   claim if succeeds and flow.is_full(row, scale, measure) { is_measured(result, flow.box, measure) }
 
-  proof flow.words_make_line(row.first, row.end - 1)
   first = flow.words[row.first]
   last = flow.words[row.end - 1]
   paragraph = flow.paragraph_of(row.first)

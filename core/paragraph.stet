@@ -48,19 +48,6 @@ pub fn Paragraph.of_spans(spans: [Span], take style: Style) -> Paragraph {
   var text = "", runs = List<Run>()
   for done, span in spans {
     invariant are_runs_of(runs, text) and text.size == size_of(spans[..done])
-    invariant text.bytes == spans[..done].flat_map(each_span => each_span.text.bytes)
-    invariant every index in 0..done {
-      size_of(spans[..index]) + spans[index].text.size <= text.size
-    }
-
-    invariant every index in 0..done {
-      is_in_font(
-        runs,
-        size_of(spans[..index]),
-        spans[index].text.size,
-        spans[index].font else style.font,
-      )
-    }
 
     if span.text.is_empty() { continue }
     font = span.font else style.font
@@ -161,9 +148,6 @@ internal fn Paragraph.pieces<E>(
     invariant pieces.flat_map(piece => piece.text.bytes) == @text.bytes[start..reached]
     invariant width_of(pieces, size, measure)
       == runs[..done].sum(earlier => @width_in(earlier, start, end, size, measure))
-    invariant every index in 0..done {
-      @is_piece(pieces[index], pieces[..index], start, size, measure)
-    }
 
     if pieces.last() is some(last) {
       left = width_after(left, last.text, last.font, size, measure)

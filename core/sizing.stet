@@ -128,11 +128,15 @@ pub fn choose<E>(flows: [Flow], sizes: Sizes, measure: fn(Str, Str, F64) -> F64 
   // This can't bisect. A hinted or optically sized font may fit at 12 and not at 11.
   var held_back: HeldBack? = none
   for at, body in reverse ascending {
+    // Every larger size has been refused.
     invariant every tried in at..ascending.size {
       any_overflows(flows, Scale { body: ascending[tried], minimum }, measure)
     }
 
+    // Some box is blamed once a size has been tried.
     invariant at > 0 and (held_back is none) == (at == ascending.size)
+
+    // The blame is for the size just above.
     invariant if held_back is some(blamed) {
       minimum < blamed.size == ascending[at] and is_to_blame(blamed, flows, minimum, measure)
     }

@@ -15,8 +15,6 @@ pub fn choose(flows: [Flow], wraps: [Wrapped], scale: Scale) -> Tightening {
   claim is_loosest(flows, wraps, scale, result)
 
   for tightening in 0..fully_tight {
-    invariant is_loosest(flows, wraps, scale, tightening)
-
     if all_hold(flows, wraps, scale, tightening) { return tightening }
   }
 

@@ -24,7 +24,6 @@ pub fn passages(text: Str) -> List<Passage> {
   var start = stretch_end(text, 0, of_gaps: true)
   while start < text.size {
     decreases text.size - start
-    invariant text.is_boundary(start) and not is_gap_at(text, start)
     invariant are_passages(text, finished) and is_open(text, finished, words, start)
     invariant start < text.size or (finished.is_empty() and words.is_empty())
 
@@ -58,16 +57,11 @@ fn stretch_end(text: Str, start: Size, of_gaps: Bool) -> Size {
   var end = start
   while text.bytes.decode_char(end) is some((c, size)) and is_gap(c) == of_gaps {
     decreases text.size - end
-    invariant start <= end and text.is_boundary(end)
-    invariant every at in start..end {
-      if char_at(text, at) is some(seen) { is_gap(seen) == of_gaps }
-    }
 
     proof char_is_whole(text, end)
     end += size
   }
 
-  proof char_is_whole(text, end)
   end
 }
 
@@ -165,16 +159,12 @@ fn find_char(text: Str, start: Size, end: Size, test: fn(Char) -> Bool) -> Size?
   while at < end and text.bytes.decode_char(at) is some((c, size)) {
     decreases end - at
     invariant start <= at and text.is_boundary(at)
-    invariant every done in start..at {
-      if char_at(text, done) is some(seen) { not test(seen) }
-    }
 
     if test(c) { return at }
     proof char_is_whole(text, at)
     at += size
   }
 
-  proof char_is_whole(text, at)
   none
 }
 
