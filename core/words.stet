@@ -47,7 +47,7 @@ pub fn passages(text: Str) -> List<Passage> {
 }
 
 // Returns where the white space that starts at `start` ends, or else where the next of it starts.
-fn stretch_end(text: Str, start: Size, of_gaps: Bool) -> Size {
+inline fn stretch_end(text: Str, start: Size, of_gaps: Bool) -> Size {
   proved require text.is_boundary(start)
 
   claim start <= result and text.is_boundary(result)
@@ -66,7 +66,7 @@ fn stretch_end(text: Str, start: Size, of_gaps: Bool) -> Size {
 }
 
 // Says whether a line break starts at this byte. A CR LF is one line break.
-fn breaks_line(text: Str, at: Size) -> Bool {
+inline fn breaks_line(text: Str, at: Size) -> Bool {
   claim result == is_break_at(text, at)
 
   text.bytes.decode_char(at) is some((c, _))
@@ -144,7 +144,7 @@ fn is_separator(text: Str, start: Size, end: Size) -> Bool {
 }
 
 // Returns where the first character in `start..end` that passes a test is.
-fn find_char(text: Str, start: Size, end: Size, test: fn(Char) -> Bool) -> Size? {
+inline fn find_char(text: Str, start: Size, end: Size, test: fn(Char) -> Bool) -> Size? {
   proved require text.is_boundary(start)
 
   claim if result is some(at) {
