@@ -369,9 +369,10 @@ pub proof fn words_stay_whole(text: Str, earlier: Int, at: Int) {
       and char_at(text, at) is some(after)
       and not is_gap(after)
       and may_end_line(text, at) {
-    not (spells_words(before) and spells_words(after))
-      and before is not '-' | '\u{ad}' | '/' | '\u{a0}' | '\u{2060}'
-      and after is not '-' | '\u{ad}' | '/' | '\u{a0}' | '\u{2060}'
+    not (spells_words(before) and spells_words(after)) and every c in [before, after] {
+      c is not '-' | '\u{ad}' | '\u{2010}' | '\u{2011}' | '/' | '\u{a0}' | '\u{2007}' | '\u{202f}'
+        | '\u{2060}'
+    }
   }
 }
 
