@@ -17,12 +17,13 @@
 7. The box that's blamed for a small size really doesn't fit the next size up.
 
 ## Other rules that a user would notice
-- A line may end at any white space but a no-break space, and at a zero-width space or beside an em dash or an emoji. It never ends at a hyphen, a soft hyphen or a slash.
+- A line may end at any white space but a no-break space, and at a zero-width space or beside an em dash or an emoji. Without white space, it never ends at a hyphen, a soft hyphen or a slash, even in Chinese. A flag counts as an emoji, and so does a symbol with the emoji mark U+FE0F.
 - Korean and katakana words stay whole. Thai and Lao need zero-width spaces to wrap. A word joiner (U+2060) keeps Chinese or Japanese characters together.
 - A line break in a paragraph starts a new line, and a blank line in the middle of one takes a line's room.
 - White space at either end of a line or a paragraph takes no room, and nor does a blank paragraph. Indent with no-break spaces. White space inside a line, tabs included, goes to the measuring function as it is.
 - The gap above a paragraph isn't tightened, and there's none at the top of a box.
 - Spacing is tightened in whole percents, and no further than the lines that are shown need. So a box that's cut may still be looser than its limit, if tightening wouldn't have kept another line.
 - One box that doesn't fit at any size takes its whole group to the minimum.
+- A line that would be both too low and too wide is reported as too tall.
 - If several boxes hold a group back equally, the first is named. With a font that's sometimes wider at a smaller size, it may be another of them.
 - Sizes, line heights and measured widths are rounded to the nearest thousandth.
