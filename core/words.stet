@@ -386,6 +386,9 @@ spec fn is_break_at(text: Str, at: Int) -> Bool {
 
 // The character that starts at a byte offset, if one does.
 spec fn char_at(text: Str, at: Int) -> Char? {
+  // No real text is this long, but a proof's may be, and an importer has to show that it can be
+  // decoded.
+  if text.size > Size.max_items() { return none }
   if 0 <= at < text.size and text.bytes.decode_char(at) is some((c, _)) { c } else { none }
 }
 
