@@ -36,6 +36,22 @@ test "a line doesn't end at a hyphen or a slash, even in Chinese" {
   expect split("北京{joiner}上海") == "北|京{joiner}上|海"
 }
 
+test "full-width marks don't split a name, a word or a number" {
+  word = each(
+    "ジャン\u{30a0}ポール",
+    "カ\u{309b}ラス",
+    "Ｅ\u{ff0d}ｍａｉｌ",
+    "Ｏ\u{ff07}Ｂｒｉｅｎ",
+    "Ｒ＆Ｄ",
+    "１，０００",
+    "３\u{ff0e}１４",
+    "10：30",
+    "２０２７\u{ff0f}１\u{ff0f}６",
+  )
+
+  expect split(word) == word
+}
+
 test "a line may end beside a flag, or an emoji that's made from a narrow symbol" {
   expect split("I❤\u{fe0f}tea") == "I|❤\u{fe0f}|tea"
   expect split("🇫🇷🇩🇪") == "🇫🇷|🇩🇪"

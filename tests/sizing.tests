@@ -31,6 +31,11 @@ test "a long word isn't split to gain a size" {
   expect badge.held_back?.text() == "\"Featherstone\" is too wide for name at 11"
 }
 
+test "a price in full-width digits isn't split to gain a size" {
+  tag = fit(linked([box("price", 30, 500, "１，０００")]), typewriter)
+  expect tag.size == 12 and tag.boxes[0].lines.size == 1
+}
+
 test "a heading holds the body back by its ratio" {
   paragraphs = [Paragraph("Heading", Style { ..solid, ratio: 2 }), Paragraph("Body", solid)]
   card = TextBox { name: "card", width: 70, height: 500, paragraphs }
