@@ -140,3 +140,51 @@ test "a line may end on either side of any Chinese character" {
     }
   }
 }
+
+// Returns every character that has a Unicode property.
+fn chars_with(property: Str) -> List<Char> {
+  ranges = unicode.property_ranges(property) else panic("Unicode has this property")
+  var chars = List<Char>()
+  for range in ranges.chunks(2) {
+    for code in range[0]..=range[1] { chars.push(Char.of(code) else continue) }
+  }
+
+  chars
+}
+
+test "a line doesn't end at any of Unicode's hyphens, or at any form of slash" {
+  dashes =
+    "\u{2012}\u{2013}\u{2014}\u{2015}\u{2e3a}\u{2e3b}\u{301c}\u{3030}\u{fe31}\u{fe32}\u{fe58}"
+  hyphens = chars_with("Dash_Punctuation").filter(c => not dashes.chars.has(c))
+  slashes = chars_with("Punctuation").filter(c => unicode.nfkc("{c}") == "/")
+  for c in hyphens + slashes { expect split("字{c}字") == "字{c}字" }
+}
+
+test "nothing that's used to spell katakana divides a word of it" {
+  for c in chars_with("scx=Katakana") {
+    if unicode.category(c) is :other_letter | :modifier_letter | :nonspacing_mark
+        | :modifier_symbol {
+      expect split("カ{c}ラス") == "カ{c}ラス"
+    }
+  }
+}
+
+fn full_width(text: Str) -> Text {
+  text.bytes.map(byte => "{Char.of(Int(byte) + 0xfee0) else panic("it's assigned")}").join("")
+}
+
+test "no mark divides full-width letters or digits, just as it doesn't divide narrow ones" {
+  before = each("0", "9", "A", "Z", "a", "z")
+  after = each("0", "9", "A", "Z", "a", "z")
+  for mark in '!'..='~' {
+    word = full_width("{before}{mark}{after}")
+    expect split("字{word}字") == "字|{word}|字"
+  }
+}
+
+test "a full-width point or colon doesn't divide any digits" {
+  mark = full_width(each(".", ":"))
+  for digit in chars_with("Decimal_Number") {
+    expect split("{digit}{mark}{digit}") == "{digit}{mark}{digit}"
+  }
+}
