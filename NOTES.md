@@ -17,8 +17,9 @@
 7. The box that's blamed for a small size really doesn't fit the next size up.
 
 ## Other rules that a user would notice
-- A line may end at any white space but a no-break space, and at a zero-width space or beside an em dash or an emoji. Without white space, it never ends at a hyphen, a soft hyphen or a slash, even in Chinese. A flag counts as an emoji, and so does a symbol with the emoji mark U+FE0F.
+- A line may end at any white space but a no-break space, and at a zero-width space or beside an em dash or an emoji. Without white space, it never ends at a hyphen, a soft hyphen or a slash, narrow or wide, even in Chinese. A flag counts as an emoji, and so does a symbol with the emoji mark U+FE0F.
 - Korean and katakana words stay whole. Thai and Lao need zero-width spaces to wrap. A word joiner (U+2060) keeps Chinese or Japanese characters together.
+- A full-width mark doesn't divide full-width letters or digits (Ｒ＆Ｄ, １，０００). Nor does a full-width point or colon divide any digits (10：30), or ＝ a name in katakana.
 - A line break in a paragraph starts a new line, and a blank line in the middle of one takes a line's room.
 - White space at either end of a line or a paragraph takes no room, and nor does a blank paragraph. Indent with no-break spaces. White space inside a line, tabs included, goes to the measuring function as it is.
 - The gap above a paragraph isn't tightened, and there's none at the top of a box.

@@ -141,7 +141,28 @@ fn is_separator(text: Str, start: Size, end: Size) -> Bool {
 
   find_char(text, start, end, separates_words) is not none
     and find_char(text, start, end, spells_words) is none
+    and not is_mark_in_word(text, start)
 }
+
+// Says whether the character at this byte is a full-width mark within a word or a number, as in
+// Ｒ＆Ｄ, 10：30 or ジャン＝ポール.
+fn is_mark_in_word(text: Str, at: Size) -> Bool {
+  (mark, size) = text.bytes.decode_char(at) else return false
+  if not is_full_width(mark) { return false }
+  before = text[..at].last_bytes(4).chars.last() else return false
+  (after, _) = text.bytes.decode_char(at + size) else return false
+  is_word_with(before, mark) and is_word_with(after, mark)
+}
+
+// Most marks only join full-width letters and digits, since Chinese puts them between narrow ones
+// where English would have a space, as in "tea，cake" or "1，2，3".
+fn is_word_with(c: Char, mark: Char) -> Bool {
+  spells_words(c)
+    and (is_full_width(c) or mark == '＝' or (mark is '\u{ff0e}' | '：' and unicode.is_digit(c)))
+}
+
+// The wide forms of ASCII's characters.
+fn is_full_width(c: Char) -> Bool { c is '\u{ff01}'..='\u{ff5e}' }
 
 // Returns where the first character in `start..end` that passes a test is.
 inline fn find_char(text: Str, start: Size, end: Size, test: fn(Char) -> Bool) -> Size? {
@@ -170,8 +191,12 @@ inline fn find_char(text: Str, start: Size, end: Size, test: fn(Char) -> Bool) -
 
 // A letter or a digit, in a script that doesn't wrap between characters.
 fn spells_words(c: Char) -> Bool {
-  unicode.script(c) is not :han | :hiragana and (unicode.is_letter(c) or unicode.is_digit(c))
+  unicode.script(c) is not :han | :hiragana
+    and (unicode.is_letter(c) or unicode.is_digit(c) or voices_kana(c))
 }
+
+// These turn カ into ガ and ハ into パ, though Unicode files them as symbols.
+fn voices_kana(c: Char) -> Bool { c is '\u{309b}' | '\u{309c}' }
 
 // Hyphens, slashes, Korean syllables and katakana aren't among these, though browsers end lines
 // beside them, because that would split a word.
@@ -196,6 +221,7 @@ fn clings_to_previous(c: Char) -> Bool {
   is_glue(c)
     or c == '\u{200b}'
     or small_kana.chars.has(c)
+    or voices_kana(c)
     or unicode.category(c) is :close_punctuation | :final_punctuation | :other_punctuation
       | :dash_punctuation | :modifier_letter
 }
@@ -205,7 +231,12 @@ fn is_glue(c: Char) -> Bool {
   is_no_break_space(c) or is_hyphen_or_slash(c) or c is '\u{2060}' | '\u{feff}' | '"' | '\''
 }
 
-fn is_hyphen_or_slash(c: Char) -> Bool { c is '-' | '\u{ad}' | '\u{2010}' | '\u{2011}' | '/' }
+// Every script's hyphens, and the wide forms that Chinese and Japanese use.
+fn is_hyphen_or_slash(c: Char) -> Bool {
+  c is '-' | '\u{ad}' | '\u{58a}' | '\u{5be}' | '\u{1400}' | '\u{1806}' | '\u{2010}' | '\u{2011}'
+    | '\u{2e17}' | '\u{2e1a}' | '\u{2e40}' | '\u{2e5d}' | '\u{30a0}' | '\u{fe63}' | '\u{ff0d}'
+    | '\u{10d6e}' | '\u{10ead}' | '/' | '\u{ff0f}'
+}
 
 fn is_no_break_space(c: Char) -> Bool { c is '\u{a0}' | '\u{2007}' | '\u{202f}' }
 
@@ -371,7 +402,7 @@ pub proof fn words_stay_whole(text: Str, earlier: Int, at: Int) {
       and may_end_line(text, at) {
     not (spells_words(before) and spells_words(after)) and every c in [before, after] {
       c is not '-' | '\u{ad}' | '\u{2010}' | '\u{2011}' | '/' | '\u{a0}' | '\u{2007}' | '\u{202f}'
-        | '\u{2060}'
+        | '\u{2060}' | '\u{30a0}' | '\u{fe63}' | '\u{ff0d}' | '\u{ff0f}'
     }
   }
 }

@@ -39,6 +39,7 @@ test "a line doesn't end at a hyphen or a slash, even in Chinese" {
 test "full-width marks don't split a name, a word or a number" {
   word = each(
     "ジャン\u{30a0}ポール",
+    "ジャン＝ポール",
     "カ\u{309b}ラス",
     "Ｅ\u{ff0d}ｍａｉｌ",
     "Ｏ\u{ff07}Ｂｒｉｅｎ",
@@ -50,6 +51,13 @@ test "full-width marks don't split a name, a word or a number" {
   )
 
   expect split(word) == word
+}
+
+test "full-width marks still separate clauses and the items of a list" {
+  expect split("tea，cake：1，2") == "tea，|cake：|1，|2"
+  expect split("です\u{ff0e}Linux") == "で|す\u{ff0e}|Linux"
+  expect split("１２，好！（１）") == "１２，|好！|（１）"
+  expect split("あ\u{309b}あ") == "あ\u{309b}|あ"
 }
 
 test "a line may end beside a flag, or an emoji that's made from a narrow symbol" {
