@@ -80,6 +80,12 @@ test "punctuation and small kana stay with their neighbors" {
   expect split("字\u{a0}字\"字\"") == "字\u{a0}字\"字\""
 }
 
+test "Spanish's opening marks go with what follows" {
+  expect split("🎉¡Felicidades!") == "🎉|¡Felicidades!"
+  expect split("Espera—¿qué?") == "Espera—|¿qué?"
+  expect split("¡🎉!") == "¡🎉!"
+}
+
 test "every kind of line break ends a passage" {
   line_break = each("\n", "\r\n", "\r", "\u{b}", "\u{c}", "\u{85}", "\u{2028}", "\u{2029}")
   expect split("a b{line_break}c") == "a|b/c"

@@ -36,6 +36,11 @@ test "a price in full-width digits isn't split to gain a size" {
   expect tag.size == 12 and tag.boxes[0].lines.size == 1
 }
 
+test "a zero-width space before punctuation lets text wrap to keep its size" {
+  tags = fit(linked([box("tags", 50, 500, "#one\u{200b}#two\u{200b}#six")]), typewriter)
+  expect tags.size == 20 and tags.boxes[0].lines.size == 3
+}
+
 test "a heading holds the body back by its ratio" {
   paragraphs = [Paragraph("Heading", Style { ..solid, ratio: 2 }), Paragraph("Body", solid)]
   card = TextBox { name: "card", width: 70, height: 500, paragraphs }
