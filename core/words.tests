@@ -1,3 +1,5 @@
+import extra/ucd/breaks
+
 // Shows a | between words, and a / between passages.
 fn split(text: Str) -> Text {
   passages(text).map(words => words.map(word => text[word.start..word.end]).join("|")).join("/")
@@ -200,5 +202,28 @@ test "a full-width point or colon doesn't divide any digits" {
   mark = full_width(each(".", ":"))
   for digit in chars_with("Decimal_Number") {
     expect split("{digit}{mark}{digit}") == "{digit}{mark}{digit}"
+  }
+}
+
+test "a line may end after a zero-width space, unless what follows is there to join" {
+  joiners = "\u{a0}\u{2007}\u{202f}\u{200b}\u{2060}\u{feff}"
+  for c in chars_with("Assigned") {
+    if c.is_space() or joiners.chars.has(c) or is_hyphen_or_slash(c) { continue }
+    expect split("a\u{200b}{c}") == "a\u{200b}|{c}"
+  }
+
+  for c in (joiners + "-/").chars { expect split("a\u{200b}{c}") == "a\u{200b}{c}" }
+}
+
+// Says whether Unicode's own rules let a line end between these.
+fn unicode_divides(before: Str, after: Str) -> Bool {
+  breaks.line_segments(before + after).any(segment => segment.offset == before.size)
+}
+
+test "a mark that Unicode says opens a phrase stays with that phrase" {
+  for c in chars_with("Punctuation") {
+    // Only an opening mark holds on across a space.
+    if unicode_divides("{c} ", "字") or unicode.category(c) == :initial_punctuation { continue }
+    expect split("🎉{c}🎉") == "🎉|{c}🎉"
   }
 }
