@@ -18,6 +18,7 @@
 
 ## Other rules that a user would notice
 - A line may end at any white space but a no-break space, and at a zero-width space or beside an em dash or an emoji. Without white space, it never ends at a hyphen, a soft hyphen or a slash, narrow or wide, even in Chinese. A flag counts as an emoji, and so does a symbol with the emoji mark U+FE0F.
+- Beside an em dash, an emoji or a Chinese or Japanese character, punctuation clings: no line ends with an opening mark (¡ and ¿ too), a currency sign or a straight quote, and none starts with other punctuation. A line may end after a zero-width space whatever follows, unless that's a hyphen, a slash, a no-break space or a word joiner.
 - Korean and katakana words stay whole. Thai and Lao need zero-width spaces to wrap. A word joiner (U+2060) keeps Chinese or Japanese characters together.
 - A full-width mark doesn't divide full-width letters or digits (Ｒ＆Ｄ, １，０００). Nor does a full-width point or colon divide any digits (10：30), or ＝ a name in katakana.
 - A line break in a paragraph starts a new line, and a blank line in the middle of one takes a line's room.

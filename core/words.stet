@@ -2,6 +2,7 @@
 
 import unicode
 
+const zero_width_space: Char = '\u{200b}'
 const small_kana = "ぁぃぅぇぉっゃゅょゎゕゖァィゥェォッャュョヮヵヶ"
 
 // The bytes `start..end` of a text. A blank line is an empty word.
@@ -130,9 +131,10 @@ fn is_word_boundary(text: Str, before: Size, at: Size, after: Size) -> Bool {
     if char_at(text, earlier) is not none { earlier + utf8_width(text[earlier]) <= before }
   }
 
+  is_invited = text.bytes.decode_char(at - zero_width_space.utf8_size())?.0 == zero_width_space
   (is_separator(text, before, at) or is_separator(text, at, after))
     and find_char(text, before, at, clings_to_next) is none
-    and find_char(text, at, after, clings_to_previous) is none
+    and find_char(text, at, after, c => clings_to_previous(c, is_invited)) is none
 }
 
 // A letter with a stray skin tone after it is one grapheme, and is still part of its word.
@@ -201,7 +203,8 @@ fn voices_kana(c: Char) -> Bool { c is '\u{309b}' | '\u{309c}' }
 // Hyphens, slashes, Korean syllables and katakana aren't among these, though browsers end lines
 // beside them, because that would split a word.
 fn separates_words(c: Char) -> Bool {
-  c is '—' | '\u{200b}'
+  c == '—'
+    or c == zero_width_space
     or unicode.script(c) is :han | :hiragana
     or (unicode.char_width(c) == 2 and unicode.is_punctuation_or_symbol(c))
     or makes_emoji(c)
@@ -212,23 +215,33 @@ fn makes_emoji(c: Char) -> Bool { c is '\u{fe0f}' | '\u{1f1e6}'..='\u{1f1ff}' }
 
 // A line can't end with one of these.
 fn clings_to_next(c: Char) -> Bool {
-  is_glue(c) or unicode.category(c) is :open_punctuation | :initial_punctuation | :currency_symbol
+  is_glue(c)
+    or is_straight_quote(c)
+    or opens_sentence(c)
+    or unicode.category(c) is :open_punctuation | :initial_punctuation | :currency_symbol
 }
 
-// A line can't start with one of these. The modifier letters include the marks that lengthen or
-// repeat a Japanese syllable.
-fn clings_to_previous(c: Char) -> Bool {
-  is_glue(c)
-    or c == '\u{200b}'
+// A line can't start with one of these. If the author invited a break with a zero-width space,
+// punctuation gives way. The modifier letters include the marks that lengthen or repeat a Japanese
+// syllable.
+fn clings_to_previous(c: Char, is_invited: Bool) -> Bool {
+  if is_glue(c) or c == zero_width_space { return true }
+  if is_invited or opens_sentence(c) { return false }
+  is_straight_quote(c)
     or small_kana.chars.has(c)
     or voices_kana(c)
     or unicode.category(c) is :close_punctuation | :final_punctuation | :other_punctuation
       | :dash_punctuation | :modifier_letter
 }
 
-// Straight quotes are here because they might either open or close.
+// ¡, ¿ and their like, which Unicode puts in one category with ! and ?.
+fn opens_sentence(c: Char) -> Bool { c is '¡' | '¿' | '\u{2e18}' | '\u{1e95e}' | '\u{1e95f}' }
+
+// These cling on both sides, because they might either open or close.
+fn is_straight_quote(c: Char) -> Bool { c is '"' | '\'' }
+
 fn is_glue(c: Char) -> Bool {
-  is_no_break_space(c) or is_hyphen_or_slash(c) or c is '\u{2060}' | '\u{feff}' | '"' | '\''
+  is_no_break_space(c) or is_hyphen_or_slash(c) or c is '\u{2060}' | '\u{feff}'
 }
 
 // Every script's hyphens, and the wide forms that Chinese and Japanese use.
@@ -378,8 +391,9 @@ pub spec fn may_end_line(text: Str, at: Int) -> Bool {
 spec fn may_divide(text: Str, at: Int) -> Bool {
   opaque
 
+  is_invited = char_at(text, at - zero_width_space.utf8_size()) == zero_width_space
   (any other in 0..text.size { is_separator_beside(text, other, at) })
-    and (char_at(text, at) is some(after) and not clings_to_previous(after))
+    and (char_at(text, at) is some(after) and not clings_to_previous(after, is_invited))
     and every earlier in 0..at {
       if char_in(text, earlier, at) is some(before) { not clings_to_next(before) }
     }
