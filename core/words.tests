@@ -227,3 +227,30 @@ test "a mark that Unicode says opens a phrase stays with that phrase" {
     expect split("🎉{c}🎉") == "🎉|{c}🎉"
   }
 }
+
+test "a line may end on either side of any emoji, unless it's also a letter or punctuation" {
+  for c in chars_with("Emoji") {
+    is_part = c is '\u{1f1e6}'..='\u{1f1ff}' | '\u{1f3fb}'..='\u{1f3ff}'  // Flags and skin tones.
+    if is_part or not unicode.category(c).label.starts_with("S") { continue }
+    expect split("a{c}\u{fe0f}b") == "a|{c}\u{fe0f}|b"
+  }
+
+  for c in chars_with("Emoji_Presentation") {
+    if unicode.grapheme_count("a{c}") == 2 { expect split("a{c}b") == "a|{c}|b" }
+  }
+}
+
+test "a line may end after any hiragana" {
+  for c in chars_with("Hiragana") { expect split("{c}あ") == "{c}|あ" }
+}
+
+// The claims would let a line end inside a flag, or between a character and its accent.
+test "what a reader sees as one character is never divided" (picks: List<u8>) {
+  alphabet = "a1カか字葛👩☝🇫🇷❤！—\u{200b}\u{200d}\u{301}\u{3099}\u{20e3}\u{fe0f}\u{1f3fd}\u{e0100}\u{e0067}\u{600}"
+  chars = alphabet.char_list()
+  text = picks.map(pick => "{chars[pick % chars.size]}").join("")
+  for words in passages(text) {
+    graphemes = words.flat_map(word => unicode.graphemes(text[word.start..word.end]).list())
+    expect graphemes == unicode.graphemes(text).list()
+  }
+}
