@@ -184,6 +184,18 @@ test "the size, the spacing, the lines and the blame agree with the model" (case
   }
 }
 
+test "the first box that doesn't fit is named, if the font widens with its size" (case: Case) {
+  // The model's font does, from one whole size to the next, apart from its headings and captions.
+  cards = case.cards.map(card => Card {
+    ..card,
+    blocks: card.blocks.map(block => Block { ..block, look: :body }),
+  })
+
+  whole = Case { cards, first_step: 0, steps: case.steps.map(step => step - step % 2) }
+  blamed = textfit.fit(group_of(whole), measure).held_back else return
+  expect blamed.index == cards.find_where(card => not model_fits(card, blamed.size.units, 6_000))
+}
+
 // Puts a box's text back together from its lines, the white space between them, and its remainder.
 fn reassembled(box: TextBox, fitted: FittedBox) -> List<Text> {
   var texts = List<Text>.filled(box.paragraphs.size, "")

@@ -1,0 +1,86 @@
+// The claims don't say when `fit` fails or panics, and leave out a measuring function with state.
+
+import textfit { BadMeasurement, Extent, Group, Paragraph, Span, Style, TextBox, fit }
+import ./helpers { box, linked, solid, typewriter }
+
+// This is measured at several sizes, and again for the pieces of its lines.
+fn cards() -> Group {
+  spans = [Span { text: "To " }, Span { text: "Ann Lee", font: "bold" }, Span { text: ", hi" }]
+  name = TextBox {
+    name: "name",
+    width: 80,
+    height: 60,
+    paragraphs: [Paragraph.of_spans(spans, solid)],
+  }
+
+  linked([name, box("menu", 60, 30, "Tea and two scones")])
+}
+
+fn count_measurements() -> Int {
+  var calls = 0
+  _ = fit(cards(), (text, font, size) => {
+    calls += 1
+    typewriter(text, font, size)
+  })
+
+  calls
+}
+
+data FontLost {}
+
+test "whichever measurement fails, so does fit" {
+  unlucky = each(1..=count_measurements())
+  var calls = 0
+  expect fit(cards(), (text, font, size) => {
+    calls += 1
+    if calls == unlucky { fail FontLost {} }
+    typewriter(text, font, size)
+  }) fails FontLost {}
+}
+
+test "whichever measurement is unusable, it's reported" {
+  unlucky = each(1..=count_measurements())
+  width = each(-0.001, 0.0 / 0.0, F64.infinity())
+  var calls = 0
+  expect fit(cards(), (text, font, size) => {
+    calls += 1
+    if calls == unlucky { width } else { typewriter(text, font, size) }
+  }) fails BadMeasurement { .. }
+}
+
+test "a cache in the measuring function changes nothing" {
+  var cache = Map<Text, F64>()
+  cached = fit(cards(), (text, font, size) => {
+    cache.get_or_insert("{font} {size} {text}", typewriter(text, font, size))
+  })
+
+  expect cached == fit(cards(), typewriter)
+}
+
+test "any boxes, styles and sizes are fitted, if the widths are usable" (
+  frames: List<(Extent, Extent, List<(Text, Style)>)>,
+  sizes: textfit.Sizes,
+) {
+  boxes = frames.map(((width, height, texts)) => {
+    TextBox {
+      name: "",
+      width,
+      height,
+      paragraphs: texts.map(((text, style)) => Paragraph(text, style)),
+    }
+  })
+
+  fitted = fit(Group { boxes, sizes }, typewriter)
+  for index, frame in boxes {
+    expect fitted.boxes[index].height <= frame.height
+    expect fitted.boxes[index].lines.all(line => line.width <= frame.width)
+  }
+}
+
+test "the loosest spacing of the most lines that a box holds doesn't overflow" {
+  style = Style { font: "", ratio: 100, spacing: textfit.Spacing { usual: 100, tightest: 0.001 } }
+  tall = box("tall", 100_000_000, 100_000_000, "a\n".repeat(2000), style)
+  fitted = fit(Group { boxes: [tall], sizes: [1_000_000, 100_000_000] }, typewriter)
+  expect fitted.size == 1_000_000 and fitted.tightening == 100
+  expect fitted.boxes[0].lines.size == 1000
+}
