@@ -196,6 +196,11 @@ fn width_after<E>(
     result.units == width.units + measured(text, font, size, measure)
   }
 
+  // `measured` counts a failure or an unusable width as 0, so this says that neither gets through.
+  claim if succeeds {
+    measure(text, font, F64(size)) returns answer and to_length(answer) is not none
+  }
+
   added = to_length(measure(text, font, F64(size)))
   added?.checked_add(width) else fail BadMeasurement { text, font, size }
 }
@@ -206,7 +211,10 @@ fn to_length(width: F64) -> Length? {
     result is some(length) and (F64(length.units) - width * 1000.0).abs() <= 0.501
   }
 
-  claim if result is some(length) { length >= 0 }
+  claim if result is some(length) { length >= 0 and width >= 0.0 }
+
+  // Anything wider is still too wide for the widest box.
+  claim if width > 1e9 and result is some(length) { length > 100_000_000 }
 
   if width < 0.0 { return none }
   Length.units(try (width * 1000.0).round().to_int())
