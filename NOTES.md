@@ -6,6 +6,9 @@
 - **What about a caption whose ratio would take it below the minimum?** The minimum wins. The caption stays at the smallest permitted size while the body goes on shrinking.
 - **What about a word that's too wide even at the minimum?** It still isn't split. The remainder starts with it.
 - **What's a word?** Whatever lies between spaces, so "Smith-Jones" and a URL are one each. Chinese and Japanese have no spaces, so they wrap between characters, as is usual for them.
+- **Which other text may wrap without a space?** Only what's listed below, which leaves some rough edges. A line may end inside a Korean word that's written in Chinese characters, in Ｃ＋＋, at the wide comma of 1，000, at a wave dash in katakana, and between an emoji or an em dash and a German quote („Super🎉“). It can't end in Tibetan, Khmer or Burmese, beside a keycap emoji (1️⃣), or between an emoji and a #tag. To do better, the caller would have to name the language.
+- **Is a blank line worth tightening for, if the text is cut just after it?** Yes, like any other line, so a whole group may be tightened for a line that shows nothing. The alternative is to start the remainder before it.
+- **May letters stick out of a line that's spaced below 1?** Yes. Only each line's band is kept in the box, so at a spacing of 0.8 a box that's 16 high takes size 20. The alternative is to leave room for the first and last lines' full size.
 
 ## Rules that must always hold
 1. My text is set at the largest permitted size at which every linked box fits.
@@ -28,4 +31,3 @@
 - One box that doesn't fit at any size takes its whole group to the minimum.
 - A line that would be both too low and too wide is reported as too tall.
 - If several boxes hold a group back equally, the first is named. With a font that's sometimes wider at a smaller size, it may be another of them.
-- Sizes, line heights and measured widths are rounded to the nearest thousandth.
