@@ -1,5 +1,3 @@
-import extra/ucd/breaks
-
 // Shows a | between words, and a / between passages.
 fn split(text: Str) -> Text {
   passages(text).map(words => words.map(word => text[word.start..word.end]).join("|")).join("/")
@@ -215,17 +213,10 @@ test "a line may end after a zero-width space, unless what follows is there to j
   for c in (joiners + "-/").chars { expect split("a\u{200b}{c}") == "a\u{200b}{c}" }
 }
 
-// Says whether Unicode's own rules let a line end between these.
-fn unicode_divides(before: Str, after: Str) -> Bool {
-  breaks.line_segments(before + after).any(segment => segment.offset == before.size)
-}
-
 test "a mark that Unicode says opens a phrase stays with that phrase" {
-  for c in chars_with("Punctuation") {
-    // Only an opening mark holds on across a space.
-    if unicode_divides("{c} ", "字") or unicode.category(c) == :initial_punctuation { continue }
-    expect split("🎉{c}🎉") == "🎉|{c}🎉"
-  }
+  // With the opening brackets, these are the punctuation in class OP of its line breaking rules.
+  inverted = "¡¿\u{2e18}\u{1e95e}\u{1e95f}".char_list()
+  for c in chars_with("Open_Punctuation") + inverted { expect split("🎉{c}🎉") == "🎉|{c}🎉" }
 }
 
 test "a line may end on either side of any emoji, unless it's also a letter or punctuation" {
