@@ -10,6 +10,8 @@ import ./core/sizing
 import ./core/spacing
 import ./core/style { Scale }
 
+pub type Frame = flow.Frame
+
 pub type Length = style.Length
 pub type Extent = style.Extent
 pub type TypeSize = style.TypeSize
@@ -168,7 +170,9 @@ pub fn fit<E>(group: Group, measure: fn(text: Str, font: Str, size: F64) -> F64 
   prove scale.minimum == minimum
 
   prove every at, box_flow in flows { box_flow.is_sound(wraps[at], scale) }
-  prove every at, box_flow in flows { box_flow.holds(wraps[at].rows, scale, tightening) }
+  prove every at, box_flow in flows {
+    box_flow.holds(wraps[at].rows, 0, box_flow.box.frame(), scale, tightening)
+  }
 
   var boxes = List<FittedBox>()
   for at, box_flow in flows {
@@ -270,7 +274,7 @@ spec fn is_stopped_by<E>(
 ) -> Bool {
   Flow(box).wrap(scale, measure) returns wrapped
     and wrapped.obstacle == obstacle
-    and Flow(box).has_true_obstacle(wrapped, scale, measure)
+    and Flow(box).has_true_obstacle(wrapped, 0, box.frame(), scale, style.fully_tight, measure)
 }
 
 proof fn looser_overflows(

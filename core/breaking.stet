@@ -12,8 +12,8 @@ pub spec fn is_layout<E>(
   tightening: Tightening,
   measure: fn(Str, Str, F64) -> F64 fails E,
 ) -> Bool {
-  flow.covers(rows, flow.words.size)
-    and flow.exact_height(rows, scale, tightening) <= flow.box.height.units
+  flow.covers(rows, 0, flow.words.size)
+    and flow.exact_height(rows, 0, scale, tightening) <= flow.box.height.units
     and every row in rows {
       flow.exact_width(row.first, row.end, scale, measure) <= flow.box.width.units
     }
@@ -67,8 +67,8 @@ proof fn stays_ahead<E>(
   measure: fn(Str, Str, F64) -> F64 fails E,
 ) {
   require words_widen(flow, scale, measure)
-  require flow.covers(full, next), flow.are_full(full, scale, measure)
-  require flow.covers(other, end), next < end
+  require flow.covers(full, 0, next), flow.are_full(full, flow.box.frame(), scale, measure)
+  require flow.covers(other, 0, end), next < end
   require every row in other {
     flow.exact_width(row.first, row.end, scale, measure) <= flow.box.width.units
   }
@@ -76,8 +76,8 @@ proof fn stays_ahead<E>(
   decreases other.size
 
   claim flow.exact_width(next, next + 1, scale, measure) <= flow.box.width.units
-  claim flow.exact_height(full, scale, fully_tight) + flow.room(next, scale, fully_tight)
-    <= flow.exact_height(other, scale, tightening)
+  claim flow.exact_height(full, 0, scale, fully_tight) + flow.room(next, 0, scale, fully_tight)
+    <= flow.exact_height(other, 0, scale, tightening)
 
   last = other[other.size - 1]
   above = other[..other.size - 1]
@@ -140,7 +140,7 @@ proof fn takes_no_more_room(
 ) {
   require first <= later < flow.words.size, later < flow.words[first].passage_end
 
-  claim flow.room(later, scale, fully_tight) <= flow.room(first, scale, tightening)
+  claim flow.room(later, 0, scale, fully_tight) <= flow.room(first, 0, scale, tightening)
 
   if first < later { flow.words_make_line(first, later - 1) }
 }

@@ -4,7 +4,11 @@ import ./paragraph { BadMeasurement, Paragraph }
 import ./style { Extent, Length, Scale, Style, Tightening, fully_tight }
 import ./words { Passage, Word }
 
+pub data Frame { width: Extent, height: Extent }
+
 pub data TextBox { name: Text, width: Extent, height: Extent, paragraphs: List<Paragraph> }
+
+pub fn TextBox.frame(self) -> Frame { Frame { width: @width, height: @height } }
 
 // The bytes `start..end` of one of a box's paragraphs. A line that starts with this word has to end
 // before the word whose index is `passage_end`, since a line break or the paragraph's end is there.
@@ -19,10 +23,10 @@ pub type Flow { pub readonly box: read TextBox, pub readonly words: List<BoxWord
 // The words `first..end` of a Flow, which share a line.
 pub data Row { first: Size, end: Size, width: Length }
 
-// Why text doesn't fit: there's no room for another line, or this word is wider than the box.
+// Why text doesn't fit: there's no room for another line, or this word is wider than the frame.
 pub type Obstacle = too_tall | word_too_wide(Text)
 
-// The rows hold the first `placed` words. There's an obstacle if those aren't all of them.
+// The rows hold the words before `placed`. There's an obstacle if that isn't the end of the text.
 pub data Wrapped { rows: List<Row>, placed: Size, obstacle: Obstacle? }
 
 pub fn Flow.new(box: TextBox) -> Flow {
@@ -162,29 +166,50 @@ pub spec fn is_blank_between(paragraphs: [Paragraph], from: Place, to: Place) ->
     }
 }
 
-// Fills the box at the tightest spacing. It stops at the first obstacle, so the work depends on how
-// much the box holds, and not on how much text there is.
 pub fn Flow.wrap<E>(self, scale: Scale, measure: fn(Str, Str, F64) -> F64 fails E) -> Wrapped
     fails E | BadMeasurement {
-  claim if succeeds { @are_full(result.rows, scale, measure) }
-
+  claim if succeeds { @are_full(result.rows, @box.frame(), scale, measure) }
   claim if succeeds { @is_sound(result, scale) }
+  claim if succeeds {
+    @has_true_obstacle(result, 0, @box.frame(), scale, fully_tight, measure)
+  }
+
+  @fill(0, @box.frame(), scale, fully_tight, measure)
+}
+
+// Fills a frame from the word `start` on. It stops at the first obstacle, so the work depends on
+// how much the frame holds, and not on how much text there is.
+pub fn Flow.fill<E>(
+  self,
+  start: Size,
+  frame: Frame,
+  scale: Scale,
+  tightening: Tightening,
+  measure: fn(Str, Str, F64) -> F64 fails E,
+) -> Wrapped fails E | BadMeasurement {
+  claim if succeeds { @covers(result.rows, start, result.placed) }
+  claim if succeeds { @are_full(result.rows, frame, scale, measure) }
+  claim if succeeds { @holds(result.rows, start, frame, scale, tightening) }
 
   // It only stops short for the reason that it gives.
-  claim if succeeds { @has_true_obstacle(result, scale, measure) }
+  claim if succeeds { (result.obstacle is none) == (result.placed >= @words.size) }
+  claim if succeeds {
+    @has_true_obstacle(result, start, frame, scale, tightening, measure)
+  }
 
-  var rows = List<Row>(), placed: Size = 0, height: Length = 0
+  var rows = List<Row>(), placed = start, height: Length = 0
   while placed < @words.size {
     decreases @words.size - placed
 
-    // The rows so far hold the first words, and none has room for another.
-    invariant @covers(rows, placed) and @are_full(rows, scale, measure)
-    invariant height.units == @exact_height(rows, scale, fully_tight) and height <= @box.height
+    // The rows so far hold the next words, and none has room for another.
+    invariant @covers(rows, start, placed) and @are_full(rows, frame, scale, measure)
+    invariant height.units == @exact_height(rows, start, scale, tightening)
+      and height <= frame.height
 
-    height += @advance(placed, scale, fully_tight)
-    if height > @box.height { return Wrapped { rows, placed, obstacle: :too_tall } }
+    height += @advance(placed, start, scale, tightening)
+    if height > frame.height { return Wrapped { rows, placed, obstacle: :too_tall } }
 
-    row = @fill_row(placed, scale, measure)
+    row = @fill_row(placed, frame, scale, measure)
     if row.end == placed {
       return Wrapped { rows, placed, obstacle: :word_too_wide(@text(placed, placed + 1)) }
     }
@@ -196,49 +221,51 @@ pub fn Flow.wrap<E>(self, scale: Scale, measure: fn(Str, Str, F64) -> F64 fails 
   Wrapped { rows, placed, obstacle: none }
 }
 
-// The rows hold the first `count` words, in order and once each. None runs past a line break.
-pub spec fn Flow.covers(self, rows: [Row], count: Int) -> Bool {
+// The rows hold the words `start..end`, in order and once each. None runs past a line break.
+pub spec fn Flow.covers(self, rows: [Row], start: Int, end: Int) -> Bool {
   opaque
 
-  count == (rows.last()?.end else 0) and every index, row in rows {
-    row.first == (rows.get(index - 1)?.end else 0)
-      and row.first < row.end <= @words.size
+  end == (rows.last()?.end else start) and every index, row in rows {
+    row.first == (rows.get(index - 1)?.end else start)
+      and start <= row.first < row.end <= @words.size
       and row.end <= @words[row.first].passage_end
   }
 }
 
-// Every row is as long as the box allows.
+// Every row is as long as the frame allows.
 pub spec fn Flow.are_full<E>(
   self,
   rows: [Row],
+  frame: Frame,
   scale: Scale,
   measure: fn(Str, Str, F64) -> F64 fails E,
 ) -> Bool {
   opaque
 
-  every row in rows { @is_full(row, scale, measure) }
+  every row in rows { @is_full(row, frame, scale, measure) }
 }
 
-// The row fits across the box, and wouldn't with another word of its passage.
+// The row fits across the frame, and wouldn't with another word of its passage.
 pub spec fn Flow.is_full<E>(
   self,
   row: Row,
+  frame: Frame,
   scale: Scale,
   measure: fn(Str, Str, F64) -> F64 fails E,
 ) -> Bool {
   row.first < row.end <= @words.size
     and row.end <= @words[row.first].passage_end
-    and row.width <= @box.width
+    and row.width <= frame.width
     and row.width.units == @exact_width(row.first, row.end, scale, measure)
     and (row.end == @words[row.first].passage_end
-      or @exact_width(row.first, row.end + 1, scale, measure) > @box.width.units)
+      or @exact_width(row.first, row.end + 1, scale, measure) > frame.width.units)
 }
 
 // The rows are the first words, and fit at the tightest spacing. There's an obstacle exactly if a
 // word was left out.
 pub spec fn Flow.is_sound(self, wrapped: Wrapped, scale: Scale) -> Bool {
-  @covers(wrapped.rows, wrapped.placed)
-    and @holds(wrapped.rows, scale, fully_tight)
+  @covers(wrapped.rows, 0, wrapped.placed)
+    and @holds(wrapped.rows, 0, @box.frame(), scale, fully_tight)
     and (wrapped.obstacle is none) == (wrapped.placed >= @words.size)
 }
 
@@ -246,7 +273,10 @@ pub spec fn Flow.is_sound(self, wrapped: Wrapped, scale: Scale) -> Bool {
 pub spec fn Flow.has_true_obstacle<E>(
   self,
   wrapped: Wrapped,
+  start: Int,
+  frame: Frame,
   scale: Scale,
+  tightening: Tightening,
   measure: fn(Str, Str, F64) -> F64 fails E,
 ) -> Bool {
   opaque
@@ -254,19 +284,26 @@ pub spec fn Flow.has_true_obstacle<E>(
   next = wrapped.placed
   match wrapped.obstacle {
     none => true
-    some(:too_tall) => @exact_height(wrapped.rows, scale, fully_tight)
-        + @room(next, scale, fully_tight)
-      > @box.height.units
+    some(:too_tall) => @exact_height(wrapped.rows, start, scale, tightening)
+        + @room(next, start, scale, tightening)
+      > frame.height.units
     some(:word_too_wide(text)) => @words.get(next) is some(word)
       and @box.paragraphs.get(word.paragraph)?.text.slice(word.start, word.end) == text
-      and @exact_width(next, next + 1, scale, measure) > @box.width.units
+      and @exact_width(next, next + 1, scale, measure) > frame.width.units
   }
 }
 
-// The rows fit both across the box and down it.
-pub spec fn Flow.holds(self, rows: [Row], scale: Scale, tightening: Tightening) -> Bool {
-  @exact_height(rows, scale, tightening) <= @box.height.units
-    and every row in rows { row.width <= @box.width }
+// The rows fit both across the frame and down it.
+pub spec fn Flow.holds(
+  self,
+  rows: [Row],
+  start: Int,
+  frame: Frame,
+  scale: Scale,
+  tightening: Tightening,
+) -> Bool {
+  @exact_height(rows, start, scale, tightening) <= frame.height.units
+    and every row in rows { row.width <= frame.width }
 }
 
 // The width of the words `first..end` in thousandths, with the spaces between them.
@@ -285,18 +322,25 @@ pub spec fn Flow.exact_width<E>(
   paragraph.exact_width(from.start, to.end, paragraph.style.size(scale), measure)
 }
 
-pub spec fn Flow.exact_height(self, rows: [Row], scale: Scale, tightening: Tightening) -> Int {
-  rows.sum(row => @room(row.first, scale, tightening))
+pub spec fn Flow.exact_height(
+  self,
+  rows: [Row],
+  start: Int,
+  scale: Scale,
+  tightening: Tightening,
+) -> Int {
+  rows.sum(row => @room(row.first, start, scale, tightening))
 }
 
-// The room that a line takes down the box, if it starts with this word.
-pub spec fn Flow.room(self, first: Int, scale: Scale, tightening: Tightening) -> Int {
+// The room that a line takes if its first word is `first`, in a frame whose first word is `start`.
+pub spec fn Flow.room(self, first: Int, start: Int, scale: Scale, tightening: Tightening) -> Int {
   opaque
 
   claim result >= 0
 
   word = @words.get(first) else return 0
-  @box.room(word.paragraph, @words.get(first - 1)?.paragraph, scale, tightening)
+  above = if first > start { @words.get(first - 1)?.paragraph } else { none }
+  @box.room(word.paragraph, above, scale, tightening)
 }
 
 // A line of a paragraph takes its style's line height, and its gap if the line above is another's.
@@ -320,6 +364,7 @@ internal spec fn TextBox.room(
 fn Flow.fill_row<E>(
   self,
   first: Size,
+  frame: Frame,
   scale: Scale,
   measure: fn(Str, Str, F64) -> F64 fails E,
 ) -> Row fails E | BadMeasurement {
@@ -328,9 +373,9 @@ fn Flow.fill_row<E>(
   claim if succeeds { result.first == first }
   claim if succeeds {
     if result.end == first {
-      @exact_width(first, first + 1, scale, measure) > @box.width.units
+      @exact_width(first, first + 1, scale, measure) > frame.width.units
     } else {
-      @is_full(result, scale, measure)
+      @is_full(result, frame, scale, measure)
     }
   }
 
@@ -341,14 +386,14 @@ fn Flow.fill_row<E>(
     decreases too_far - row.end
     invariant row.first == first and first <= row.end < too_far <= @words[first].passage_end + 1
     invariant row.end == first
-      or (row.width <= @box.width
+      or (row.width <= frame.width
         and @exact_width(first, row.end, scale, measure) == row.width.units)
     invariant too_far > @words[first].passage_end
-      or @exact_width(first, too_far, scale, measure) > @box.width.units
+      or @exact_width(first, too_far, scale, measure) > frame.width.units
 
     end = min(row.end + max(row.end - first, 1), (row.end + too_far) / 2)
     width = @width(first, end, scale, measure)
-    if width <= @box.width { row = Row { first, end, width } } else { too_far = end }
+    if width <= frame.width { row = Row { first, end, width } } else { too_far = end }
   }
 
   row
@@ -371,18 +416,25 @@ pub fn Flow.width<E>(
   paragraph.width(@words[first].start, @words[end - 1].end, paragraph.style.size(scale), measure)
 }
 
-pub fn Flow.height(self, rows: [Row], scale: Scale, tightening: Tightening) -> Length {
-  claim result.units == @exact_height(rows, scale, tightening)
+pub fn Flow.height(self, rows: [Row], start: Size, scale: Scale, tightening: Tightening) -> Length {
+  claim result.units == @exact_height(rows, start, scale, tightening)
 
-  Length.units(rows.sum(row => @advance(row.first, scale, tightening).units))
+  Length.units(rows.sum(row => @advance(row.first, start, scale, tightening).units))
 }
 
-// Returns how far down the box a row that starts at `first` takes the text.
-pub fn Flow.advance(self, first: Size, scale: Scale, tightening: Tightening) -> Length {
-  claim result.units == @room(first, scale, tightening)
+// Returns how far down a row that starts at `first` takes the text. There's no gap above `start`,
+// which is the frame's first word.
+pub fn Flow.advance(
+  self,
+  first: Size,
+  start: Size,
+  scale: Scale,
+  tightening: Tightening,
+) -> Length {
+  claim result.units == @room(first, start, scale, tightening)
 
   style = @paragraph_of(first).style
-  has_gap = first > 0 and @starts_paragraph(first)
+  has_gap = first > start and @starts_paragraph(first)
   style.line_height(scale, tightening) + if has_gap { style.gap(scale) } else { 0 }
 }
 

@@ -10,9 +10,13 @@ fn box_of(text: Str, width: Extent, height: Extent) -> TextBox {
 }
 
 // Returns the rows with a | between them, and what stopped them.
-fn wrapped(box: TextBox) -> (Text, Obstacle?) {
+fn wrapped(
+  box: TextBox,
+  start: Size = 0,
+  tightening: Tightening = fully_tight,
+) -> (Text, Obstacle?) {
   flow = Flow(box)
-  wrapped = flow.wrap(at_10, typewriter)
+  wrapped = flow.fill(start, box.frame(), at_10, tightening, typewriter)
   lines = wrapped.rows.map(row => {
     flow.paragraph_of(row.first).text[flow.words[row.first].start..flow.words[row.end - 1].end]
   })
@@ -44,6 +48,19 @@ test "there's a gap between paragraphs, but not above the first or for a blank o
   box = TextBox { name: "", width: 100, height: 25, paragraphs }
   expect wrapped(box) == ("a|b", none)
   expect wrapped(TextBox { ..box, height: 24.999 }) == ("a", some(:too_tall))
+}
+
+test "a frame can start at any word, and has no gap at its top" {
+  expect wrapped(box_of("a b c d e f", 18, 20), start: 1) == ("b c|d e", some(:too_tall))
+
+  paragraphs = ["a", "b"].map(text => Paragraph(text, Style { font: "mono", space_before: 0.5 }))
+  expect wrapped(TextBox { name: "", width: 100, height: 10, paragraphs }, start: 1) == ("b", none)
+}
+
+test "a frame takes fewer rows at a looser spacing" {
+  box = box_of("a\nb\nc", 100, 33)
+  expect wrapped(box, tightening: 50) == ("a|b|c", none)
+  expect wrapped(box, tightening: 49) == ("a|b", some(:too_tall))
 }
 
 test "a row is measured whole, so kerning across a space counts" {

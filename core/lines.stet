@@ -180,7 +180,7 @@ spec fn end_of(previous: Line?) -> Place {
 
 proof fn shown_text_is_kept(fitted: FittedBox, flow: Flow, wrapped: Wrapped) {
   require shows(fitted, flow.box, flow.words, wrapped)
-  require flow.covers(wrapped.rows, wrapped.placed)
+  require flow.covers(wrapped.rows, 0, wrapped.placed)
 
   claim keeps_text(fitted, flow.box)
 
@@ -211,12 +211,12 @@ pub spec fn has_height_of(lines: [Line], flow: Flow, rows: [Row], scale: Scale) 
   opaque
 
   every tightening: Tightening {
-    height_of(lines, flow.box, scale, tightening) == flow.exact_height(rows, scale, tightening)
+    height_of(lines, flow.box, scale, tightening) == flow.exact_height(rows, 0, scale, tightening)
   }
 }
 
 proof fn line_takes_rows_room(lines: [Line], line: Line, flow: Flow, rows: [Row], scale: Scale) {
-  require rows.size == lines.size + 1 and flow.covers(rows, rows[lines.size].end)
+  require rows.size == lines.size + 1 and flow.covers(rows, 0, rows[lines.size].end)
   require has_height_of(lines, flow, rows[..lines.size], scale)
   require line.start.paragraph == flow.words[rows[lines.size].first].paragraph
   require if lines.last() is some(last) {
@@ -235,11 +235,11 @@ pub fn set_box<E>(
   tightening: Tightening,
   measure: fn(Str, Str, F64) -> F64 fails E,
 ) -> FittedBox fails E | BadMeasurement {
-  proved require flow.covers(wrapped.rows, wrapped.placed)
+  proved require flow.covers(wrapped.rows, 0, wrapped.placed)
 
   spec rows = wrapped.rows
 
-  claim if succeeds and flow.holds(rows, scale, tightening) {
+  claim if succeeds and flow.holds(rows, 0, flow.box.frame(), scale, tightening) {
     is_well_set(result, flow.box, scale, tightening)
   }
 
@@ -249,7 +249,7 @@ pub fn set_box<E>(
     shown_text_is_kept(result, flow, wrapped)
   }
 
-  claim if succeeds and flow.are_full(rows, scale, measure) {
+  claim if succeeds and flow.are_full(rows, flow.box.frame(), scale, measure) {
     are_measured(result.lines, flow.box, measure)
   }
 
@@ -261,7 +261,7 @@ pub fn set_box<E>(
   for at, row in wrapped.rows {
     invariant lines.size == at
       and bottom >= 0
-      and bottom.units == flow.exact_height(rows[..at], scale, tightening)
+      and bottom.units == flow.exact_height(rows[..at], 0, scale, tightening)
     invariant has_height_of(lines, flow, rows[..at], scale)
       and is_stacked(lines, flow.box, scale, tightening)
     invariant every line in lines { is_styled(line, flow.box, scale, tightening) }
@@ -274,7 +274,7 @@ pub fn set_box<E>(
           or lines[index - 1].top.units + lines[index - 1].height.units <= line.top.units)
     }
 
-    bottom += flow.advance(row.first, scale, tightening)
+    bottom += flow.advance(row.first, 0, scale, tightening)
     line = set_line(flow, row, bottom, scale, tightening, measure)
     proof line_takes_rows_room(lines, line, flow, rows[..at + 1], scale)
     lines.push(line)
@@ -296,7 +296,9 @@ fn set_line<E>(
   proved require row.first < row.end <= flow.words.size
     and row.end <= flow.words[row.first].passage_end
 
-  claim if succeeds and flow.is_full(row, scale, measure) { is_measured(result, flow.box, measure) }
+  claim if succeeds and flow.is_full(row, flow.box.frame(), scale, measure) {
+    is_measured(result, flow.box, measure)
+  }
 
   first = flow.words[row.first]
   last = flow.words[row.end - 1]

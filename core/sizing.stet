@@ -2,7 +2,7 @@
 
 import ./flow { Flow, Obstacle, Wrapped }
 import ./paragraph { BadMeasurement }
-import ./style { Scale, TypeSize }
+import ./style { Scale, TypeSize, fully_tight }
 
 // The permitted body sizes, in any order. The smallest is the minimum for every style.
 pub type Sizes = List<TypeSize> where it.size > 0, "no size is permitted"
@@ -56,7 +56,7 @@ pub spec fn are_wraps_of<E>(
 ) -> Bool {
   wraps.size == flows.size and every index, flow in flows {
     flow.is_sound(wraps[index], scale)
-      and flow.are_full(wraps[index].rows, scale, measure)
+      and flow.are_full(wraps[index].rows, flow.box.frame(), scale, measure)
       and flow.wrap(scale, measure) returns wrapped
       and identical(wrapped, wraps[index])
   }
@@ -75,7 +75,10 @@ pub spec fn is_to_blame<E>(
     and wrapped.obstacle == blamed.obstacle
     and flows[blamed.index].has_true_obstacle(
       wrapped,
+      0,
+      flows[blamed.index].box.frame(),
       Scale { body: blamed.size, minimum },
+      fully_tight,
       measure,
     )
 }

@@ -9,7 +9,9 @@ pub fn choose(flows: [Flow], wraps: [Wrapped], scale: Scale) -> Tightening {
   require wraps.size == flows.size
 
   claim every index, flow in flows {
-    if flow.is_sound(wraps[index], scale) { flow.holds(wraps[index].rows, scale, result) }
+    if flow.is_sound(wraps[index], scale) {
+      flow.holds(wraps[index].rows, 0, flow.box.frame(), scale, result)
+    }
   }
 
   claim is_loosest(flows, wraps, scale, result)
@@ -32,7 +34,7 @@ pub spec fn is_loosest(
 
   wraps.size == flows.size and every looser in 0..tightening {
     any index, flow in flows {
-      flow.exact_height(wraps[index].rows, scale, looser) > flow.box.height.units
+      flow.exact_height(wraps[index].rows, 0, scale, looser) > flow.box.height.units
     }
   }
 }
@@ -41,11 +43,11 @@ fn all_hold(flows: [Flow], wraps: [Wrapped], scale: Scale, tightening: Tightenin
   require wraps.size == flows.size
 
   claim result == every index, flow in flows {
-    flow.exact_height(wraps[index].rows, scale, tightening) <= flow.box.height.units
+    flow.exact_height(wraps[index].rows, 0, scale, tightening) <= flow.box.height.units
   }
 
   for index, flow in flows {
-    if flow.height(wraps[index].rows, scale, tightening) > flow.box.height { return false }
+    if flow.height(wraps[index].rows, 0, scale, tightening) > flow.box.height { return false }
   }
 
   true
