@@ -171,7 +171,7 @@ pub fn fit<E>(group: Group, measure: fn(text: Str, font: Str, size: F64) -> F64 
 
   prove every at, box_flow in flows { box_flow.is_sound(wraps[at], scale) }
   prove every at, box_flow in flows {
-    box_flow.holds(wraps[at].rows, 0, box_flow.box.frame(), scale, tightening)
+    box_flow.holds(wraps[at].rows, 0, box_flow.box.own_frame(), scale, tightening)
   }
 
   var boxes = List<FittedBox>()
@@ -252,7 +252,7 @@ proof fn boxes_are_wrapped<E>(
   fitted: [FittedBox],
   boxes: [TextBox],
   flows: [Flow],
-  wraps: [flow.Wrapped],
+  wraps: [flow.Filled],
   scale: Scale,
   measure: fn(Str, Str, F64) -> F64 fails E,
 ) {
@@ -274,14 +274,14 @@ spec fn is_stopped_by<E>(
 ) -> Bool {
   Flow(box).wrap(scale, measure) returns wrapped
     and wrapped.obstacle == obstacle
-    and Flow(box).has_true_obstacle(wrapped, 0, box.frame(), scale, style.fully_tight, measure)
+    and Flow(box).has_true_obstacle(wrapped, 0, box.own_frame(), scale, style.fully_tight, measure)
 }
 
 proof fn looser_overflows(
   fitted: [FittedBox],
   boxes: [TextBox],
   flows: [Flow],
-  wraps: [flow.Wrapped],
+  wraps: [flow.Filled],
   scale: Scale,
   tightening: Tightening,
 ) {

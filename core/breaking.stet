@@ -1,7 +1,7 @@
 // Proves that filling each line in turn is the best way to break lines, so that it never costs a
 // size. This module has no code.
 
-import ./flow { Flow, Row, Wrapped }
+import ./flow { Flow, Row, Filled }
 import ./style { Scale, Tightening, fully_tight }
 
 // These rows get all of the words into the box, whoever chose them.
@@ -67,7 +67,7 @@ proof fn stays_ahead<E>(
   measure: fn(Str, Str, F64) -> F64 fails E,
 ) {
   require words_widen(flow, scale, measure)
-  require flow.covers(full, 0, next), flow.are_full(full, flow.box.frame(), scale, measure)
+  require flow.covers(full, 0, next), flow.are_full(full, flow.box.own_frame(), scale, measure)
   require flow.covers(other, 0, end), next < end
   require every row in other {
     flow.exact_width(row.first, row.end, scale, measure) <= flow.box.width.units

@@ -1,4 +1,4 @@
-// Wraps one box's text at one size.
+// Finds a box's words, and fills one frame with them.
 
 import ./paragraph { BadMeasurement, Paragraph }
 import ./style { Extent, Length, Scale, Style, Tightening, fully_tight }
@@ -6,9 +6,21 @@ import ./words { Passage, Word }
 
 pub data Frame { width: Extent, height: Extent }
 
-pub data TextBox { name: Text, width: Extent, height: Extent, paragraphs: List<Paragraph> }
+// Text that the box's own frame can't take goes on in each of its further frames in turn.
+pub data TextBox {
+  name: Text,
+  width: Extent,
+  height: Extent,
+  paragraphs: List<Paragraph>,
+  further_frames: List<Frame> = [],
+}
 
-pub fn TextBox.frame(self) -> Frame { Frame { width: @width, height: @height } }
+pub fn TextBox.own_frame(self) -> Frame { Frame { width: @width, height: @height } }
+
+// The box's own frame has the index 0.
+internal spec fn TextBox.frame(self, index: Int) -> Frame {
+  @further_frames.get(index - 1) else @own_frame()
+}
 
 // The bytes `start..end` of one of a box's paragraphs. A line that starts with this word has to end
 // before the word whose index is `passage_end`, since a line break or the paragraph's end is there.
@@ -27,7 +39,7 @@ pub data Row { first: Size, end: Size, width: Length }
 pub type Obstacle = too_tall | word_too_wide(Text)
 
 // The rows hold the words before `placed`. There's an obstacle if that isn't the end of the text.
-pub data Wrapped { rows: List<Row>, placed: Size, obstacle: Obstacle? }
+pub data Filled { rows: List<Row>, placed: Size, obstacle: Obstacle? }
 
 pub fn Flow.new(box: TextBox) -> Flow {
   claim identical(result.box, box)
@@ -166,15 +178,15 @@ pub spec fn is_blank_between(paragraphs: [Paragraph], from: Place, to: Place) ->
     }
 }
 
-pub fn Flow.wrap<E>(self, scale: Scale, measure: fn(Str, Str, F64) -> F64 fails E) -> Wrapped
+pub fn Flow.wrap<E>(self, scale: Scale, measure: fn(Str, Str, F64) -> F64 fails E) -> Filled
     fails E | BadMeasurement {
-  claim if succeeds { @are_full(result.rows, @box.frame(), scale, measure) }
+  claim if succeeds { @are_full(result.rows, @box.own_frame(), scale, measure) }
   claim if succeeds { @is_sound(result, scale) }
   claim if succeeds {
-    @has_true_obstacle(result, 0, @box.frame(), scale, fully_tight, measure)
+    @has_true_obstacle(result, 0, @box.own_frame(), scale, fully_tight, measure)
   }
 
-  @fill(0, @box.frame(), scale, fully_tight, measure)
+  @fill(0, @box.own_frame(), scale, fully_tight, measure)
 }
 
 // Fills a frame from the word `start` on. It stops at the first obstacle, so the work depends on
@@ -186,7 +198,7 @@ pub fn Flow.fill<E>(
   scale: Scale,
   tightening: Tightening,
   measure: fn(Str, Str, F64) -> F64 fails E,
-) -> Wrapped fails E | BadMeasurement {
+) -> Filled fails E | BadMeasurement {
   claim if succeeds { @covers(result.rows, start, result.placed) }
   claim if succeeds { @are_full(result.rows, frame, scale, measure) }
   claim if succeeds { @holds(result.rows, start, frame, scale, tightening) }
@@ -207,18 +219,18 @@ pub fn Flow.fill<E>(
       and height <= frame.height
 
     height += @advance(placed, start, scale, tightening)
-    if height > frame.height { return Wrapped { rows, placed, obstacle: :too_tall } }
+    if height > frame.height { return Filled { rows, placed, obstacle: :too_tall } }
 
     row = @fill_row(placed, frame, scale, measure)
     if row.end == placed {
-      return Wrapped { rows, placed, obstacle: :word_too_wide(@text(placed, placed + 1)) }
+      return Filled { rows, placed, obstacle: :word_too_wide(@text(placed, placed + 1)) }
     }
 
     rows.push(row)
     placed = row.end
   }
 
-  Wrapped { rows, placed, obstacle: none }
+  Filled { rows, placed, obstacle: none }
 }
 
 // The rows hold the words `start..end`, in order and once each. None runs past a line break.
@@ -263,16 +275,16 @@ pub spec fn Flow.is_full<E>(
 
 // The rows are the first words, and fit at the tightest spacing. There's an obstacle exactly if a
 // word was left out.
-pub spec fn Flow.is_sound(self, wrapped: Wrapped, scale: Scale) -> Bool {
+pub spec fn Flow.is_sound(self, wrapped: Filled, scale: Scale) -> Bool {
   @covers(wrapped.rows, 0, wrapped.placed)
-    and @holds(wrapped.rows, 0, @box.frame(), scale, fully_tight)
+    and @holds(wrapped.rows, 0, @box.own_frame(), scale, fully_tight)
     and (wrapped.obstacle is none) == (wrapped.placed >= @words.size)
 }
 
 // Another line really is too tall, or the word that's named is the next one and really is too wide.
 pub spec fn Flow.has_true_obstacle<E>(
   self,
-  wrapped: Wrapped,
+  filled: Filled,
   start: Int,
   frame: Frame,
   scale: Scale,
@@ -281,10 +293,10 @@ pub spec fn Flow.has_true_obstacle<E>(
 ) -> Bool {
   opaque
 
-  next = wrapped.placed
-  match wrapped.obstacle {
+  next = filled.placed
+  match filled.obstacle {
     none => true
-    some(:too_tall) => @exact_height(wrapped.rows, start, scale, tightening)
+    some(:too_tall) => @exact_height(filled.rows, start, scale, tightening)
         + @room(next, start, scale, tightening)
       > frame.height.units
     some(:word_too_wide(text)) => @words.get(next) is some(word)

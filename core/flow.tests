@@ -16,7 +16,7 @@ fn wrapped(
   tightening: Tightening = fully_tight,
 ) -> (Text, Obstacle?) {
   flow = Flow(box)
-  wrapped = flow.fill(start, box.frame(), at_10, tightening, typewriter)
+  wrapped = flow.fill(start, box.own_frame(), at_10, tightening, typewriter)
   lines = wrapped.rows.map(row => {
     flow.paragraph_of(row.first).text[flow.words[row.first].start..flow.words[row.end - 1].end]
   })

@@ -1,6 +1,6 @@
 // Turns a box's rows into the lines that the caller draws, and the remainder.
 
-import ./flow { BoxWord, Flow, Place, Row, TextBox, Wrapped, follows, is_blank_between }
+import ./flow { BoxWord, Flow, Place, Row, TextBox, Filled, follows, is_blank_between }
 import ./paragraph { BadMeasurement, Paragraph, Piece }
 import ./style { Length, Scale, Tightening }
 import ./words { is_line }
@@ -123,7 +123,7 @@ spec fn is_rest_of(remainder: [Paragraph], paragraphs: [Paragraph], cut: Positio
 }
 
 // There's a line for each row, and the cut is at the first word that no row holds.
-pub spec fn shows(fitted: FittedBox, box: TextBox, words: [BoxWord], wrapped: Wrapped) -> Bool {
+pub spec fn shows(fitted: FittedBox, box: TextBox, words: [BoxWord], wrapped: Filled) -> Bool {
   opaque
 
   fitted.lines.size == wrapped.rows.size
@@ -178,7 +178,7 @@ spec fn end_of(previous: Line?) -> Place {
   Place { paragraph: line.start.paragraph, offset: line.start.offset + line.text.size }
 }
 
-proof fn shown_text_is_kept(fitted: FittedBox, flow: Flow, wrapped: Wrapped) {
+proof fn shown_text_is_kept(fitted: FittedBox, flow: Flow, wrapped: Filled) {
   require shows(fitted, flow.box, flow.words, wrapped)
   require flow.covers(wrapped.rows, 0, wrapped.placed)
 
@@ -230,7 +230,7 @@ proof fn line_takes_rows_room(lines: [Line], line: Line, flow: Flow, rows: [Row]
 
 pub fn set_box<E>(
   flow: Flow,
-  wrapped: Wrapped,
+  wrapped: Filled,
   scale: Scale,
   tightening: Tightening,
   measure: fn(Str, Str, F64) -> F64 fails E,
@@ -239,7 +239,7 @@ pub fn set_box<E>(
 
   spec rows = wrapped.rows
 
-  claim if succeeds and flow.holds(rows, 0, flow.box.frame(), scale, tightening) {
+  claim if succeeds and flow.holds(rows, 0, flow.box.own_frame(), scale, tightening) {
     is_well_set(result, flow.box, scale, tightening)
   }
 
@@ -249,7 +249,7 @@ pub fn set_box<E>(
     shown_text_is_kept(result, flow, wrapped)
   }
 
-  claim if succeeds and flow.are_full(rows, flow.box.frame(), scale, measure) {
+  claim if succeeds and flow.are_full(rows, flow.box.own_frame(), scale, measure) {
     are_measured(result.lines, flow.box, measure)
   }
 
@@ -296,7 +296,7 @@ fn set_line<E>(
   proved require row.first < row.end <= flow.words.size
     and row.end <= flow.words[row.first].passage_end
 
-  claim if succeeds and flow.is_full(row, flow.box.frame(), scale, measure) {
+  claim if succeeds and flow.is_full(row, flow.box.own_frame(), scale, measure) {
     is_measured(result, flow.box, measure)
   }
 

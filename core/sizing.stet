@@ -1,6 +1,6 @@
 // Chooses the size that a group of linked boxes shares.
 
-import ./flow { Flow, Obstacle, Wrapped }
+import ./flow { Flow, Obstacle, Filled }
 import ./paragraph { BadMeasurement }
 import ./style { Scale, TypeSize, fully_tight }
 
@@ -22,9 +22,9 @@ HeldBack is Shown {
 
 // `wraps` has each box's rows at the chosen size. They come from the trial that chose it, so the
 // lines and the blame agree even if the measuring function wouldn't repeat its answers.
-pub data Choice { scale: Scale, wraps: List<Wrapped>, held_back: HeldBack? }
+pub data Choice { scale: Scale, wraps: List<Filled>, held_back: HeldBack? }
 
-type Trial = fits(List<Wrapped>) | refused(HeldBack)
+type Trial = fits(List<Filled>) | refused(HeldBack)
 
 pub spec fn all_fit<E>(
   flows: [Flow],
@@ -49,14 +49,14 @@ pub spec fn any_overflows<E>(
 
 // These are the boxes' rows at this scale.
 pub spec fn are_wraps_of<E>(
-  wraps: [Wrapped],
+  wraps: [Filled],
   flows: [Flow],
   scale: Scale,
   measure: fn(Str, Str, F64) -> F64 fails E,
 ) -> Bool {
   wraps.size == flows.size and every index, flow in flows {
     flow.is_sound(wraps[index], scale)
-      and flow.are_full(wraps[index].rows, flow.box.frame(), scale, measure)
+      and flow.are_full(wraps[index].rows, flow.box.own_frame(), scale, measure)
       and flow.wrap(scale, measure) returns wrapped
       and identical(wrapped, wraps[index])
   }
@@ -76,7 +76,7 @@ pub spec fn is_to_blame<E>(
     and flows[blamed.index].has_true_obstacle(
       wrapped,
       0,
-      flows[blamed.index].box.frame(),
+      flows[blamed.index].box.own_frame(),
       Scale { body: blamed.size, minimum },
       fully_tight,
       measure,
@@ -185,7 +185,7 @@ fn try_size<E>(
     if blame(flows, index, wrapped, scale) is some(blamed) { return :refused(blamed) }
   }
 
-  var wraps = List<Wrapped>()
+  var wraps = List<Filled>()
   for index, flow in flows {
     wrapped = flow.wrap(scale, measure)
     if blame(flows, index, wrapped, scale) is some(blamed) { return :refused(blamed) }
@@ -196,7 +196,7 @@ fn try_size<E>(
 }
 
 // Returns none if the box fits.
-fn blame(flows: [Flow], index: Size, wrapped: Wrapped, scale: Scale) -> HeldBack? {
+fn blame(flows: [Flow], index: Size, wrapped: Filled, scale: Scale) -> HeldBack? {
   obstacle = try wrapped.obstacle
   HeldBack { index, name: flows[index].box.name, size: scale.body, obstacle }
 }

@@ -1,16 +1,16 @@
 // Chooses the line spacing that a group of linked boxes shares.
 
-import ./flow { Flow, Wrapped }
+import ./flow { Flow, Filled }
 import ./style { Scale, Tightening, fully_tight }
 
 // Returns the least tightening at which every box holds its rows. They were wrapped at the tightest
 // spacing, so that always holds them.
-pub fn choose(flows: [Flow], wraps: [Wrapped], scale: Scale) -> Tightening {
+pub fn choose(flows: [Flow], wraps: [Filled], scale: Scale) -> Tightening {
   require wraps.size == flows.size
 
   claim every index, flow in flows {
     if flow.is_sound(wraps[index], scale) {
-      flow.holds(wraps[index].rows, 0, flow.box.frame(), scale, result)
+      flow.holds(wraps[index].rows, 0, flow.box.own_frame(), scale, result)
     }
   }
 
@@ -26,7 +26,7 @@ pub fn choose(flows: [Flow], wraps: [Wrapped], scale: Scale) -> Tightening {
 // With any less tightening, some box's rows are too tall for it.
 pub spec fn is_loosest(
   flows: [Flow],
-  wraps: [Wrapped],
+  wraps: [Filled],
   scale: Scale,
   tightening: Tightening,
 ) -> Bool {
@@ -39,7 +39,7 @@ pub spec fn is_loosest(
   }
 }
 
-fn all_hold(flows: [Flow], wraps: [Wrapped], scale: Scale, tightening: Tightening) -> Bool {
+fn all_hold(flows: [Flow], wraps: [Filled], scale: Scale, tightening: Tightening) -> Bool {
   require wraps.size == flows.size
 
   claim result == every index, flow in flows {

@@ -1,0 +1,145 @@
+// Runs one box's text through its frames, at one size and spacing.
+
+import ./flow { Flow, Frame, Obstacle, Row }
+import ./paragraph { BadMeasurement }
+import ./style { Scale, Tightening }
+
+// The words `start..end`, which are in one frame.
+pub data Share { start: Size, end: Size, rows: List<Row> }
+
+// Each frame has a share. If they leave words out, the obstacle is what the last frame met. The
+// box's own share isn't in the list, so that a box of one frame doesn't have to allocate one.
+pub data Wrapped { own: Share, further: List<Share>, obstacle: Obstacle? }
+
+// Returns the index of the first word that's left out.
+pub fn Wrapped.placed(self) -> Size { @further.last()?.end else @own.end }
+
+pub spec fn Wrapped.share(self, index: Int) -> Share { @further.get(index - 1) else @own }
+
+// Fills each frame in turn.
+pub fn wrap<E>(
+  flow: Flow,
+  scale: Scale,
+  tightening: Tightening,
+  measure: fn(Str, Str, F64) -> F64 fails E,
+) -> Wrapped fails E | BadMeasurement {
+  claim if succeeds {
+    covers(flow, result) and holds(flow, result, scale, tightening)
+  }
+
+  claim if succeeds { are_filled(flow, result, scale, tightening, measure) }
+
+  // It only stops short for the reason that it gives.
+  claim if succeeds {
+    (result.obstacle is none) == (result.placed() >= flow.words.size)
+  }
+
+  claim if succeeds { has_true_obstacle(flow, result, scale, tightening, measure) }
+
+  first = flow.fill(0, flow.box.own_frame(), scale, tightening, measure)
+  own = Share { start: 0, end: first.placed, rows: take first.rows }
+  var further = List<Share>(), placed = own.end, obstacle = take first.obstacle
+  for frame in flow.box.further_frames {
+    start = skip_blank_lines(flow, placed)
+    filled = flow.fill(start, frame, scale, tightening, measure)
+    placed = filled.placed
+    obstacle = take filled.obstacle
+    further.push(Share { start, end: placed, rows: take filled.rows })
+  }
+
+  Wrapped { own, further, obstacle }
+}
+
+fn skip_blank_lines(flow: Flow, from: Size) -> Size {
+  claim is_start(flow, from, result)
+
+  var start = from
+  while flow.words.get(start) is some(word) and word.start == word.end {
+    decreases flow.words.size - start
+
+    start += 1
+  }
+
+  start
+}
+
+// A frame starts where the last one stopped, which is at `from`, but after any blank lines.
+pub spec fn is_start(flow: Flow, from: Int, start: Int) -> Bool {
+  from <= start
+    and not is_blank_line(flow, start)
+    and every at in from..start { is_blank_line(flow, at) }
+}
+
+pub spec fn is_blank_line(flow: Flow, at: Int) -> Bool {
+  flow.words.get(at) is some(word) and word.start == word.end
+}
+
+// The shares hold the first words, in order and once each, apart from the blank lines between them.
+pub spec fn covers(flow: Flow, wrapped: Wrapped) -> Bool {
+  opaque
+
+  wrapped.further.size == flow.box.further_frames.size
+    and wrapped.own.start == 0
+    and flow.covers(wrapped.own.rows, 0, wrapped.own.end)
+    and every index, share in wrapped.further {
+      is_start(flow, wrapped.share(index).end, share.start)
+        and flow.covers(share.rows, share.start, share.end)
+    }
+}
+
+// Each share fits its own frame.
+pub spec fn holds(flow: Flow, wrapped: Wrapped, scale: Scale, tightening: Tightening) -> Bool {
+  opaque
+
+  every index in 0..=wrapped.further.size {
+    share = wrapped.share(index)
+    flow.holds(share.rows, share.start, flow.box.frame(index), scale, tightening)
+  }
+}
+
+// Each frame has taken all that it can.
+pub spec fn are_filled<E>(
+  flow: Flow,
+  wrapped: Wrapped,
+  scale: Scale,
+  tightening: Tightening,
+  measure: fn(Str, Str, F64) -> F64 fails E,
+) -> Bool {
+  opaque
+
+  every index in 0..=wrapped.further.size {
+    is_filled(flow, wrapped.share(index), flow.box.frame(index), scale, tightening, measure)
+  }
+}
+
+pub spec fn is_filled<E>(
+  flow: Flow,
+  share: Share,
+  frame: Frame,
+  scale: Scale,
+  tightening: Tightening,
+  measure: fn(Str, Str, F64) -> F64 fails E,
+) -> Bool {
+  opaque
+
+  flow.are_full(share.rows, frame, scale, measure)
+    and flow.fill(share.start, frame, scale, tightening, measure) returns filled
+    and share.end == filled.placed
+}
+
+// The obstacle is the one that the last frame really met.
+pub spec fn has_true_obstacle<E>(
+  flow: Flow,
+  wrapped: Wrapped,
+  scale: Scale,
+  tightening: Tightening,
+  measure: fn(Str, Str, F64) -> F64 fails E,
+) -> Bool {
+  opaque
+
+  start = wrapped.share(wrapped.further.size).start
+  frame = flow.box.frame(wrapped.further.size)
+  flow.fill(start, frame, scale, tightening, measure) returns filled
+    and filled.obstacle == wrapped.obstacle
+    and flow.has_true_obstacle(filled, start, frame, scale, tightening, measure)
+}

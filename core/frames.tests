@@ -1,0 +1,55 @@
+import ./flow { TextBox }
+import ./paragraph { Paragraph }
+import ./style { Extent, Style, fully_tight }
+
+// At size 10, a character is 5 wide, and a line is 10 high at its tightest.
+fn typewriter(text: Str, _font: Str, size: F64) -> F64 { F64(text.char_count()) * size / 2.0 }
+
+// Returns each frame's rows with a / between them, and what stopped the text.
+fn poured(
+  text: Str,
+  frames: [(Extent, Extent)],
+  tightening: Tightening = fully_tight,
+) -> (List<Text>, Obstacle?) {
+  box = TextBox {
+    name: "",
+    width: frames[0].0,
+    height: frames[0].1,
+    paragraphs: [Paragraph(text, Style { font: "mono" })],
+    further_frames: frames[1..].map(((width, height)) => Frame { width, height }),
+  }
+
+  flow = Flow(box)
+  wrapped = wrap(flow, Scale { body: 10, minimum: 10 }, tightening, typewriter)
+  texts = ([wrapped.own] + wrapped.further).map(share => {
+    share.rows.map(row => flow.text(row.first, row.end)).join("/")
+  })
+
+  (texts, wrapped.obstacle)
+}
+
+test "rows wrap to the width of their own frame" {
+  expect poured("a b c d e f g", [(15, 20), (25, 20)]) == (["a b/c d", "e f g"], none)
+}
+
+test "a frame that can take nothing stays empty, as do those that aren't needed" {
+  expect poured("a bb", [(4, 99), (99, 9), (99, 99), (99, 99)]) == (["", "", "a bb", ""], none)
+}
+
+test "the text never goes back to a frame that had room" {
+  expect poured("a long b", [(10, 99), (20, 10)]) == (["a", "long"], some(:too_tall))
+}
+
+test "the obstacle is the last frame's" {
+  expect poured("a long", [(10, 99), (99, 9)]) == (["a", ""], some(:too_tall))
+  expect poured("a long", [(25, 10), (10, 99)]) == (["a", ""], some(:word_too_wide("long")))
+}
+
+test "blank lines may end a frame, but don't start one" {
+  expect poured("a\n\n\n\nb\n\nc", [(99, 20), (99, 30)]) == (["a/", "b//c"], none)
+}
+
+test "a looser spacing moves rows on to the next frame" {
+  expect poured("a b c d", [(5, 33), (5, 33)], tightening: 50) == (["a/b/c", "d"], none)
+  expect poured("a b c d", [(5, 33), (5, 33)], tightening: 49) == (["a/b", "c/d"], none)
+}
