@@ -4,13 +4,12 @@
 pub module
 
 import ./core/flow { Flow }
+import ./core/frames { Wrapped }
 import ./core/lines
 import ./core/paragraph
 import ./core/sizing
 import ./core/spacing
-import ./core/style { Scale }
-
-pub type Frame = flow.Frame
+import ./core/style { Scale, fully_tight }
 
 pub type Length = style.Length
 pub type Extent = style.Extent
@@ -23,6 +22,7 @@ pub type Span = paragraph.Span
 pub type Piece = paragraph.Piece
 pub type Paragraph = paragraph.Paragraph
 pub type BadMeasurement = paragraph.BadMeasurement
+pub type Frame = flow.Frame
 pub type TextBox = flow.TextBox
 pub type Obstacle = flow.Obstacle
 pub type Sizes = sizing.Sizes
@@ -30,6 +30,7 @@ pub type HeldBack = sizing.HeldBack
 pub type Tightening = style.Tightening
 pub type Position = lines.Position
 pub type Line = lines.Line
+pub type FittedFrame = lines.FittedFrame
 pub type FittedBox = lines.FittedBox
 
 // Boxes that are linked, and the body sizes that they may have. A box that stands alone is a group
@@ -72,7 +73,7 @@ pub fn sizes_between(smallest: TypeSize, largest: TypeSize, step: TypeSize = 1) 
 }
 
 // Sets a group at the largest permitted size at which all of its boxes fit, and then at the
-// loosest spacing that keeps all of their lines. If no size will do, it's set at the minimum, and
+// loosest spacing that gets their text as far. If no size will do, it's set at the minimum, and
 // what's left over is in each box's `remainder`.
 //
 // `measure` returns the width of some text in a font at a size, in the boxes' unit. It has to give
@@ -115,12 +116,11 @@ pub fn fit<E>(group: Group, measure: fn(text: Str, font: Str, size: F64) -> F64 
     }
   }
 
-  // At any looser spacing, some box's lines would run past its bottom.
+  // At any looser spacing, some box's text wouldn't get as far.
   claim if succeeds {
     every looser in 0..result.tightening {
       any at, box in group.boxes {
-        lines.height_of(result.boxes[at].lines, box, Scale { body: result.size, minimum }, looser)
-          > box.height.units
+        is_too_loose(result.boxes[at], box, Scale { body: result.size, minimum }, looser, measure)
       }
     }
   }
@@ -128,7 +128,13 @@ pub fn fit<E>(group: Group, measure: fn(text: Str, font: Str, size: F64) -> F64 
   // The lines are the box's own words, as they wrap at that size, and the cut is where they stop.
   claim if succeeds {
     every at, box in group.boxes {
-      is_wrapped(result.boxes[at], box, Scale { body: result.size, minimum }, measure)
+      is_wrapped(
+        result.boxes[at],
+        box,
+        Scale { body: result.size, minimum },
+        result.tightening,
+        measure,
+      )
     }
   }
 
@@ -139,7 +145,7 @@ pub fn fit<E>(group: Group, measure: fn(text: Str, font: Str, size: F64) -> F64 
 
   // Each line's pieces and width are what `measure` gives for its text and fonts.
   claim if succeeds {
-    every at, box in group.boxes { lines.are_measured(result.boxes[at].lines, box, measure) }
+    every at, box in group.boxes { lines.are_measured(result.boxes[at], box, measure) }
   }
 
   // The box that's blamed doesn't fit the next size up, or the minimum if text was cut.
@@ -166,43 +172,16 @@ pub fn fit<E>(group: Group, measure: fn(text: Str, font: Str, size: F64) -> F64 
 
   flows = flows_of(group.boxes)
   sizing.Choice { scale, wraps, held_back } = sizing.choose(flows, group.sizes, measure)
-  tightening = spacing.choose(flows, wraps, scale)
+  spacing.Choice { tightening, refills } = spacing.choose(flows, wraps, scale, measure)
   prove scale.minimum == minimum
-
-  prove every at, box_flow in flows { box_flow.is_sound(wraps[at], scale) }
-  prove every at, box_flow in flows {
-    box_flow.holds(wraps[at].rows, 0, box_flow.box.own_frame(), scale, tightening)
-  }
 
   var boxes = List<FittedBox>()
   for at, box_flow in flows {
     invariant boxes.size == at
-    invariant every done, fitted in boxes {
-      lines.has_height_of(fitted.lines, flows[done], wraps[done].rows, scale)
-    }
 
-    invariant every done, fitted in boxes {
-      lines.are_measured(fitted.lines, group.boxes[done], measure)
-    }
-
-    invariant every done, fitted in boxes { lines.keeps_text(fitted, group.boxes[done]) }
-    invariant every done, fitted in boxes {
-      lines.shows(fitted, flows[done].box, flows[done].words, wraps[done])
-    }
-
-    invariant every done, fitted in boxes {
-      lines.is_well_set(fitted, group.boxes[done], scale, tightening)
-    }
-
-    invariant every done, fitted in boxes {
-      fitted.remainder.is_empty() == (wraps[done].obstacle is none)
-    }
-
-    boxes.push(lines.set_box(box_flow, wraps[at], scale, tightening, measure))
+    boxes.push(lines.set_box(box_flow, refills.get(at) else wraps[at], scale, tightening, measure))
   }
 
-  proof boxes_are_wrapped(boxes, group.boxes, flows, wraps, scale, measure)
-  proof looser_overflows(boxes, group.boxes, flows, wraps, scale, tightening)
   prove boxes.all(box => box.remainder.is_empty())
     == not wraps.any(wrapped => wrapped.obstacle is not none)
   Fit { size: scale.body, tightening, held_back, boxes }
@@ -224,7 +203,7 @@ spec fn are_flows_of(flows: [Flow], boxes: [TextBox]) -> Bool {
 }
 
 spec fn fits<E>(box: TextBox, scale: Scale, measure: fn(Str, Str, F64) -> F64 fails E) -> Bool {
-  Flow(box).wrap(scale, measure) returns wrapped and wrapped.obstacle is none
+  frames.wrap(Flow(box), scale, fully_tight, measure) returns wrapped and wrapped.obstacle is none
 }
 
 // core/breaking.stet proves that no other line breaks would get such a box's words in.
@@ -233,37 +212,46 @@ spec fn overflows<E>(
   scale: Scale,
   measure: fn(Str, Str, F64) -> F64 fails E,
 ) -> Bool {
-  Flow(box).wrap(scale, measure) returns wrapped and wrapped.obstacle is not none
+  frames.wrap(Flow(box), scale, fully_tight, measure) returns wrapped
+    and wrapped.obstacle is not none
 }
 
+// The frames are filled at the group's spacing, and the text stops where it would at the tightest.
+// A box of one frame keeps the very rows that it has at the tightest.
 spec fn is_wrapped<E>(
   fitted: FittedBox,
   box: TextBox,
   scale: Scale,
+  tightening: Tightening,
   measure: fn(Str, Str, F64) -> F64 fails E,
 ) -> Bool {
   opaque
 
-  Flow(box).wrap(scale, measure) returns wrapped
+  filled_at = if box.further_frames.is_empty() { fully_tight } else { tightening }
+  frames.wrap(Flow(box), scale, filled_at, measure) returns wrapped
     and lines.shows(fitted, box, Flow(box).words, wrapped)
+    and frames.wrap(Flow(box), scale, fully_tight, measure) returns tightest
+    and wrapped.placed() == tightest.placed()
 }
 
-proof fn boxes_are_wrapped<E>(
-  fitted: [FittedBox],
-  boxes: [TextBox],
-  flows: [Flow],
-  wraps: [flow.Filled],
+// At this spacing, the lines of a box of one frame would run past its bottom. The text of any other
+// box wouldn't stop where it does at the tightest.
+spec fn is_too_loose<E>(
+  fitted: FittedBox,
+  box: TextBox,
   scale: Scale,
+  tightening: Tightening,
   measure: fn(Str, Str, F64) -> F64 fails E,
-) {
-  require fitted.size == boxes.size
-    and are_flows_of(flows, boxes)
-    and sizing.are_wraps_of(wraps, flows, scale, measure)
-  require every at, box_flow in flows {
-    lines.shows(fitted[at], box_flow.box, box_flow.words, wraps[at])
-  }
+) -> Bool {
+  opaque
 
-  claim every at, box in boxes { is_wrapped(fitted[at], box, scale, measure) }
+  if box.further_frames.is_empty() {
+    lines.height_of(fitted.lines, box, scale, tightening) > box.height.units
+  } else {
+    frames.wrap(Flow(box), scale, tightening, measure) returns wrapped
+      and frames.wrap(Flow(box), scale, fully_tight, measure) returns tightest
+      and wrapped.placed() != tightest.placed()
+  }
 }
 
 spec fn is_stopped_by<E>(
@@ -272,32 +260,9 @@ spec fn is_stopped_by<E>(
   scale: Scale,
   measure: fn(Str, Str, F64) -> F64 fails E,
 ) -> Bool {
-  Flow(box).wrap(scale, measure) returns wrapped
+  frames.wrap(Flow(box), scale, fully_tight, measure) returns wrapped
     and wrapped.obstacle == obstacle
-    and Flow(box).has_true_obstacle(wrapped, 0, box.own_frame(), scale, style.fully_tight, measure)
-}
-
-proof fn looser_overflows(
-  fitted: [FittedBox],
-  boxes: [TextBox],
-  flows: [Flow],
-  wraps: [flow.Filled],
-  scale: Scale,
-  tightening: Tightening,
-) {
-  require fitted.size == boxes.size == flows.size == wraps.size
-  require every at, box in boxes {
-    identical(flows[at].box, box)
-      and lines.has_height_of(fitted[at].lines, flows[at], wraps[at].rows, scale)
-  }
-
-  require spacing.is_loosest(flows, wraps, scale, tightening)
-
-  claim every looser in 0..tightening {
-    any at, box in boxes {
-      lines.height_of(fitted[at].lines, box, scale, looser) > box.height.units
-    }
-  }
+    and frames.has_true_obstacle(Flow(box), wrapped, scale, fully_tight, measure)
 }
 
 // Fits each group on its own, and returns their results in the same order.

@@ -1,7 +1,8 @@
 // Proves that filling each line in turn is the best way to break lines, so that it never costs a
 // size. This module has no code.
 
-import ./flow { Flow, Row, Filled }
+import ./flow { Flow, Row }
+import ./frames
 import ./style { Scale, Tightening, fully_tight }
 
 // These rows get all of the words into the box, whoever chose them.
@@ -44,13 +45,24 @@ pub proof fn wrap_is_best<E>(
   tightening: Tightening,
   measure: fn(Str, Str, F64) -> F64 fails E,
 ) {
+  require flow.box.further_frames.is_empty()
   require words_widen(flow, scale, measure), is_layout(other, flow, scale, tightening, measure)
 
-  claim if flow.wrap(scale, measure) returns wrapped { wrapped.obstacle is none }
+  claim if frames.wrap(flow, scale, fully_tight, measure) returns wrapped {
+    wrapped.obstacle is none
+  }
 
-  if flow.wrap(scale, measure) returns wrapped and wrapped.obstacle is not none {
+  if frames.wrap(flow, scale, fully_tight, measure) returns wrapped
+      and wrapped.obstacle is not none {
     stays_ahead(
-      flow, wrapped.rows, wrapped.placed, other, flow.words.size, scale, tightening, measure,
+      flow,
+      wrapped.own.rows,
+      wrapped.placed(),
+      other,
+      flow.words.size,
+      scale,
+      tightening,
+      measure,
     )
   }
 }

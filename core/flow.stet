@@ -1,7 +1,7 @@
 // Finds a box's words, and fills one frame with them.
 
 import ./paragraph { BadMeasurement, Paragraph }
-import ./style { Extent, Length, Scale, Style, Tightening, fully_tight }
+import ./style { Extent, Length, Scale, Style, Tightening }
 import ./words { Passage, Word }
 
 pub data Frame { width: Extent, height: Extent }
@@ -178,17 +178,6 @@ pub spec fn is_blank_between(paragraphs: [Paragraph], from: Place, to: Place) ->
     }
 }
 
-pub fn Flow.wrap<E>(self, scale: Scale, measure: fn(Str, Str, F64) -> F64 fails E) -> Filled
-    fails E | BadMeasurement {
-  claim if succeeds { @are_full(result.rows, @box.own_frame(), scale, measure) }
-  claim if succeeds { @is_sound(result, scale) }
-  claim if succeeds {
-    @has_true_obstacle(result, 0, @box.own_frame(), scale, fully_tight, measure)
-  }
-
-  @fill(0, @box.own_frame(), scale, fully_tight, measure)
-}
-
 // Fills a frame from the word `start` on. It stops at the first obstacle, so the work depends on
 // how much the frame holds, and not on how much text there is.
 pub fn Flow.fill<E>(
@@ -271,14 +260,6 @@ pub spec fn Flow.is_full<E>(
     and row.width.units == @exact_width(row.first, row.end, scale, measure)
     and (row.end == @words[row.first].passage_end
       or @exact_width(row.first, row.end + 1, scale, measure) > frame.width.units)
-}
-
-// The rows are the first words, and fit at the tightest spacing. There's an obstacle exactly if a
-// word was left out.
-pub spec fn Flow.is_sound(self, wrapped: Filled, scale: Scale) -> Bool {
-  @covers(wrapped.rows, 0, wrapped.placed)
-    and @holds(wrapped.rows, 0, @box.own_frame(), scale, fully_tight)
-    and (wrapped.obstacle is none) == (wrapped.placed >= @words.size)
 }
 
 // Another line really is too tall, or the word that's named is the next one and really is too wide.

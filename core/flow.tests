@@ -1,4 +1,4 @@
-import ./style { Spacing }
+import ./style { Spacing, fully_tight }
 
 const at_10 = Scale { body: 10, minimum: 10 }
 
@@ -65,29 +65,36 @@ test "a frame takes fewer rows at a looser spacing" {
 
 test "a row is measured whole, so kerning across a space counts" {
   box = box_of("A V", 25, 10)
-  kerned = Flow(box).wrap(at_10, (text, _, _) => if text == "A V" { 25.0 } else { 10.0 })
+  kerned = Flow(box).fill(0, box.own_frame(), at_10, fully_tight, (text, _, _) => if text == "A V" {
+    25.0
+  } else {
+    10.0
+  })
+
   expect kerned.rows == [Row { first: 0, end: 2, width: 25 }]
 }
 
 test "noise in a float doesn't cost a word its place" {
   box = box_of("a", 0.3, 10)
-  expect Flow(box).wrap(at_10, (_, _, _) => 0.1 + 0.2).obstacle is none
+  expect Flow(box).fill(0, box.own_frame(), at_10, fully_tight, (_, _, _) => 0.1 + 0.2).obstacle
+    is none
 }
 
 test "a width that makes no sense is reported" {
   width = each(-1.0, 0.0 / 0.0, F64.infinity(), 1.0e300)
   box = box_of("a", 100, 100)
-  expect Flow(box).wrap(at_10, (_, _, _) => width) fails BadMeasurement {
-    text: "a",
-    font: "mono",
-    size: 10,
-  }
+  expect Flow(box)
+    .fill(0, box.own_frame(), at_10, fully_tight, (_, _, _) => width) fails BadMeasurement {
+      text: "a",
+      font: "mono",
+      size: 10,
+    }
 }
 
 test "a very long row takes few measurements" {
   box = box_of("a ".repeat(10_000), 100_000, 10)
   var calls = 0
-  long = Flow(box).wrap(at_10, (text, font, size) => {
+  long = Flow(box).fill(0, box.own_frame(), at_10, fully_tight, (text, font, size) => {
     calls += 1
     typewriter(text, font, size)
   })

@@ -23,17 +23,10 @@ pub fn wrap<E>(
   tightening: Tightening,
   measure: fn(Str, Str, F64) -> F64 fails E,
 ) -> Wrapped fails E | BadMeasurement {
-  claim if succeeds {
-    covers(flow, result) and holds(flow, result, scale, tightening)
-  }
-
+  claim if succeeds { is_sound(flow, result, scale, tightening, measure) }
   claim if succeeds { are_filled(flow, result, scale, tightening, measure) }
 
   // It only stops short for the reason that it gives.
-  claim if succeeds {
-    (result.obstacle is none) == (result.placed() >= flow.words.size)
-  }
-
   claim if succeeds { has_true_obstacle(flow, result, scale, tightening, measure) }
 
   first = flow.fill(0, flow.box.own_frame(), scale, tightening, measure)
@@ -74,6 +67,21 @@ pub spec fn is_blank_line(flow: Flow, at: Int) -> Bool {
   flow.words.get(at) is some(word) and word.start == word.end
 }
 
+// The frames hold the first words at this spacing. There's an obstacle exactly if a word was left
+// out.
+pub spec fn is_sound<E>(
+  flow: Flow,
+  wrapped: Wrapped,
+  scale: Scale,
+  tightening: Tightening,
+  measure: fn(Str, Str, F64) -> F64 fails E,
+) -> Bool {
+  covers(flow, wrapped)
+    and holds(flow, wrapped, scale, tightening)
+    and are_full(flow, wrapped, scale, measure)
+    and (wrapped.obstacle is none) == (wrapped.placed() >= flow.words.size)
+}
+
 // The shares hold the first words, in order and once each, apart from the blank lines between them.
 pub spec fn covers(flow: Flow, wrapped: Wrapped) -> Bool {
   opaque
@@ -94,6 +102,20 @@ pub spec fn holds(flow: Flow, wrapped: Wrapped, scale: Scale, tightening: Tighte
   every index in 0..=wrapped.further.size {
     share = wrapped.share(index)
     flow.holds(share.rows, share.start, flow.box.frame(index), scale, tightening)
+  }
+}
+
+// Every row is as long as its own frame allows.
+pub spec fn are_full<E>(
+  flow: Flow,
+  wrapped: Wrapped,
+  scale: Scale,
+  measure: fn(Str, Str, F64) -> F64 fails E,
+) -> Bool {
+  opaque
+
+  every index in 0..=wrapped.further.size {
+    flow.are_full(wrapped.share(index).rows, flow.box.frame(index), scale, measure)
   }
 }
 
@@ -122,8 +144,7 @@ pub spec fn is_filled<E>(
 ) -> Bool {
   opaque
 
-  flow.are_full(share.rows, frame, scale, measure)
-    and flow.fill(share.start, frame, scale, tightening, measure) returns filled
+  flow.fill(share.start, frame, scale, tightening, measure) returns filled
     and share.end == filled.placed
 }
 

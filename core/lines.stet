@@ -1,11 +1,12 @@
 // Turns a box's rows into the lines that the caller draws, and the remainder.
 
-import ./flow { BoxWord, Flow, Place, Row, TextBox, Filled, follows, is_blank_between }
+import ./flow { BoxWord, Flow, Frame, Place, Row, TextBox, follows, is_blank_between }
+import ./frames { Share, Wrapped }
 import ./paragraph { BadMeasurement, Paragraph, Piece }
 import ./style { Length, Scale, Tightening }
 import ./words { is_line }
 
-// A line fills a band of its box, from `top` down to `top + height`.
+// A line fills a band of its frame, from `top` down to `top + height`.
 pub data Line {
   text: Text,           // This has no white space at either end.
   pieces: List<Piece>,  // The same text, divided where its font changes. A blank line has none.
@@ -19,15 +20,33 @@ pub data Line {
 // A place in a box's text: a paragraph's index, and a byte offset in that paragraph.
 pub data Position { paragraph: Size, offset: Size }
 
+// A frame's lines, and how much of its height they use. Both are measured from its own top.
+pub data FittedFrame { lines: List<Line>, height: Length }
+
+// `lines` and `height` are those of the box's own frame, as its width and height were.
 pub data FittedBox {
   name: Text,
   lines: List<Line>,
-  height: Length,              // How much of the box's height the lines use.
+  height: Length,
   cut_at: Position?,           // Where the remainder starts, if there is one.
   remainder: List<Paragraph>,  // The text that didn't fit, ready to go in another box.
+  further_frames: List<FittedFrame> = [],
 }
 
-// The lines are inside the box, in their places and in their styles, and the remainder is exact.
+// Returns every frame in order, starting with the box's own.
+pub fn FittedBox.frames(self) -> List<FittedFrame> {
+  claim result.size == @further_frames.size + 1
+  claim every index, frame in result { frame == @frame(index) }
+
+  [FittedFrame { lines: @lines, height: @height }] + @further_frames
+}
+
+internal spec fn FittedBox.frame(self, index: Int) -> FittedFrame {
+  @further_frames.get(index - 1) else FittedFrame { lines: @lines, height: @height }
+}
+
+// The lines are inside their frames, in their places and in their styles, and the remainder is
+// exact.
 pub spec fn is_well_set(
   fitted: FittedBox,
   box: TextBox,
@@ -37,10 +56,10 @@ pub spec fn is_well_set(
   opaque
 
   fitted.name == box.name
-    and is_inside(fitted.lines, box)
-    and is_stacked(fitted.lines, box, scale, tightening)
-    and fitted.height.units == height_of(fitted.lines, box, scale, tightening)
-    and (every line in fitted.lines { is_styled(line, box, scale, tightening) })
+    and fitted.further_frames.size == box.further_frames.size
+    and (every index in 0..=box.further_frames.size {
+      is_well_placed(fitted.frame(index), box.frame(index), box, scale, tightening)
+    })
     and if fitted.cut_at is some(cut) {
       is_rest_of(fitted.remainder, box.paragraphs, cut)
     } else {
@@ -48,12 +67,27 @@ pub spec fn is_well_set(
     }
 }
 
-// No line sticks out of the box, or overlaps the one above it.
-spec fn is_inside(lines: [Line], box: TextBox) -> Bool {
+spec fn is_well_placed(
+  fitted: FittedFrame,
+  frame: Frame,
+  box: TextBox,
+  scale: Scale,
+  tightening: Tightening,
+) -> Bool {
+  opaque
+
+  is_inside(fitted.lines, frame)
+    and is_stacked(fitted.lines, box, scale, tightening)
+    and fitted.height.units == height_of(fitted.lines, box, scale, tightening)
+    and every line in fitted.lines { is_styled(line, box, scale, tightening) }
+}
+
+// No line sticks out of the frame, or overlaps the one above it.
+spec fn is_inside(lines: [Line], frame: Frame) -> Bool {
   every index, line in lines {
-    line.width <= box.width
+    line.width <= frame.width
       and line.top >= 0
-      and line.top.units + line.height.units <= box.height.units
+      and line.top.units + line.height.units <= frame.height.units
       and (index == 0
         or lines[index - 1].top.units + lines[index - 1].height.units <= line.top.units)
   }
@@ -85,13 +119,15 @@ spec fn is_styled(line: Line, box: TextBox, scale: Scale, tightening: Tightening
 }
 
 pub spec fn are_measured<E>(
-  lines: [Line],
+  fitted: FittedBox,
   box: TextBox,
   measure: fn(Str, Str, F64) -> F64 fails E,
 ) -> Bool {
   opaque
 
-  every line in lines { is_measured(line, box, measure) }
+  every index in 0..=fitted.further_frames.size {
+    every line in fitted.frame(index).lines { is_measured(line, box, measure) }
+  }
 }
 
 // A line's pieces are its text in its own fonts, side by side, and its width is the sum of theirs.
@@ -122,20 +158,29 @@ spec fn is_rest_of(remainder: [Paragraph], paragraphs: [Paragraph], cut: Positio
     and every later in 1..remainder.size { remainder[later] == paragraphs[cut.paragraph + later] }
 }
 
-// There's a line for each row, and the cut is at the first word that no row holds.
-pub spec fn shows(fitted: FittedBox, box: TextBox, words: [BoxWord], wrapped: Filled) -> Bool {
+// Each frame shows its share, and the cut is at the first word that's left out.
+pub spec fn shows(fitted: FittedBox, box: TextBox, words: [BoxWord], wrapped: Wrapped) -> Bool {
   opaque
 
-  fitted.lines.size == wrapped.rows.size
-    and (every at, row in wrapped.rows { is_line_of(fitted.lines[at], row, box, words) })
-    and if words.get(wrapped.placed) is some(next) {
-      spec is_first = wrapped.placed == 0 or words[wrapped.placed - 1].paragraph != next.paragraph
+  placed = wrapped.placed()
+  fitted.further_frames.size == wrapped.further.size
+    and (every index in 0..=wrapped.further.size {
+      are_lines_of(fitted.frame(index).lines, wrapped.share(index).rows, box, words)
+    })
+    and if words.get(placed) is some(next) {
+      spec is_first = placed == 0 or words[placed - 1].paragraph != next.paragraph
       fitted.cut_at is some(cut)
         and cut.paragraph == next.paragraph
         and cut.offset == if is_first { 0 } else { next.start }
     } else {
       fitted.cut_at is none
     }
+}
+
+spec fn are_lines_of(lines: [Line], rows: [Row], box: TextBox, words: [BoxWord]) -> Bool {
+  opaque
+
+  lines.size == rows.size and every at, row in rows { is_line_of(lines[at], row, box, words) }
 }
 
 spec fn is_line_of(line: Line, row: Row, box: TextBox, words: [BoxWord]) -> Bool {
@@ -149,17 +194,34 @@ spec fn is_line_of(line: Line, row: Row, box: TextBox, words: [BoxWord]) -> Bool
     and line.start.offset == first.start
 }
 
-// The lines are whole words of the box's text, in order. All that's left out before each, and
-// from the last one to the cut or the end, is white space. This doesn't mention the word finder.
+// Read frame by frame, the lines are whole words of the box's text, in order. All that's left out
+// before each, and from the last one to the cut or the end, is white space. This doesn't mention
+// the word finder.
 pub spec fn keeps_text(fitted: FittedBox, box: TextBox) -> Bool {
   opaque
 
   stop = fitted.cut_at?.place() else Place { paragraph: box.paragraphs.size, offset: 0 }
-  is_blank_between(box.paragraphs, end_of(fitted.lines.last()), stop)
-    and every at, line in fitted.lines { is_next_line(box, fitted.lines.get(at - 1), line) }
+  is_blank_between(box.paragraphs, reach(fitted, fitted.further_frames.size + 1), stop)
+    and every index in 0..=fitted.further_frames.size {
+      go_on_from(fitted.frame(index).lines, reach(fitted, index), box)
+    }
 }
 
-spec fn is_next_line(box: TextBox, previous: Line?, line: Line) -> Bool {
+// Where the last line in the first `count` frames ends.
+spec fn reach(fitted: FittedBox, count: Int) -> Place {
+  decreases count
+
+  if count <= 0 { return Place { paragraph: 0, offset: 0 } }
+  fitted.frame(count - 1).lines.last()?.end() else reach(fitted, count - 1)
+}
+
+spec fn go_on_from(lines: [Line], from: Place, box: TextBox) -> Bool {
+  opaque
+
+  every at, line in lines { is_next_line(box, lines.get(at - 1)?.end() else from, line) }
+}
+
+spec fn is_next_line(box: TextBox, from: Place, line: Line) -> Bool {
   opaque
 
   start = line.start.offset
@@ -168,101 +230,110 @@ spec fn is_next_line(box: TextBox, previous: Line?, line: Line) -> Bool {
     and end <= paragraph.text.size
     and line.text.bytes == paragraph.text.bytes[start..end]
     and is_line(paragraph.text, start, end)
-    and is_blank_between(box.paragraphs, end_of(previous), line.start.place())
+    and is_blank_between(box.paragraphs, from, line.start.place())
 }
 
 spec fn Position.place(self) -> Place { Place { paragraph: @paragraph, offset: @offset } }
 
-spec fn end_of(previous: Line?) -> Place {
-  line = previous else return Place { paragraph: 0, offset: 0 }
-  Place { paragraph: line.start.paragraph, offset: line.start.offset + line.text.size }
-}
-
-proof fn shown_text_is_kept(fitted: FittedBox, flow: Flow, wrapped: Filled) {
-  require shows(fitted, flow.box, flow.words, wrapped)
-  require flow.covers(wrapped.rows, 0, wrapped.placed)
-
-  claim keeps_text(fitted, flow.box)
-
-  prove every at, row in wrapped.rows {
-    identical(end_of(fitted.lines[at]), Place {
-      paragraph: flow.words[row.end - 1].paragraph,
-      offset: flow.words[row.end - 1].end,
-    })
-  } by {
-    flow.words_make_line(row.first, row.end - 1)
-  }
-
-  prove every at, row in wrapped.rows {
-    is_next_line(flow.box, fitted.lines.get(at - 1), fitted.lines[at])
-  } by {
-    flow.words_make_line(row.first, row.end - 1)
-    prove follows(
-      flow.box.paragraphs,
-      flow.words.get(row.first - 1),
-      flow.words[row.first],
-      row.first,
-    )
-  }
+spec fn Line.end(self) -> Place {
+  Place { paragraph: @start.paragraph, offset: @start.offset + @text.size }
 }
 
 // The lines and the rows are as high as each other, at any tightening.
-pub spec fn has_height_of(lines: [Line], flow: Flow, rows: [Row], scale: Scale) -> Bool {
+pub spec fn has_height_of(
+  lines: [Line],
+  flow: Flow,
+  rows: [Row],
+  start: Int,
+  scale: Scale,
+) -> Bool {
   opaque
 
   every tightening: Tightening {
-    height_of(lines, flow.box, scale, tightening) == flow.exact_height(rows, 0, scale, tightening)
+    height_of(lines, flow.box, scale, tightening)
+      == flow.exact_height(rows, start, scale, tightening)
   }
 }
 
-proof fn line_takes_rows_room(lines: [Line], line: Line, flow: Flow, rows: [Row], scale: Scale) {
-  require rows.size == lines.size + 1 and flow.covers(rows, 0, rows[lines.size].end)
-  require has_height_of(lines, flow, rows[..lines.size], scale)
+proof fn line_takes_rows_room(
+  lines: [Line],
+  line: Line,
+  flow: Flow,
+  rows: [Row],
+  start: Int,
+  scale: Scale,
+) {
+  require rows.size == lines.size + 1 and flow.covers(rows, start, rows[lines.size].end)
+  require has_height_of(lines, flow, rows[..lines.size], start, scale)
   require line.start.paragraph == flow.words[rows[lines.size].first].paragraph
   require if lines.last() is some(last) {
     last.start.paragraph == flow.words[rows[lines.size - 1].first].paragraph
   }
 
-  claim has_height_of(lines + [line], flow, rows, scale)
+  claim has_height_of(lines + [line], flow, rows, start, scale)
 
   if rows.get(lines.size - 1) is some(above) { flow.words_make_line(above.first, above.end - 1) }
 }
 
 pub fn set_box<E>(
   flow: Flow,
-  wrapped: Filled,
+  wrapped: Wrapped,
   scale: Scale,
   tightening: Tightening,
   measure: fn(Str, Str, F64) -> F64 fails E,
 ) -> FittedBox fails E | BadMeasurement {
-  proved require flow.covers(wrapped.rows, 0, wrapped.placed)
+  proved require frames.covers(flow, wrapped)
 
-  spec rows = wrapped.rows
-
-  claim if succeeds and flow.holds(rows, 0, flow.box.own_frame(), scale, tightening) {
+  claim if succeeds and frames.holds(flow, wrapped, scale, tightening) {
     is_well_set(result, flow.box, scale, tightening)
   }
 
-  claim if succeeds { has_height_of(result.lines, flow, rows, scale) }
-  claim if succeeds { shows(result, flow.box, flow.words, wrapped) }
-  claim if succeeds { keeps_text(result, flow.box) } by {
-    shown_text_is_kept(result, flow, wrapped)
+  claim if succeeds {
+    has_height_of(result.lines, flow, wrapped.own.rows, 0, scale)
   }
 
-  claim if succeeds and flow.are_full(rows, flow.box.own_frame(), scale, measure) {
-    are_measured(result.lines, flow.box, measure)
+  claim if succeeds { shows(result, flow.box, flow.words, wrapped) }
+  claim if succeeds { keeps_text(result, flow.box) }
+
+  claim if succeeds and frames.are_full(flow, wrapped, scale, measure) {
+    are_measured(result, flow.box, measure)
   }
 
   claim if succeeds {
-    result.remainder.is_empty() == (wrapped.placed >= flow.words.size)
+    result.remainder.is_empty() == (wrapped.placed() >= flow.words.size)
   }
 
+  FittedFrame { lines, height } = set_frame(flow, wrapped.own, scale, tightening, measure)
+  var further_frames = List<FittedFrame>()
+  for share in wrapped.further {
+    further_frames.push(set_frame(flow, share, scale, tightening, measure))
+  }
+
+  cut_at = find_cut(flow, wrapped.placed())
+  remainder = if cut_at is some(cut) { text_from(flow.box.paragraphs, cut) } else { [] }
+  FittedBox { name: flow.box.name, lines, height, cut_at, remainder, further_frames }
+}
+
+fn set_frame<E>(
+  flow: Flow,
+  share: Share,
+  scale: Scale,
+  tightening: Tightening,
+  measure: fn(Str, Str, F64) -> F64 fails E,
+) -> FittedFrame fails E | BadMeasurement {
+  proved require flow.covers(share.rows, share.start, share.end)
+
+  spec rows = share.rows
+
+  claim if succeeds { has_height_of(result.lines, flow, rows, share.start, scale) }
+  claim if succeeds { are_lines_of(result.lines, rows, flow.box, flow.words) }
+
   var lines = List<Line>(), bottom: Length = 0
-  for at, row in wrapped.rows {
+  for at, row in share.rows {
     invariant lines.size == at
       and bottom >= 0
-      and bottom.units == flow.exact_height(rows[..at], 0, scale, tightening)
-    invariant has_height_of(lines, flow, rows[..at], scale)
+      and bottom.units == flow.exact_height(rows[..at], share.start, scale, tightening)
+    invariant has_height_of(lines, flow, rows[..at], share.start, scale)
       and is_stacked(lines, flow.box, scale, tightening)
     invariant every line in lines { is_styled(line, flow.box, scale, tightening) }
     invariant every index, line in lines { is_line_of(line, rows[index], flow.box, flow.words) }
@@ -274,15 +345,13 @@ pub fn set_box<E>(
           or lines[index - 1].top.units + lines[index - 1].height.units <= line.top.units)
     }
 
-    bottom += flow.advance(row.first, 0, scale, tightening)
+    bottom += flow.advance(row.first, share.start, scale, tightening)
     line = set_line(flow, row, bottom, scale, tightening, measure)
-    proof line_takes_rows_room(lines, line, flow, rows[..at + 1], scale)
+    proof line_takes_rows_room(lines, line, flow, rows[..at + 1], share.start, scale)
     lines.push(line)
   }
 
-  cut_at = find_cut(flow, wrapped.placed)
-  remainder = if cut_at is some(cut) { text_from(flow.box.paragraphs, cut) } else { [] }
-  FittedBox { name: flow.box.name, lines, height: bottom, cut_at, remainder }
+  FittedFrame { lines, height: bottom }
 }
 
 fn set_line<E>(
@@ -296,7 +365,7 @@ fn set_line<E>(
   proved require row.first < row.end <= flow.words.size
     and row.end <= flow.words[row.first].passage_end
 
-  claim if succeeds and flow.is_full(row, flow.box.own_frame(), scale, measure) {
+  claim if succeeds and row.width.units == flow.exact_width(row.first, row.end, scale, measure) {
     is_measured(result, flow.box, measure)
   }
 

@@ -1,6 +1,7 @@
 // Chooses the size that a group of linked boxes shares.
 
-import ./flow { Flow, Obstacle, Filled }
+import ./flow { Flow, Obstacle }
+import ./frames { Wrapped }
 import ./paragraph { BadMeasurement }
 import ./style { Scale, TypeSize, fully_tight }
 
@@ -22,9 +23,9 @@ HeldBack is Shown {
 
 // `wraps` has each box's rows at the chosen size. They come from the trial that chose it, so the
 // lines and the blame agree even if the measuring function wouldn't repeat its answers.
-pub data Choice { scale: Scale, wraps: List<Filled>, held_back: HeldBack? }
+pub data Choice { scale: Scale, wraps: List<Wrapped>, held_back: HeldBack? }
 
-type Trial = fits(List<Filled>) | refused(HeldBack)
+type Trial = fits(List<Wrapped>) | refused(HeldBack)
 
 pub spec fn all_fit<E>(
   flows: [Flow],
@@ -32,7 +33,7 @@ pub spec fn all_fit<E>(
   measure: fn(Str, Str, F64) -> F64 fails E,
 ) -> Bool {
   every flow in flows {
-    flow.wrap(scale, measure) returns wrapped and wrapped.obstacle is none
+    frames.wrap(flow, scale, fully_tight, measure) returns wrapped and wrapped.obstacle is none
   }
 }
 
@@ -43,21 +44,20 @@ pub spec fn any_overflows<E>(
   measure: fn(Str, Str, F64) -> F64 fails E,
 ) -> Bool {
   any flow in flows {
-    flow.wrap(scale, measure) returns wrapped and wrapped.obstacle is not none
+    frames.wrap(flow, scale, fully_tight, measure) returns wrapped and wrapped.obstacle is not none
   }
 }
 
-// These are the boxes' rows at this scale.
+// These are the boxes' rows at this scale, and at the tightest spacing.
 pub spec fn are_wraps_of<E>(
-  wraps: [Filled],
+  wraps: [Wrapped],
   flows: [Flow],
   scale: Scale,
   measure: fn(Str, Str, F64) -> F64 fails E,
 ) -> Bool {
   wraps.size == flows.size and every index, flow in flows {
-    flow.is_sound(wraps[index], scale)
-      and flow.are_full(wraps[index].rows, flow.box.own_frame(), scale, measure)
-      and flow.wrap(scale, measure) returns wrapped
+    frames.is_sound(flow, wraps[index], scale, fully_tight, measure)
+      and frames.wrap(flow, scale, fully_tight, measure) returns wrapped
       and identical(wrapped, wraps[index])
   }
 }
@@ -71,12 +71,16 @@ pub spec fn is_to_blame<E>(
 ) -> Bool {
   blamed.index < flows.size
     and blamed.name == flows[blamed.index].box.name
-    and flows[blamed.index].wrap(Scale { body: blamed.size, minimum }, measure) returns wrapped
+    and frames.wrap(
+      flows[blamed.index],
+      Scale { body: blamed.size, minimum },
+      fully_tight,
+      measure,
+    ) returns wrapped
     and wrapped.obstacle == blamed.obstacle
-    and flows[blamed.index].has_true_obstacle(
+    and frames.has_true_obstacle(
+      flows[blamed.index],
       wrapped,
-      0,
-      flows[blamed.index].box.own_frame(),
       Scale { body: blamed.size, minimum },
       fully_tight,
       measure,
@@ -154,7 +158,7 @@ pub fn choose<E>(flows: [Flow], sizes: Sizes, measure: fn(Str, Str, F64) -> F64 
 
   // There's no smaller size to try, so every box is wrapped, whether or not it fits.
   scale = Scale { body: minimum, minimum }
-  wraps = flows.map(flow => flow.wrap(scale, measure))
+  wraps = flows.map(flow => frames.wrap(flow, scale, fully_tight, measure))
   for index, wrapped in wraps {
     if blame(flows, index, wrapped, scale) is some(blamed) {
       return Choice { scale, wraps, held_back: blamed }
@@ -181,13 +185,13 @@ fn try_size<E>(
   }
 
   if suspect is some(index) {
-    wrapped = flows[index].wrap(scale, measure)
+    wrapped = frames.wrap(flows[index], scale, fully_tight, measure)
     if blame(flows, index, wrapped, scale) is some(blamed) { return :refused(blamed) }
   }
 
-  var wraps = List<Filled>()
+  var wraps = List<Wrapped>()
   for index, flow in flows {
-    wrapped = flow.wrap(scale, measure)
+    wrapped = frames.wrap(flow, scale, fully_tight, measure)
     if blame(flows, index, wrapped, scale) is some(blamed) { return :refused(blamed) }
     wraps.push(wrapped)
   }
@@ -196,7 +200,7 @@ fn try_size<E>(
 }
 
 // Returns none if the box fits.
-fn blame(flows: [Flow], index: Size, wrapped: Filled, scale: Scale) -> HeldBack? {
+fn blame(flows: [Flow], index: Size, wrapped: Wrapped, scale: Scale) -> HeldBack? {
   obstacle = try wrapped.obstacle
   HeldBack { index, name: flows[index].box.name, size: scale.body, obstacle }
 }

@@ -1,4 +1,4 @@
-import textfit { Extent, Group, Paragraph, Spacing, Style, TextBox }
+import textfit { Extent, FittedBox, Frame, Group, Paragraph, Spacing, Style, TextBox }
 
 // A style whose lines are just as high as its size, and can't be tightened.
 pub const solid = Style { font: "mono", spacing: Spacing { usual: 1, tightest: 1 } }
@@ -15,3 +15,17 @@ pub fn box(name: Str, width: Extent, height: Extent, text: Str, style: Style = s
 
 // Links boxes, with the whole sizes from 8 to 20.
 pub fn linked(boxes: [TextBox]) -> Group { Group { boxes, sizes: textfit.sizes_between(8, 20) } }
+
+// A style whose lines can be tightened from 1.2 times its size to 1.
+pub const plain = Style { font: "mono" }
+
+// Makes a box whose frames have these widths and heights.
+pub fn framed(sizes: [(Extent, Extent)], take paragraphs: List<Paragraph>) -> TextBox {
+  further_frames = sizes[1..].map(((width, height)) => Frame { width, height })
+  TextBox { name: "story", width: sizes[0].0, height: sizes[0].1, paragraphs, further_frames }
+}
+
+// Returns each frame's lines, with a / between them.
+pub fn texts(fitted: FittedBox) -> List<Text> {
+  fitted.frames().map(frame => frame.lines.map(line => line.text).join("/"))
+}
