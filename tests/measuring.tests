@@ -1,9 +1,9 @@
 // The claims don't say when `fit` fails or panics, and leave out a measuring function with state.
 
-import textfit { BadMeasurement, Extent, Group, Paragraph, Span, Style, TextBox, fit }
-import ./helpers { box, linked, solid, typewriter }
+import textfit { BadMeasurement, Extent, Frame, Group, Paragraph, Span, Style, TextBox, fit }
+import ./helpers { airy, box, framed, linked, solid, typewriter }
 
-// This is measured at several sizes, and again for the pieces of its lines.
+// This is measured at several sizes and spacings, and again for the pieces of its lines.
 fn cards() -> Group {
   spans = [Span { text: "To " }, Span { text: "Ann Lee", font: "bold" }, Span { text: ", hi" }]
   name = TextBox {
@@ -13,7 +13,8 @@ fn cards() -> Group {
     paragraphs: [Paragraph.of_spans(spans, solid)],
   }
 
-  linked([name, box("menu", 60, 30, "Tea and two scones")])
+  story = framed([(30, 30), (40, 30)], [Paragraph("Jam and fresh cream", airy)])
+  linked([name, box("menu", 60, 30, "Tea and two scones"), story])
 }
 
 fn count_measurements() -> Int {
@@ -58,15 +59,16 @@ test "a cache in the measuring function changes nothing" {
 }
 
 test "any boxes, styles and sizes are fitted, if the widths are usable" (
-  frames: List<(Extent, Extent, List<(Text, Style)>)>,
+  frames: List<(Extent, Extent, List<(Text, Style)>, List<Frame>)>,
   sizes: textfit.Sizes,
 ) {
-  boxes = frames.map(((width, height, texts)) => {
+  boxes = frames.map(((width, height, texts, further_frames)) => {
     TextBox {
       name: "",
       width,
       height,
       paragraphs: texts.map(((text, style)) => Paragraph(text, style)),
+      further_frames,
     }
   })
 
@@ -74,6 +76,10 @@ test "any boxes, styles and sizes are fitted, if the widths are usable" (
   for index, frame in boxes {
     expect fitted.boxes[index].height <= frame.height
     expect fitted.boxes[index].lines.all(line => line.width <= frame.width)
+    for at, further in frame.further_frames {
+      expect fitted.boxes[index].further_frames[at].height <= further.height
+      expect fitted.boxes[index].further_frames[at].lines.all(line => line.width <= further.width)
+    }
   }
 }
 

@@ -2,7 +2,7 @@
 // model works in whole thousandths, and calls none of the package's code.
 
 import textfit {
-  Extent, FittedBox, Group, Paragraph, Ratio, Spacing, Span, Style, TextBox, TypeSize,
+  Extent, FittedBox, Frame, Group, Paragraph, Ratio, Spacing, Span, Style, TextBox, TypeSize,
 }
 
 table Look | ratio: Int | usual: Int | tightest: Int | gap: Int {  // In tenths.
@@ -24,11 +24,15 @@ type Step = Int where 0 <= it <= 12
 
 data Token { letters: Letters, is_bold: Bool, after: Separator }
 data Block { look: Look, tokens: List<Token> } where tokens.size <= 9
-data Card { width: Room, height: Room, blocks: List<Block> } where blocks.size <= 3
+data Column { width: Room, height: Room }
+
+data Card { own: Column, further: List<Column>, blocks: List<Block> }
+  where further.size <= 3 and blocks.size <= 3
+
 data Case { cards: List<Card>, first_step: Step, steps: List<Step> } where cards.size <= 3
 
-fn Card.wide(self) -> Int { 20_000 + @width * 7_000 }
-fn Card.high(self) -> Int { @height * 12_000 }
+fn Column.wide(self) -> Int { 20_000 + @width * 7_000 }
+fn Column.high(self) -> Int { @height * 12_000 }
 fn Case.sizes(self) -> List<Int> { (@steps + [@first_step]).map(step => 6_000 + step * 500) }
 fn Token.word(self) -> Str { "wo-rds"[..@letters] }
 
@@ -45,69 +49,81 @@ fn measure(text: Str, font: Str, size: F64) -> F64 {
 
 // The model.
 
-data ModelLine { text: Text, width: Int, size: Int, look: Look, has_gap: Bool }
+// A word, or a blank line if it has no text. `space` is none if it has to start a line.
+data Item { text: Text, is_bold: Bool, space: Text?, block: Int }
 
-// Wraps a word at a time, with no regard for the box. A word that's too wide gets its own line.
-fn model_lines(card: Card, body: Int, minimum: Int) -> List<ModelLine> {
-  var lines = List<ModelLine>()
-  for block in card.blocks {
-    size = max(body * block.look.ratio / 10, minimum)
-    blank = ModelLine { text: "", width: 0, size, look: block.look, has_gap: false }
+// `first` is the index of the line's first item.
+data ModelLine { text: Text, width: Int, size: Int, bottom: Int, first: Int }
+
+// `next` is the index of the first item that's left out.
+data Poured { frames: List<List<ModelLine>>, next: Int, obstacle: textfit.Obstacle? }
+
+fn items_of(card: Card) -> List<Item> {
+  var items = List<Item>()
+  for block, Block { tokens, .. } in card.blocks {
     var before: Separator? = none
-    for token in block.tokens {
-      width = token.letters * letter_width(token.is_bold, size)
-      space = before?.text else ""
-      joined = space.size * letter_width(false, size) + width
-      if before is some(:space | :spaces)
-          and edit lines.last() is some(line)
-          and line.width + joined <= card.wide() {
-        line.text += "{space}{token.word()}"
-        line.width += joined
-      } else {
-        if before == :blank_line { lines.push(blank) }
-        has_gap = before is none and not lines.is_empty()
-        lines.push(ModelLine { ..blank, text: token.word(), width, has_gap })
+    for token in tokens {
+      if before == :blank_line {
+        items.push(Item { text: "", is_bold: false, space: none, block })
       }
 
+      space: Text? = if before is some(:space | :spaces) { before?.text } else { none }
+      items.push(Item { text: token.word(), is_bold: token.is_bold, space, block })
       before = token.after
     }
   }
 
-  lines
+  items
 }
 
-fn model_height(lines: [ModelLine], percent: Int) -> Int {
-  lines.sum(line => {
-    usual = line.size * line.look.usual / 10
-    tightest = line.size * line.look.tightest / 10
-    gap = if line.has_gap { line.size * line.look.gap / 10 } else { 0 }
-    gap + usual - (usual - tightest) * percent / 100
-  })
+// Places a word at a time. A line that's both too low and too wide is too tall.
+fn model_pour(card: Card, body: Int, minimum: Int, percent: Int) -> Poured {
+  items = items_of(card)
+  var poured = Poured { frames: [], next: 0, obstacle: none }
+  for column in [card.own] + card.further {
+    while items.get(poured.next)?.text == "" { poured.next += 1 }
+    var lines = List<ModelLine>()
+    poured.obstacle = none
+    while poured.obstacle is none and items.get(poured.next) is some(item) {
+      look = card.blocks[item.block].look
+      size = max(body * look.ratio / 10, minimum)
+      width = item.text.size * letter_width(item.is_bold, size)
+      if item.space is some(space)
+          and edit lines.last() is some(line)
+          and line.width + space.size * letter_width(false, size) + width <= column.wide() {
+        line.text += "{space}{item.text}"
+        line.width += space.size * letter_width(false, size) + width
+        poured.next += 1
+        continue
+      }
+
+      has_gap = lines.last() is some(above) and items[above.first].block != item.block
+      bottom = (lines.last()?.bottom else 0) + model_advance(look, size, has_gap, percent)
+      if bottom > column.high() {
+        poured.obstacle = :too_tall
+      } else if width > column.wide() {
+        poured.obstacle = :word_too_wide(item.text)
+      } else {
+        lines.push(ModelLine { text: item.text, width, size, bottom, first: poured.next })
+        poured.next += 1
+      }
+    }
+
+    poured.frames.push(lines)
+  }
+
+  poured
 }
 
-fn model_holds(card: Card, lines: [ModelLine]) -> Bool {
-  lines.all(line => line.width <= card.wide()) and model_height(lines, 100) <= card.high()
+fn model_advance(look: Look, size: Int, has_gap: Bool, percent: Int) -> Int {
+  usual = size * look.usual / 10
+  tightest = size * look.tightest / 10
+  gap = if has_gap { size * look.gap / 10 } else { 0 }
+  gap + usual - (usual - tightest) * percent / 100
 }
 
 fn model_fits(card: Card, body: Int, minimum: Int) -> Bool {
-  model_holds(card, model_lines(card, body, minimum))
-}
-
-fn model_shown(card: Card, body: Int, minimum: Int) -> List<ModelLine> {
-  var lines = model_lines(card, body, minimum)
-  while not model_holds(card, lines) { _ = lines.pop() }
-  lines
-}
-
-// Looks at the first line that's left out. One that's both too low and too wide is too tall.
-fn model_obstacle(card: Card, body: Int, minimum: Int) -> textfit.Obstacle {
-  lines = model_lines(card, body, minimum)
-  next = model_shown(card, body, minimum).size
-  if model_height(lines[..=next], 100) > card.high() {
-    :too_tall
-  } else {
-    :word_too_wide(lines[next].text)
-  }
+  model_pour(card, body, minimum, 100).next == items_of(card).size
 }
 
 // The same case, as the package takes it.
@@ -133,18 +149,31 @@ fn paragraph_of(block: Block) -> Paragraph {
   Paragraph.of_spans(spans, style)
 }
 
+fn frame_of(column: Column) -> Frame {
+  Frame { width: Extent.units(column.wide()), height: Extent.units(column.high()) }
+}
+
 fn group_of(case: Case) -> Group {
   boxes = case.cards.map(card => TextBox {
     name: "card",
-    width: Extent.units(card.wide()),
-    height: Extent.units(card.high()),
+    width: frame_of(card.own).width,
+    height: frame_of(card.own).height,
     paragraphs: card.blocks.map(paragraph_of),
+    further_frames: card.further.map(frame_of),
   })
 
   Group { boxes, sizes: case.sizes().map(size => TypeSize.units(size)) }
 }
 
 test "the size, the spacing, the lines and the blame agree with the model" (case: Case) {
+  compare_with_model(case)
+}
+
+test "boxes of one frame agree with the model" (case: Case) {
+  compare_with_model(Case { ..case, cards: case.cards.map(card => Card { ..card, further: [] }) })
+}
+
+fn compare_with_model(case: Case) {
   fitted = textfit.fit(group_of(case), measure)
 
   sizes = case.sizes()
@@ -158,12 +187,14 @@ test "the size, the spacing, the lines and the blame agree with the model" (case
   expect fitted.held_back?.size.units == refused
   if fitted.held_back is some(blamed) {
     expect not model_fits(case.cards[blamed.index], blamed.size.units, minimum)
-    expect blamed.obstacle == model_obstacle(case.cards[blamed.index], blamed.size.units, minimum)
+    expect blamed.obstacle
+      == model_pour(case.cards[blamed.index], blamed.size.units, minimum, 100).obstacle
   }
 
   var percent = 0
   while case.cards.any(
-    card => model_height(model_shown(card, body, minimum), percent) > card.high()
+    card => model_pour(card, body, minimum, percent).next
+      < model_pour(card, body, minimum, 100).next
   ) {
     percent += 1
   }
@@ -172,14 +203,14 @@ test "the size, the spacing, the lines and the blame agree with the model" (case
 
   expect fitted.boxes.size == case.cards.size
   for index, card in case.cards {
-    lines = fitted.boxes[index].lines
-    shown = model_shown(card, body, minimum)
-    expect lines.map(line => (line.text, line.width.units, line.size.units))
-      == shown.map(line => (line.text, line.width, line.size))
-
-    expect fitted.boxes[index].height.units == model_height(shown, percent)
-    for at, line in lines {
-      expect (line.top + line.height).units == model_height(shown[..=at], percent)
+    shown = model_pour(card, body, minimum, percent).frames
+    frames = fitted.boxes[index].frames()
+    expect frames.size == shown.size
+    for at, frame in frames {
+      expect frame.height.units == (shown[at].last()?.bottom else 0)
+      expect frame.lines.map(
+        line => (line.text, line.width.units, line.size.units, (line.top + line.height).units)
+      ) == shown[at].map(line => (line.text, line.width, line.size, line.bottom))
     }
   }
 }
@@ -199,7 +230,7 @@ test "the first box that doesn't fit is named, if the font widens with its size"
 // Puts a box's text back together from its lines, the white space between them, and its remainder.
 fn reassembled(box: TextBox, fitted: FittedBox) -> List<Text> {
   var texts = List<Text>.filled(box.paragraphs.size, "")
-  for line in fitted.lines {
+  for line in fitted.frames().flat_map(frame => frame.lines) {
     pad(
       edit texts[line.start.paragraph],
       box.paragraphs[line.start.paragraph].text,
@@ -228,6 +259,7 @@ test "no text is lost or repeated, whatever it is" (
   texts: List<(Text, Text)>,
   width: Room,
   height: Room,
+  further: List<(Room, Room)>,
 ) {
   paragraphs = texts.map(((plain, bold)) => {
     Paragraph.of_spans([Span { text: plain }, Span { text: bold, font: "bold" }], Style {
@@ -235,7 +267,16 @@ test "no text is lost or repeated, whatever it is" (
     })
   })
 
-  box = TextBox { name: "", width: Extent(width * 10), height: Extent(height * 10), paragraphs }
+  box = TextBox {
+    name: "",
+    width: Extent(width * 10),
+    height: Extent(height * 10),
+    paragraphs,
+    further_frames: further.map(((wide, high)) => {
+      Frame { width: Extent(wide * 10), height: Extent(high * 10) }
+    }),
+  }
+
   fitted = textfit.fit(Group { boxes: [box], sizes: [8, 10] }, measure).boxes[0]
   expect reassembled(box, fitted) == paragraphs.map(paragraph => paragraph.text)
 }
@@ -265,7 +306,7 @@ test "a remainder has the fonts that it had before the cut" (case: Case) {
 test "a line's pieces stand side by side, each in its own font" (case: Case) {
   group = group_of(case)
   for index, fitted in textfit.fit(group, measure).boxes {
-    for line in fitted.lines {
+    for line in fitted.frames().flat_map(frame => frame.lines) {
       whole = group.boxes[index].paragraphs[line.start.paragraph]
       drawn = line.pieces.map(piece => Span { text: piece.text, font: piece.font })
       expect fonts_of(drawn) == fonts_of(whole.spans())[line.start.offset..][..line.text.size]
