@@ -143,6 +143,11 @@ pub fn fit<E>(group: Group, measure: fn(text: Str, font: Str, size: F64) -> F64 
     every at, box in group.boxes { lines.keeps_text(result.boxes[at], box) }
   }
 
+  // No frame ends inside a "keep with next" paragraph, or between it and the next word.
+  claim if succeeds {
+    every at, box in group.boxes { lines.keeps_with_next(result.boxes[at], box) }
+  }
+
   // Each line's pieces and width are what `measure` gives for its text and fonts.
   claim if succeeds {
     every at, box in group.boxes { lines.are_measured(result.boxes[at], box, measure) }

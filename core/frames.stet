@@ -1,6 +1,6 @@
 // Runs one box's text through its frames, at one size and spacing.
 
-import ./flow { Flow, Frame, Obstacle, Row }
+import ./flow { Filled, Flow, Frame, Obstacle, Row }
 import ./paragraph { BadMeasurement }
 import ./style { Scale, Tightening }
 
@@ -29,18 +29,41 @@ pub fn wrap<E>(
   // It only stops short for the reason that it gives.
   claim if succeeds { has_true_obstacle(flow, result, scale, tightening, measure) }
 
-  first = flow.fill(0, flow.box.own_frame(), scale, tightening, measure)
+  first = fill_frame(flow, 0, flow.box.own_frame(), scale, tightening, measure)
   own = Share { start: 0, end: first.placed, rows: take first.rows }
   var further = List<Share>(), placed = own.end, obstacle = take first.obstacle
   for frame in flow.box.further_frames {
     start = skip_blank_lines(flow, placed)
-    filled = flow.fill(start, frame, scale, tightening, measure)
+    filled = fill_frame(flow, start, frame, scale, tightening, measure)
     placed = filled.placed
     obstacle = take filled.obstacle
     further.push(Share { start, end: placed, rows: take filled.rows })
   }
 
   Wrapped { own, further, obstacle }
+}
+
+// Fills a frame, and then gives back the rows that have to be kept with what didn't go in.
+fn fill_frame<E>(
+  flow: Flow,
+  start: Size,
+  frame: Frame,
+  scale: Scale,
+  tightening: Tightening,
+  measure: fn(Str, Str, F64) -> F64 fails E,
+) -> Filled fails E | BadMeasurement {
+  var filled = flow.fill(start, frame, scale, tightening, measure)
+  while keeps_with(flow, filled.placed) and filled.rows.pop() is some(row) {
+    filled.placed = row.first
+  }
+
+  filled
+}
+
+fn keeps_with(flow: Flow, word: Size) -> Bool {
+  claim result == is_tied(flow, word)
+
+  0 < word < flow.words.size and flow.paragraph_of(word - 1).style.keep_with_next
 }
 
 fn skip_blank_lines(flow: Flow, from: Size) -> Size {
@@ -67,6 +90,14 @@ pub spec fn is_blank_line(flow: Flow, at: Int) -> Bool {
   flow.words.get(at) is some(word) and word.start == word.end
 }
 
+// No frame may end just before this word, since the one before it is in a marked paragraph.
+pub spec fn is_tied(flow: Flow, at: Int) -> Bool {
+  at < flow.words.size
+    and flow.words.get(at - 1) is some(before)
+    and flow.box.paragraphs.get(before.paragraph) is some(paragraph)
+    and paragraph.style.keep_with_next
+}
+
 // The frames hold the first words at this spacing. There's an obstacle exactly if a word was left
 // out.
 pub spec fn is_sound<E>(
@@ -83,15 +114,18 @@ pub spec fn is_sound<E>(
 }
 
 // The shares hold the first words, in order and once each, apart from the blank lines between them.
+// None ends where it may not.
 pub spec fn covers(flow: Flow, wrapped: Wrapped) -> Bool {
   opaque
 
   wrapped.further.size == flow.box.further_frames.size
     and wrapped.own.start == 0
     and flow.covers(wrapped.own.rows, 0, wrapped.own.end)
+    and not is_tied(flow, wrapped.own.end)
     and every index, share in wrapped.further {
       is_start(flow, wrapped.share(index).end, share.start)
         and flow.covers(share.rows, share.start, share.end)
+        and not is_tied(flow, share.end)
     }
 }
 
@@ -134,6 +168,7 @@ pub spec fn are_filled<E>(
   }
 }
 
+// It could only have taken more by ending where it may not.
 pub spec fn is_filled<E>(
   flow: Flow,
   share: Share,
@@ -145,10 +180,10 @@ pub spec fn is_filled<E>(
   opaque
 
   flow.fill(share.start, frame, scale, tightening, measure) returns filled
-    and share.end == filled.placed
+    and every end in share.end + 1..=filled.placed { is_tied(flow, end) }
 }
 
-// The obstacle is the one that the last frame really met.
+// The obstacle is the one that the last frame really met, before it gave back any rows.
 pub spec fn has_true_obstacle<E>(
   flow: Flow,
   wrapped: Wrapped,

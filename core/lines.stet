@@ -239,6 +239,27 @@ spec fn Line.end(self) -> Place {
   Place { paragraph: @start.paragraph, offset: @start.offset + @text.size }
 }
 
+// If a frame's last line is in a "keep with next" paragraph, there's no word after it in the box.
+pub spec fn keeps_with_next(fitted: FittedBox, box: TextBox) -> Bool {
+  opaque
+
+  every index in 0..=fitted.further_frames.size {
+    if fitted.frame(index).lines.last() is some(last) { may_end_frame(last, box) }
+  }
+}
+
+spec fn may_end_frame(line: Line, box: TextBox) -> Bool {
+  opaque
+
+  box.paragraphs.get(line.start.paragraph) is some(paragraph)
+    and if paragraph.style.keep_with_next {
+      is_blank_between(box.paragraphs, line.end(), Place {
+        paragraph: box.paragraphs.size,
+        offset: 0,
+      })
+    }
+}
+
 // The lines and the rows are as high as each other, at any tightening.
 pub spec fn has_height_of(
   lines: [Line],
@@ -293,7 +314,9 @@ pub fn set_box<E>(
   }
 
   claim if succeeds { shows(result, flow.box, flow.words, wrapped) }
-  claim if succeeds { keeps_text(result, flow.box) }
+  claim if succeeds {
+    keeps_text(result, flow.box) and keeps_with_next(result, flow.box)
+  }
 
   claim if succeeds and frames.are_full(flow, wrapped, scale, measure) {
     are_measured(result, flow.box, measure)

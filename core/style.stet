@@ -27,6 +27,9 @@ pub data Style {
   ratio: Ratio = 1,  // This style's size, as a multiple of the body's.
   spacing: Spacing = Spacing { usual: 1.2, tightest: 1 },
   space_before: Multiple = 0,  // The gap above a paragraph, as a multiple of its type size.
+
+  // No frame ends inside a paragraph in this style, or between it and the next word.
+  keep_with_next: Bool = false,
 }
 
 // A body size to try, and the size that no text may go below.

@@ -1,6 +1,7 @@
 // Compares the package with a slow version that's written from the spec, on generated groups. The
 // model works in whole thousandths, and calls none of the package's code.
 
+import random
 import textfit {
   Extent, FittedBox, Frame, Group, Paragraph, Ratio, Spacing, Span, Style, TextBox, TypeSize,
 }
@@ -23,7 +24,7 @@ type Room = Int where 0 <= it <= 15
 type Step = Int where 0 <= it <= 12
 
 data Token { letters: Letters, is_bold: Bool, after: Separator }
-data Block { look: Look, tokens: List<Token> } where tokens.size <= 9
+data Block { look: Look, is_kept: Bool, tokens: List<Token> } where tokens.size <= 9
 data Column { width: Room, height: Room }
 
 data Card { own: Column, further: List<Column>, blocks: List<Block> }
@@ -109,6 +110,15 @@ fn model_pour(card: Card, body: Int, minimum: Int, percent: Int) -> Poured {
       }
     }
 
+    // Marked paragraphs at the foot of the frame go on with the word that didn't go in.
+    if poured.obstacle is not none {
+      count = (lines.find_last_where(line => not card.blocks[items[line.first].block].is_kept)
+          else -1)
+        + 1
+      poured.next = lines.get(count)?.first else poured.next
+      lines.truncate(count)
+    }
+
     poured.frames.push(lines)
   }
 
@@ -138,6 +148,7 @@ fn paragraph_of(block: Block) -> Paragraph {
       tightest: Ratio.units(look.tightest * 100),
     },
     space_before: textfit.Multiple.units(look.gap * 100),
+    keep_with_next: block.is_kept,
   }
 
   var spans = List<Span>()
@@ -171,6 +182,32 @@ test "the size, the spacing, the lines and the blame agree with the model" (case
 
 test "boxes of one frame agree with the model" (case: Case) {
   compare_with_model(Case { ..case, cards: case.cards.map(card => Card { ..card, further: [] }) })
+}
+
+// Generated cases lean toward little text, which seldom gets past a box's first frame.
+test "crowded frames agree with the model" {
+  var rng = random.new(u64(each(0..300)))
+  compare_with_model(Case {
+    cards: [crowded_card(edit rng), crowded_card(edit rng)],
+    first_step: 0,
+    steps: [rng.below(13), rng.below(13), rng.below(13)],
+  })
+}
+
+fn crowded_card(edit rng: random.Rng) -> Card {
+  columns =
+    List.filled_by(1 + rng.below(4), _ => Column { width: rng.below(4), height: rng.below(6) })
+  blocks = List.filled_by(3, _ => Block {
+    look: Look.all[rng.below(3)],
+    is_kept: rng.below(3) == 0,
+    tokens: List.filled_by(rng.below(6), _ => Token {
+      letters: 1 + rng.below(6),
+      is_bold: rng.below(2) == 0,
+      after: Separator.all[rng.below(4)],
+    }),
+  })
+
+  Card { own: columns[0], further: columns[1..], blocks }
 }
 
 fn compare_with_model(case: Case) {
