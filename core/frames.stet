@@ -32,9 +32,22 @@ pub fn wrap<E>(
   first = fill_frame(flow, 0, flow.box.own_frame(), scale, tightening, measure)
   own = Share { start: 0, end: first.placed, rows: take first.rows }
   var further = List<Share>(), placed = own.end, obstacle = take first.obstacle
-  for frame in flow.box.further_frames {
+
+  // For each size of frame that has taken nothing, this has the word that it stopped at. Without
+  // it, every frame in a long row would try the same huge word or marked paragraph.
+  var refusals = Map<Frame, Size>()
+  for index, frame in flow.box.further_frames {
     start = skip_blank_lines(flow, placed)
+
+    // The last frame is always tried, since it gives the obstacle.
+    if index + 1 < flow.box.further_frames.size and refusals.get(frame) == start {
+      placed = start
+      further.push(Share { start, end: start, rows: [] })
+      continue
+    }
+
     filled = fill_frame(flow, start, frame, scale, tightening, measure)
+    if filled.placed == start and filled.obstacle is not none { refusals[frame] = start }
     placed = filled.placed
     obstacle = take filled.obstacle
     further.push(Share { start, end: placed, rows: take filled.rows })
@@ -164,14 +177,16 @@ pub spec fn are_filled<E>(
   opaque
 
   every index in 0..=wrapped.further.size {
-    is_filled(flow, wrapped.share(index), flow.box.frame(index), scale, tightening, measure)
+    share = wrapped.share(index)
+    is_filled(flow, share.start, share.end, flow.box.frame(index), scale, tightening, measure)
   }
 }
 
 // It could only have taken more by ending where it may not.
 pub spec fn is_filled<E>(
   flow: Flow,
-  share: Share,
+  start: Size,
+  end: Size,
   frame: Frame,
   scale: Scale,
   tightening: Tightening,
@@ -179,8 +194,8 @@ pub spec fn is_filled<E>(
 ) -> Bool {
   opaque
 
-  flow.fill(share.start, frame, scale, tightening, measure) returns filled
-    and every end in share.end + 1..=filled.placed { is_tied(flow, end) }
+  flow.fill(start, frame, scale, tightening, measure) returns filled
+    and every later in end + 1..=filled.placed { is_tied(flow, later) }
 }
 
 // The obstacle is the one that the last frame really met, before it gave back any rows.

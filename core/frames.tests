@@ -45,6 +45,16 @@ test "the obstacle is the last frame's" {
   expect poured("a long", [(25, 10), (10, 99)]) == (["a", ""], some(:word_too_wide("long")))
 }
 
+test "a frame like one that took nothing is tried again once the text has moved on" {
+  expect poured("a long b c", [(5, 10), (5, 10), (5, 10), (20, 10), (5, 10), (5, 10)])
+    == (["a", "", "", "long", "b", "c"], none)
+}
+
+test "the last frame gives the obstacle, even if one like it took nothing" {
+  expect poured("long", [(5, 10), (5, 10), (99, 9), (5, 10)])
+    == (["", "", "", ""], some(:word_too_wide("long")))
+}
+
 test "blank lines may end a frame, but don't start one" {
   expect poured("a\n\n\n\nb\n\nc", [(99, 20), (99, 30)]) == (["a/", "b//c"], none)
 }

@@ -9,6 +9,9 @@ import ./style { Scale, Tightening, fully_tight }
 // keep the rows that they had at the tightest spacing.
 pub data Choice { tightening: Tightening, refills: Map<Size, Wrapped> }
 
+// A refusal has the index of a box whose text doesn't get as far.
+type Trial = accepted(Map<Size, Wrapped>) | refused(Size)
+
 // Returns the least tightening at which every box's text gets as far as it does in `wraps`, which
 // were made at the tightest spacing.
 pub fn choose<E>(
@@ -26,46 +29,54 @@ pub fn choose<E>(
 
   claim if succeeds { is_loosest(flows, wraps, scale, result.tightening, measure) }
 
+  var suspect: Size = 0
   for tightening in 0..fully_tight {
-    if try_tightening(flows, wraps, scale, tightening, measure) is some(refills) {
-      return Choice { tightening, refills }
+    match try_tightening(flows, wraps, scale, tightening, suspect, measure) {
+      :accepted(refills) => return Choice { tightening, refills }
+      :refused(index) => suspect = index
     }
   }
 
   Choice { tightening: fully_tight, refills: Map() }
 }
 
-// Returns none if some box's text doesn't get as far. A box of one frame has the same rows at any
-// spacing that holds them, so only the others are wrapped again.
+// Tries the boxes until one falls short. It starts at the suspect, which fell short at the previous
+// tightening and usually does again, and comes round to the boxes before it last.
 fn try_tightening<E>(
   flows: [Flow],
   wraps: [Wrapped],
   scale: Scale,
   tightening: Tightening,
+  suspect: Size,
   measure: fn(Str, Str, F64) -> F64 fails E,
-) -> Map<Size, Wrapped>? fails E | BadMeasurement {
-  require wraps.size == flows.size
+) -> Trial fails E | BadMeasurement {
+  require wraps.size == flows.size and suspect <= flows.size
 
-  claim if succeeds and result is some(refills) {
+  claim if succeeds and result is :accepted(refills) {
     all_keep_up(flows, wraps, refills, scale, tightening, measure)
   }
 
-  claim if succeeds and result is none {
-    any index, flow in flows { falls_short(flow, wraps[index], scale, tightening, measure) }
+  claim if succeeds and result is :refused(index) {
+    index < flows.size and falls_short(flows[index], wraps[index], scale, tightening, measure)
   }
 
   var refills = Map<Size, Wrapped>()
-  for index, flow in flows {
+  for turn in suspect..suspect + flows.size {
+    index = if turn < flows.size { turn } else { turn - flows.size }
+    flow = flows[index]
+
+    // A box of one frame has the same rows at any spacing that holds them.
     if flow.box.further_frames.is_empty() {
-      if flow.height(wraps[index].own.rows, 0, scale, tightening) > flow.box.height { return none }
+      height = flow.height(wraps[index].own.rows, 0, scale, tightening)
+      if height > flow.box.height { return :refused(index) }
     } else {
       refill = frames.wrap(flow, scale, tightening, measure)
-      if refill.placed() != wraps[index].placed() { return none }
+      if refill.placed() != wraps[index].placed() { return :refused(index) }
       refills[index] = refill
     }
   }
 
-  refills
+  :accepted(refills)
 }
 
 pub spec fn all_keep_up<E>(

@@ -1,7 +1,7 @@
 // Runs large and awkward inputs through the package. The limits are on how much text is measured,
 // which shows work that has turned quadratic, whatever the machine's speed.
 
-import textfit { Extent, Fit, Group, Paragraph, Span, Style, TextBox, sizes_between }
+import textfit { Extent, Fit, Frame, Group, Paragraph, Sizes, Span, Style, TextBox, sizes_between }
 
 data Unexpected { case: Text }
 
@@ -12,9 +12,30 @@ fn box(width: Extent, height: Extent, take paragraph: Paragraph) -> TextBox {
   TextBox { name: "box", width, height, paragraphs: [paragraph] }
 }
 
+// Makes a box of `count` frames that are alike.
+fn columns(
+  count: Size,
+  width: Extent,
+  height: Extent,
+  take paragraphs: List<Paragraph>,
+) -> TextBox {
+  further_frames = List.filled(count - 1, Frame { width, height })
+  TextBox { name: "columns", width, height, paragraphs, further_frames }
+}
+
 // Fits the boxes at 129 sizes, and fails if more than `budget` bytes are measured.
 fn run(case: Str, take boxes: List<TextBox>, budget: Int, is_right: fn(Fit) -> Bool) {
-  group = Group { boxes, sizes: sizes_between(8, 72, step: 0.5) }
+  run_at(case, sizes_between(8, 72, step: 0.5), boxes, budget, is_right)
+}
+
+fn run_at(
+  case: Str,
+  sizes: Sizes,
+  take boxes: List<TextBox>,
+  budget: Int,
+  is_right: fn(Fit) -> Bool,
+) {
+  group = Group { boxes, sizes }
   var measured = 0
   started = Clock.monotonic()
   fit = textfit.fit(group, (text, _, size) => {
@@ -26,6 +47,87 @@ fn run(case: Str, take boxes: List<TextBox>, budget: Int, is_right: fn(Fit) -> B
     "{case}: size {fit.size}, {measured} bytes measured in {Clock.monotonic() - started}"
   )
   if measured > budget or not is_right(fit) { fail Unexpected { case } }
+}
+
+fn words(count: Size, style: Style = body) -> Paragraph {
+  Paragraph(List.filled(count, "aaaa").join(" "), style)
+}
+
+fn has_ten_by_ten(frame: textfit.FittedFrame) -> Bool {
+  frame.lines.size == 10 and frame.lines.all(line => line.text.count("aaaa") == 10)
+}
+
+fn run_frames() {
+  sizes = sizes_between(10, 20)
+
+  // Four times the text has four times the budget.
+  for count in [2000, 8000] {
+    run_at(
+      "{count} full frames",
+      sizes,
+      [columns(count, 250, 120, [words(count * 100)])],
+      count * 25_000,
+      fit => {
+        fit.size == 10
+          and fit.tightening == 0
+          and fit.is_complete()
+          and fit.held_back?.text() == "columns is too tall at 11"
+          and fit.boxes[0].frames().count(has_ten_by_ten) == count
+      },
+    )
+  }
+
+  run_at(
+    "1 MB in 2,000 frames at the tightest",
+    sizes,
+    [columns(2000, 250, 100, [words(200_000)])],
+    700_000_000,
+    fit => { fit.tightening == 100 and fit.is_complete() },
+  )
+
+  marked = Style { ..body, keep_with_next: true }
+  headings = List.filled(20_000, words(10, marked))
+  run_at(
+    "1 MB of marked paragraphs in 2,000 frames",
+    sizes,
+    [columns(2000, 250, 120, headings)],
+    1_000_000,
+    fit => { fit.boxes[0].remainder == headings },
+  )
+
+  run_at(
+    "the same in frames that nearly hold it",
+    sizes,
+    [columns(2000, 250, 190_000, headings)],
+    200_000_000,
+    fit => { fit.boxes[0].remainder == headings },
+  )
+
+  word = Paragraph("x".repeat(1_000_000), body)
+  run_at(
+    "a 1 MB word in 2,000 frames",
+    sizes,
+    [columns(2000, 250, 120, [word])],
+    100_000_000,
+    fit => { fit.boxes[0].remainder == [word] },
+  )
+
+  blanks = Paragraph("a{"\n".repeat(1_000_000)}b", body)
+  run_at(
+    "1 MB of blank lines in 2,000 frames",
+    sizes,
+    [columns(2000, 250, 120, [blanks])],
+    1000,
+    fit => {
+      fit.size == 20 and fit.boxes[0].further_frames[0].lines[0].text == "b"
+    },
+  )
+
+  var cards = List.filled(50_000, columns(2, 250, 120, [words(20)]))
+  cards.push(columns(2, 250, 100, [words(200)]))
+  run_at("50,000 linked boxes of two frames", sizes, cards, 100_000_000, fit => {
+    fit.size == 10 and fit.tightening == 100
+  })
 }
 
 fn main() {
@@ -58,4 +160,6 @@ fn main() {
     200_000_000,
     fit => fit.is_complete(),
   )
+
+  run_frames()
 }

@@ -51,6 +51,14 @@ test "a box's frames are filled at the tightening that another box needs" {
   expect both.tightening == 50 and texts(both.boxes[0]) == ["aaaa/bbbb/cccc", "dddd"]
 }
 
+test "a box that needs no tightening is filled again, wherever it is in its group" {
+  story = framed([(20, 33), (20, 33)], [Paragraph("aaaa bbbb cccc dddd", plain)])
+  boxes = [story, box("loose", 40, 11.5, "Bo", plain), box("tag", 40, 11, "Ann", plain), story]
+  row = fit(Group { boxes, sizes: [10] }, typewriter)
+  expect row.tightening == 50 and row.boxes[0] == row.boxes[3]
+  expect texts(row.boxes[0]) == ["aaaa/bbbb/cccc", "dddd"]
+}
+
 test "a wide word goes to the next frame that can take it" {
   passed = at_10([(25, 50), (100, 5), (60, 50), (60, 50)], "aa bb cccccccc dd ee")
   expect texts(passed.boxes[0]) == ["aa bb", "", "cccccccc dd/ee", ""]
