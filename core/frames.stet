@@ -31,6 +31,10 @@ pub fn wrap<E>(
 
   first = fill_frame(flow, 0, flow.box.own_frame(), scale, tightening, measure)
   own = Share { start: 0, end: first.placed, rows: take first.rows }
+  if flow.box.further_frames.is_empty() {
+    return Wrapped { own, further: [], obstacle: take first.obstacle }
+  }
+
   var further = List<Share>(), placed = own.end, obstacle = take first.obstacle
 
   // For each size of frame that has taken nothing, this has the word that it stopped at. Without

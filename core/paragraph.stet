@@ -175,6 +175,7 @@ fn Paragraph.runs_touching(self, start: Size, end: Size) -> [Run] {
   }
 
   if start == end { return [] }
+  if @runs.size == 1 { return @runs }  // Most paragraphs have one font, and needn't be searched.
   first = @runs.partition_point(run => run.end <= start)
   @runs[first..@runs.partition_point(run => run.start < end)]
 }

@@ -61,6 +61,7 @@ internal fn Style.line_height(self, scale: Scale, tightening: Tightening) -> Len
   claim never panics
 
   size = @size(scale)
+  if tightening == fully_tight { return times(size, @spacing.tightest) }
   usual = times(size, @spacing.usual)
   slack = usual - times(size, @spacing.tightest)
   usual - Length.units(slack.units * tightening / 100)
