@@ -180,13 +180,60 @@ pub fn fit<E>(group: Group, measure: fn(text: Str, font: Str, size: F64) -> F64 
   spacing.Choice { tightening, refills } = spacing.choose(flows, wraps, scale, measure)
   prove scale.minimum == minimum
 
+  prove every at, box_flow in flows {
+    spacing.gets_as_far(box_flow, refills.get(at) else wraps[at], wraps[at], scale, tightening)
+  }
+
+  prove every at, box_flow in flows {
+    spacing.is_spaced(box_flow, refills.get(at) else wraps[at], scale, tightening, measure)
+  }
+
   var boxes = List<FittedBox>()
   for at, box_flow in flows {
     invariant boxes.size == at
+    invariant every done, fitted in boxes { lines.are_measured(fitted, group.boxes[done], measure) }
 
-    boxes.push(lines.set_box(box_flow, refills.get(at) else wraps[at], scale, tightening, measure))
+    invariant every done, fitted in boxes { lines.keeps_text(fitted, group.boxes[done]) }
+    invariant every done, fitted in boxes { lines.keeps_with_next(fitted, group.boxes[done]) }
+    invariant every done, fitted in boxes {
+      lines.is_well_set(fitted, group.boxes[done], scale, tightening)
+    }
+
+    invariant every done, fitted in boxes {
+      fitted.remainder.is_empty() == (wraps[done].obstacle is none)
+    }
+
+    invariant every done, fitted in boxes {
+      is_wrapped(fitted, group.boxes[done], scale, tightening, measure)
+    }
+
+    invariant every done, fitted in boxes {
+      shows_shortfall(fitted, flows[done], wraps[done], scale, measure)
+    }
+
+    wrapped = refills.get(at) else wraps[at]
+    prove spacing.gets_as_far(box_flow, wrapped, wraps[at], scale, tightening)
+    prove frames.is_sound(box_flow, wrapped, scale, tightening)
+      and wrapped.placed() == wraps[at].placed()
+    prove frames.is_sound(box_flow, wraps[at], scale, fully_tight)
+    prove spacing.is_spaced(box_flow, wrapped, scale, tightening, measure)
+    prove frames.are_full(box_flow, wrapped, scale, measure)
+    prove spacing.is_spaced(box_flow, wraps[at], scale, fully_tight, measure)
+    fitted = lines.set_box(box_flow, wrapped, scale, tightening, measure)
+    proof box_is_wrapped(
+      fitted,
+      group.boxes[at],
+      box_flow,
+      wrapped,
+      wraps[at],
+      scale,
+      tightening,
+      measure,
+    )
+    boxes.push(fitted)
   }
 
+  proof looser_falls_short(boxes, group.boxes, flows, wraps, scale, tightening, measure)
   prove boxes.all(box => box.remainder.is_empty())
     == not wraps.any(wrapped => wrapped.obstacle is not none)
   Fit { size: scale.body, tightening, held_back, boxes }
@@ -202,9 +249,11 @@ fn flows_of(boxes: [TextBox]) -> List<Flow> {
 }
 
 spec fn are_flows_of(flows: [Flow], boxes: [TextBox]) -> Bool {
-  flows.size == boxes.size and every at, box in boxes {
-    identical(flows[at].box, box) and Flow(box) returns _ and identical(flows[at], Flow(box))
-  }
+  flows.size == boxes.size and every at, box in boxes { is_flow_of(flows[at], box) }
+}
+
+spec fn is_flow_of(box_flow: Flow, box: TextBox) -> Bool {
+  identical(box_flow.box, box) and Flow(box) returns _ and identical(box_flow, Flow(box))
 }
 
 spec fn fits<E>(box: TextBox, scale: Scale, measure: fn(Str, Str, F64) -> F64 fails E) -> Bool {
@@ -256,6 +305,67 @@ spec fn is_too_loose<E>(
     frames.wrap(Flow(box), scale, tightening, measure) returns wrapped
       and frames.wrap(Flow(box), scale, fully_tight, measure) returns tightest
       and wrapped.placed() != tightest.placed()
+  }
+}
+
+// Whenever the box's rows fall short, that's too loose for its lines.
+spec fn shows_shortfall<E>(
+  fitted: FittedBox,
+  box_flow: Flow,
+  tightest: Wrapped,
+  scale: Scale,
+  measure: fn(Str, Str, F64) -> F64 fails E,
+) -> Bool {
+  opaque
+
+  every looser: Tightening {
+    if spacing.falls_short(box_flow, tightest, scale, looser, measure) {
+      is_too_loose(fitted, box_flow.box, scale, looser, measure)
+    }
+  }
+}
+
+proof fn box_is_wrapped<E>(
+  fitted: FittedBox,
+  box: TextBox,
+  box_flow: Flow,
+  spaced: Wrapped,
+  tightest: Wrapped,
+  scale: Scale,
+  tightening: Tightening,
+  measure: fn(Str, Str, F64) -> F64 fails E,
+) {
+  require is_flow_of(box_flow, box), spaced.placed() == tightest.placed()
+  require spacing.is_spaced(box_flow, tightest, scale, fully_tight, measure)
+  require spacing.is_spaced(box_flow, spaced, scale, tightening, measure)
+  require lines.shows(fitted, box_flow.box, box_flow.words, spaced)
+  require lines.has_height_of(fitted.lines, box_flow, spaced.own.rows, 0, scale)
+
+  claim is_wrapped(fitted, box, scale, tightening, measure)
+  claim shows_shortfall(fitted, box_flow, tightest, scale, measure)
+}
+
+proof fn looser_falls_short<E>(
+  fitted: [FittedBox],
+  boxes: [TextBox],
+  flows: [Flow],
+  wraps: [Wrapped],
+  scale: Scale,
+  tightening: Tightening,
+  measure: fn(Str, Str, F64) -> F64 fails E,
+) {
+  require fitted.size == boxes.size == flows.size == wraps.size
+  require every at, box in boxes {
+    identical(flows[at].box, box)
+      and shows_shortfall(fitted[at], flows[at], wraps[at], scale, measure)
+  }
+
+  require spacing.is_loosest(flows, wraps, scale, tightening, measure)
+
+  claim every looser in 0..tightening {
+    any at, box in boxes { is_too_loose(fitted[at], box, scale, looser, measure) }
+  } by {
+    prove spacing.any_falls_short(flows, wraps, scale, looser, measure)
   }
 }
 

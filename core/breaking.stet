@@ -1,22 +1,37 @@
-// Proves that filling each line in turn is the best way to break lines, so that it never costs a
-// size. This module has no code.
+// Proves that filling each line and each frame in turn is the best way to break them, so that it
+// never costs a size or cuts more text. This module has no code.
 
-import ./flow { Flow, Row }
-import ./frames
+import ./flow { Filled, Flow, Frame, Row }
+import ./frames { Share, Wrapped, is_tied }
 import ./style { Scale, Tightening, fully_tight }
 
-// These rows get all of the words into the box, whoever chose them.
+// These rows get the first words into the box's frames, whoever chose them. No frame ends where it
+// may not.
 pub spec fn is_layout<E>(
-  rows: [Row],
+  layout: Wrapped,
   flow: Flow,
   scale: Scale,
   tightening: Tightening,
   measure: fn(Str, Str, F64) -> F64 fails E,
 ) -> Bool {
-  flow.covers(rows, 0, flow.words.size)
-    and flow.exact_height(rows, 0, scale, tightening) <= flow.box.height.units
-    and every row in rows {
-      flow.exact_width(row.first, row.end, scale, measure) <= flow.box.width.units
+  frames.covers(flow, layout) and every index in 0..=layout.further.size {
+    goes_in(layout.share(index), flow.box.frame(index), flow, scale, tightening, measure)
+  }
+}
+
+spec fn goes_in<E>(
+  share: Share,
+  frame: Frame,
+  flow: Flow,
+  scale: Scale,
+  tightening: Tightening,
+  measure: fn(Str, Str, F64) -> F64 fails E,
+) -> Bool {
+  opaque
+
+  flow.exact_height(share.rows, share.start, scale, tightening) <= frame.height.units
+    and every row in share.rows {
+      flow.exact_width(row.first, row.end, scale, measure) <= frame.width.units
     }
 }
 
@@ -37,67 +52,141 @@ pub spec fn words_widen<E>(
   }
 }
 
-// If there's any way to get the words in, at any spacing, then wrapping gets them in.
+// However the words go in, at any spacing, wrapping at the tightest gets at least as far. So if
+// there's any way to get them all in, it does.
 pub proof fn wrap_is_best<E>(
   flow: Flow,
-  other: [Row],
+  other: Wrapped,
   scale: Scale,
   tightening: Tightening,
   measure: fn(Str, Str, F64) -> F64 fails E,
 ) {
-  require flow.box.further_frames.is_empty()
   require words_widen(flow, scale, measure), is_layout(other, flow, scale, tightening, measure)
 
   claim if frames.wrap(flow, scale, fully_tight, measure) returns wrapped {
-    wrapped.obstacle is none
+    wrapped.placed() >= other.placed()
+      and (wrapped.obstacle is none or other.placed() < flow.words.size)
   }
 
-  if frames.wrap(flow, scale, fully_tight, measure) returns wrapped
-      and wrapped.obstacle is not none {
-    stays_ahead(
-      flow,
-      wrapped.own.rows,
-      wrapped.placed(),
-      other,
-      flow.words.size,
-      scale,
-      tightening,
-      measure,
-    )
+  if frames.wrap(flow, scale, fully_tight, measure) returns wrapped {
+    frames_stay_ahead(flow, wrapped, other, other.further.size, scale, tightening, measure)
   }
 }
 
-// Full rows that stop at the word `next` have room for it, if other rows that include it fit.
+proof fn frames_stay_ahead<E>(
+  flow: Flow,
+  full: Wrapped,
+  other: Wrapped,
+  index: Int,
+  scale: Scale,
+  tightening: Tightening,
+  measure: fn(Str, Str, F64) -> F64 fails E,
+) {
+  require words_widen(flow, scale, measure), is_layout(other, flow, scale, tightening, measure)
+  require frames.covers(flow, full), frames.are_filled(flow, full, scale, fully_tight, measure)
+  require 0 <= index <= other.further.size
+  decreases index
+
+  claim full.share(index).end >= other.share(index).end
+
+  ours = full.share(index)
+  theirs = other.share(index)
+  if index > 0 {
+    frames_stay_ahead(flow, full, other, index - 1, scale, tightening, measure)
+    prove frames.is_next_share(flow, full.share(index - 1).end, ours)
+    prove frames.is_next_share(flow, other.share(index - 1).end, theirs)
+  }
+
+  prove theirs.start <= ours.start
+  prove flow.covers(ours.rows, ours.start, ours.end)
+  prove ours.start <= ours.end
+  frame_stays_ahead(
+    flow,
+    ours.start,
+    ours.end,
+    theirs,
+    flow.box.frame(index),
+    scale,
+    tightening,
+    measure,
+  )
+}
+
+// A frame that starts no earlier, and takes all that it can, ends no earlier.
+proof fn frame_stays_ahead<E>(
+  flow: Flow,
+  start: Size,
+  end: Size,
+  other: Share,
+  frame: Frame,
+  scale: Scale,
+  tightening: Tightening,
+  measure: fn(Str, Str, F64) -> F64 fails E,
+) {
+  require words_widen(flow, scale, measure), other.start <= start <= end
+  require frames.is_filled(flow, start, end, frame, scale, fully_tight, measure)
+  require flow.covers(other.rows, other.start, other.end), not is_tied(flow, other.end)
+  require goes_in(other, frame, flow, scale, tightening, measure)
+
+  claim end >= other.end
+
+  prove other.end <= flow.words.size or other.end <= start
+  prove every filled: Filled {
+    if frames.takes_all_it_can(flow, filled, start, frame, scale, fully_tight, measure) {
+      filled.placed >= other.end
+    }
+  } by {
+    prove flow.covers(filled.rows, start, filled.placed) and start <= filled.placed
+    if filled.placed < other.end {
+      stays_ahead(
+        flow, filled.rows, start, filled.placed, other.rows, other.start, other.end, frame, scale,
+        tightening, measure,
+      )
+      prove filled.obstacle is not none
+      prove flow.has_true_obstacle(filled, start, frame, scale, fully_tight, measure)
+      prove filled.obstacle is not some(:too_tall)
+    }
+  }
+}
+
+// Full rows that stop at the word `next` have room for it, if other rows that include it fit, and
+// those start no later.
 proof fn stays_ahead<E>(
   flow: Flow,
   full: [Row],
+  start: Size,
   next: Size,
   other: [Row],
+  other_start: Size,
   end: Size,
+  frame: Frame,
   scale: Scale,
   tightening: Tightening,
   measure: fn(Str, Str, F64) -> F64 fails E,
 ) {
   require words_widen(flow, scale, measure)
-  require flow.covers(full, 0, next), flow.are_full(full, flow.box.own_frame(), scale, measure)
-  require flow.covers(other, 0, end), next < end
+  require flow.covers(full, start, next), flow.are_full(full, frame, scale, measure)
+  require flow.covers(other, other_start, end), other_start <= start <= next < end
   require every row in other {
-    flow.exact_width(row.first, row.end, scale, measure) <= flow.box.width.units
+    flow.exact_width(row.first, row.end, scale, measure) <= frame.width.units
   }
 
   decreases other.size
 
-  claim flow.exact_width(next, next + 1, scale, measure) <= flow.box.width.units
-  claim flow.exact_height(full, 0, scale, fully_tight) + flow.room(next, 0, scale, fully_tight)
-    <= flow.exact_height(other, 0, scale, tightening)
+  claim flow.exact_width(next, next + 1, scale, measure) <= frame.width.units
+  claim flow.exact_height(full, start, scale, fully_tight)
+      + flow.room(next, start, scale, fully_tight)
+    <= flow.exact_height(other, other_start, scale, tightening)
 
   last = other[other.size - 1]
   above = other[..other.size - 1]
   if next < last.first {
-    stays_ahead(flow, full, next, above, last.first, scale, tightening, measure)
+    stays_ahead(
+      flow, full, start, next, above, other_start, last.first, frame, scale, tightening, measure,
+    )
   } else {
     part_is_narrower(flow, last.first, next, next + 1, last.end, scale, measure)
-    takes_no_more_room(flow, last.first, next, scale, tightening)
+    takes_no_more_room(flow, last.first, other_start, next, start, scale, tightening)
     if full.last() is some(row) {
       // A full row that started within `last` would have taken the rest of it.
       if row.first >= last.first {
@@ -108,9 +197,12 @@ proof fn stays_ahead<E>(
       stays_ahead(
         flow,
         full[..full.size - 1],
+        start,
         row.first,
         above,
+        other_start,
         last.first,
+        frame,
         scale,
         tightening,
         measure,
@@ -142,17 +234,22 @@ proof fn part_is_narrower<E>(
   }
 }
 
-// A line that starts later in the same passage, at the tightest spacing, is no taller.
+// A line that starts later in the same passage, at the tightest spacing, is no taller. Nor is it
+// if its frame starts later.
 proof fn takes_no_more_room(
   flow: Flow,
   first: Size,
+  start: Size,
   later: Size,
+  later_start: Size,
   scale: Scale,
   tightening: Tightening,
 ) {
   require first <= later < flow.words.size, later < flow.words[first].passage_end
+  require start <= later_start
 
-  claim flow.room(later, 0, scale, fully_tight) <= flow.room(first, 0, scale, tightening)
+  claim flow.room(later, later_start, scale, fully_tight)
+    <= flow.room(first, start, scale, tightening)
 
   if first < later { flow.words_make_line(first, later - 1) }
 }

@@ -1,6 +1,6 @@
 // Runs one box's text through its frames, at one size and spacing.
 
-import ./flow { Filled, Flow, Frame, Obstacle, Row }
+import ./flow { Filled, Flow, Frame, Obstacle, Row, follows }
 import ./paragraph { BadMeasurement }
 import ./style { Scale, Tightening }
 
@@ -23,7 +23,8 @@ pub fn wrap<E>(
   tightening: Tightening,
   measure: fn(Str, Str, F64) -> F64 fails E,
 ) -> Wrapped fails E | BadMeasurement {
-  claim if succeeds { is_sound(flow, result, scale, tightening, measure) }
+  claim if succeeds { is_sound(flow, result, scale, tightening) }
+  claim if succeeds { are_full(flow, result, scale, measure) }
   claim if succeeds { are_filled(flow, result, scale, tightening, measure) }
 
   // It only stops short for the reason that it gives.
@@ -41,6 +42,52 @@ pub fn wrap<E>(
   // it, every frame in a long row would try the same huge word or marked paragraph.
   var refusals = Map<Frame, Size>()
   for index, frame in flow.box.further_frames {
+    invariant further.size == index and placed == (further.last()?.end else own.end)
+    invariant not is_tied(flow, placed)
+    invariant every at, share in further {
+      is_next_share(flow, further.get(at - 1)?.end else own.end, share)
+    }
+
+    invariant every at, share in further {
+      flow.holds(share.rows, share.start, flow.box.further_frames[at], scale, tightening)
+    }
+
+    invariant every at, share in further {
+      flow.are_full(share.rows, flow.box.further_frames[at], scale, measure)
+    }
+
+    invariant every at, share in further {
+      is_filled(
+        flow,
+        share.start,
+        share.end,
+        flow.box.further_frames[at],
+        scale,
+        tightening,
+        measure,
+      )
+    }
+
+    invariant every refusing, at in refusals {
+      is_filled(flow, at, at, refusing, scale, tightening, measure)
+    }
+
+    invariant if index == flow.box.further_frames.size {
+      (obstacle is none) == (placed >= flow.words.size)
+    }
+
+    invariant if index == flow.box.further_frames.size {
+      is_stopped_by(
+        flow,
+        obstacle,
+        further[index - 1].start,
+        flow.box.further_frames[index - 1],
+        scale,
+        tightening,
+        measure,
+      )
+    }
+
     start = skip_blank_lines(flow, placed)
 
     // The last frame is always tried, since it gives the obstacle.
@@ -69,12 +116,50 @@ fn fill_frame<E>(
   tightening: Tightening,
   measure: fn(Str, Str, F64) -> F64 fails E,
 ) -> Filled fails E | BadMeasurement {
+  claim if succeeds { flow.covers(result.rows, start, result.placed) }
+  claim if succeeds { flow.holds(result.rows, start, frame, scale, tightening) }
+  claim if succeeds { flow.are_full(result.rows, frame, scale, measure) }
+  claim if succeeds { result.placed == start or not is_tied(flow, result.placed) }
+  claim if succeeds {
+    is_filled(flow, start, result.placed, frame, scale, tightening, measure)
+  }
+
+  claim if succeeds {
+    (result.obstacle is none) == (result.placed >= flow.words.size)
+  }
+
+  claim if succeeds {
+    is_stopped_by(flow, result.obstacle, start, frame, scale, tightening, measure)
+  }
+
   var filled = flow.fill(start, frame, scale, tightening, measure)
+  spec full = filled
+  prove takes_all_it_can(flow, full, start, frame, scale, tightening, measure)
   while keeps_with(flow, filled.placed) and filled.rows.pop() is some(row) {
+    decreases filled.rows.size
+    invariant flow.covers(filled.rows, start, filled.placed)
+    invariant flow.holds(filled.rows, start, frame, scale, tightening)
+    invariant flow.are_full(filled.rows, frame, scale, measure)
+    invariant filled.obstacle == full.obstacle
+    invariant (filled.obstacle is none) == (filled.placed >= flow.words.size)
+    invariant every later in filled.placed + 1..=full.placed { is_tied(flow, later) }
+
+    proof row_is_tied(flow, row)
     filled.placed = row.first
   }
 
   filled
+}
+
+// A row is in one paragraph, so if a frame may not end after it, nor may one end inside it.
+proof fn row_is_tied(flow: Flow, row: Row) {
+  require row.first < row.end <= flow.words.size, row.end <= flow.words[row.first].passage_end
+  require is_tied(flow, row.end)
+
+  claim every at in row.first + 1..=row.end { is_tied(flow, at) } by {
+    flow.words_make_line(row.first, at - 1)
+    flow.words_make_line(row.first, row.end - 1)
+  }
 }
 
 fn keeps_with(flow: Flow, word: Size) -> Bool {
@@ -85,11 +170,15 @@ fn keeps_with(flow: Flow, word: Size) -> Bool {
 
 fn skip_blank_lines(flow: Flow, from: Size) -> Size {
   claim is_start(flow, from, result)
+  claim is_tied(flow, from) or not is_tied(flow, result)
 
   var start = from
   while flow.words.get(start) is some(word) and word.start == word.end {
     decreases flow.words.size - start
+    invariant from <= start and every at in from..start { is_blank_line(flow, at) }
+    invariant is_tied(flow, from) or not is_tied(flow, start)
 
+    prove follows(flow.box.paragraphs, flow.words.get(start - 1), word, start)
     start += 1
   }
 
@@ -117,16 +206,9 @@ pub spec fn is_tied(flow: Flow, at: Int) -> Bool {
 
 // The frames hold the first words at this spacing. There's an obstacle exactly if a word was left
 // out.
-pub spec fn is_sound<E>(
-  flow: Flow,
-  wrapped: Wrapped,
-  scale: Scale,
-  tightening: Tightening,
-  measure: fn(Str, Str, F64) -> F64 fails E,
-) -> Bool {
+pub spec fn is_sound(flow: Flow, wrapped: Wrapped, scale: Scale, tightening: Tightening) -> Bool {
   covers(flow, wrapped)
     and holds(flow, wrapped, scale, tightening)
-    and are_full(flow, wrapped, scale, measure)
     and (wrapped.obstacle is none) == (wrapped.placed() >= flow.words.size)
 }
 
@@ -140,10 +222,16 @@ pub spec fn covers(flow: Flow, wrapped: Wrapped) -> Bool {
     and flow.covers(wrapped.own.rows, 0, wrapped.own.end)
     and not is_tied(flow, wrapped.own.end)
     and every index, share in wrapped.further {
-      is_start(flow, wrapped.share(index).end, share.start)
-        and flow.covers(share.rows, share.start, share.end)
-        and not is_tied(flow, share.end)
+      is_next_share(flow, wrapped.share(index).end, share)
     }
+}
+
+pub spec fn is_next_share(flow: Flow, from: Int, share: Share) -> Bool {
+  opaque
+
+  is_start(flow, from, share.start)
+    and flow.covers(share.rows, share.start, share.end)
+    and not is_tied(flow, share.end)
 }
 
 // Each share fits its own frame.
@@ -198,8 +286,28 @@ pub spec fn is_filled<E>(
 ) -> Bool {
   opaque
 
-  flow.fill(start, frame, scale, tightening, measure) returns filled
-    and every later in end + 1..=filled.placed { is_tied(flow, later) }
+  any filled: Filled {
+    takes_all_it_can(flow, filled, start, frame, scale, tightening, measure)
+      and every later in end + 1..=filled.placed { is_tied(flow, later) }
+  }
+}
+
+// These are full rows from `start` on, as far as the end of the text or a true obstacle.
+pub spec fn takes_all_it_can<E>(
+  flow: Flow,
+  filled: Filled,
+  start: Size,
+  frame: Frame,
+  scale: Scale,
+  tightening: Tightening,
+  measure: fn(Str, Str, F64) -> F64 fails E,
+) -> Bool {
+  opaque
+
+  flow.covers(filled.rows, start, filled.placed)
+    and flow.are_full(filled.rows, frame, scale, measure)
+    and (filled.obstacle is none) == (filled.placed >= flow.words.size)
+    and flow.has_true_obstacle(filled, start, frame, scale, tightening, measure)
 }
 
 // The obstacle is the one that the last frame really met, before it gave back any rows.
@@ -214,7 +322,21 @@ pub spec fn has_true_obstacle<E>(
 
   start = wrapped.share(wrapped.further.size).start
   frame = flow.box.frame(wrapped.further.size)
+  is_stopped_by(flow, wrapped.obstacle, start, frame, scale, tightening, measure)
+}
+
+spec fn is_stopped_by<E>(
+  flow: Flow,
+  obstacle: Obstacle?,
+  start: Size,
+  frame: Frame,
+  scale: Scale,
+  tightening: Tightening,
+  measure: fn(Str, Str, F64) -> F64 fails E,
+) -> Bool {
+  opaque
+
   flow.fill(start, frame, scale, tightening, measure) returns filled
-    and filled.obstacle == wrapped.obstacle
+    and filled.obstacle == obstacle
     and flow.has_true_obstacle(filled, start, frame, scale, tightening, measure)
 }

@@ -1,6 +1,6 @@
 // Turns a box's rows into the lines that the caller draws, and the remainder.
 
-import ./flow { BoxWord, Flow, Frame, Place, Row, TextBox, follows, is_blank_between }
+import ./flow { BoxWord, Flow, Frame, Place, Row, TextBox, end_of, follows, is_blank_between }
 import ./frames { Share, Wrapped }
 import ./paragraph { BadMeasurement, Paragraph, Piece }
 import ./style { Length, Scale, Tightening }
@@ -126,8 +126,18 @@ pub spec fn are_measured<E>(
   opaque
 
   every index in 0..=fitted.further_frames.size {
-    every line in fitted.frame(index).lines { is_measured(line, box, measure) }
+    is_frame_measured(fitted.frame(index), box, measure)
   }
+}
+
+spec fn is_frame_measured<E>(
+  fitted: FittedFrame,
+  box: TextBox,
+  measure: fn(Str, Str, F64) -> F64 fails E,
+) -> Bool {
+  opaque
+
+  every line in fitted.lines { is_measured(line, box, measure) }
 }
 
 // A line's pieces are its text in its own fonts, side by side, and its width is the sum of theirs.
@@ -260,6 +270,112 @@ spec fn may_end_frame(line: Line, box: TextBox) -> Bool {
     }
 }
 
+proof fn shown_text_is_kept(fitted: FittedBox, flow: Flow, wrapped: Wrapped) {
+  require shows(fitted, flow.box, flow.words, wrapped), frames.covers(flow, wrapped)
+
+  claim keeps_text(fitted, flow.box) and keeps_with_next(fitted, flow.box)
+
+  count = wrapped.further.size + 1
+  placed = wrapped.placed()
+  frames_keep_text(fitted, flow, wrapped, count)
+  prove wrapped.share(count - 1).end == placed
+  prove placed <= flow.words.size
+  stop = fitted.cut_at?.place() else Place { paragraph: flow.box.paragraphs.size, offset: 0 }
+  if flow.words.get(placed) is some(next) {
+    prove follows(flow.box.paragraphs, flow.words.get(placed - 1), next, placed)
+  }
+
+  blanks_join(flow.box.paragraphs, reach(fitted, count), end_of(flow.words.get(placed - 1)), stop)
+}
+
+// The first `count` frames have the text as far as their shares go.
+proof fn frames_keep_text(fitted: FittedBox, flow: Flow, wrapped: Wrapped, count: Int) {
+  require shows(fitted, flow.box, flow.words, wrapped), frames.covers(flow, wrapped)
+  require 1 <= count <= wrapped.further.size + 1
+  decreases count
+
+  spec end = wrapped.share(count - 1).end
+
+  claim end <= flow.words.size
+  claim is_blank_between(flow.box.paragraphs, reach(fitted, count), end_of(flow.words.get(end - 1)))
+  claim every index in 0..count {
+    go_on_from(fitted.frame(index).lines, reach(fitted, index), flow.box)
+      and if fitted.frame(index).lines.last() is some(last) { may_end_frame(last, flow.box) }
+  }
+
+  share = wrapped.share(count - 1)
+  from = reach(fitted, count - 1)
+  if count > 1 {
+    frames_keep_text(fitted, flow, wrapped, count - 1)
+    before = wrapped.share(count - 2).end
+    prove frames.is_next_share(flow, before, share)
+    blank_lines_hide_nothing(flow, from, before, share.start)
+  }
+
+  frame_keeps_text(fitted.frame(count - 1).lines, flow, share, from)
+}
+
+proof fn blank_lines_hide_nothing(flow: Flow, from: Place, first: Size, end: Size) {
+  require first <= end, first <= flow.words.size
+  require every at in first..end { frames.is_blank_line(flow, at) }
+  require is_blank_between(flow.box.paragraphs, from, end_of(flow.words.get(first - 1)))
+  decreases end
+
+  claim end <= flow.words.size
+  claim is_blank_between(flow.box.paragraphs, from, end_of(flow.words.get(end - 1)))
+
+  if first < end {
+    blank_lines_hide_nothing(flow, from, first, end - 1)
+    prove frames.is_blank_line(flow, end - 1)
+    prove follows(flow.box.paragraphs, flow.words.get(end - 2), flow.words[end - 1], end - 1)
+    blanks_join(
+      flow.box.paragraphs,
+      from,
+      end_of(flow.words.get(end - 2)),
+      end_of(flow.words.get(end - 1)),
+    )
+  }
+}
+
+proof fn frame_keeps_text(lines: [Line], flow: Flow, share: Share, from: Place) {
+  require are_lines_of(lines, share.rows, flow.box, flow.words)
+  require flow.covers(share.rows, share.start, share.end), not frames.is_tied(flow, share.end)
+  require share.start <= flow.words.size
+  require is_blank_between(flow.box.paragraphs, from, end_of(flow.words.get(share.start - 1)))
+
+  claim share.end <= flow.words.size
+  claim go_on_from(lines, from, flow.box)
+  claim is_blank_between(
+    flow.box.paragraphs,
+    lines.last()?.end() else from,
+    end_of(flow.words.get(share.end - 1)),
+  )
+  claim if lines.last() is some(last) { may_end_frame(last, flow.box) }
+
+  prove every at, row in share.rows {
+    identical(lines[at].end(), end_of(flow.words.get(row.end - 1)))
+  } by {
+    flow.words_make_line(row.first, row.end - 1)
+  }
+
+  prove every at, row in share.rows {
+    is_next_line(flow.box, lines.get(at - 1)?.end() else from, lines[at])
+  } by {
+    flow.words_make_line(row.first, row.end - 1)
+    previous = flow.words.get(row.first - 1)
+    prove follows(flow.box.paragraphs, previous, flow.words[row.first], row.first)
+    if at == 0 {
+      blanks_join(flow.box.paragraphs, from, end_of(previous), lines[at].start.place())
+    }
+  }
+}
+
+proof fn blanks_join(paragraphs: [Paragraph], from: Place, middle: Place, to: Place) {
+  require is_blank_between(paragraphs, from, middle), is_blank_between(paragraphs, middle, to)
+
+  claim is_blank_between(paragraphs, from, to)
+}
+
 // The lines and the rows are as high as each other, at any tightening.
 pub spec fn has_height_of(
   lines: [Line],
@@ -316,6 +432,8 @@ pub fn set_box<E>(
   claim if succeeds { shows(result, flow.box, flow.words, wrapped) }
   claim if succeeds {
     keeps_text(result, flow.box) and keeps_with_next(result, flow.box)
+  } by {
+    shown_text_is_kept(result, flow, wrapped)
   }
 
   claim if succeeds and frames.are_full(flow, wrapped, scale, measure) {
@@ -327,8 +445,35 @@ pub fn set_box<E>(
   }
 
   FittedFrame { lines, height } = set_frame(flow, wrapped.own, scale, tightening, measure)
+  prove identical(wrapped.share(0), wrapped.own) and flow.box.frame(0) == flow.box.own_frame()
+  prove if frames.holds(flow, wrapped, scale, tightening) {
+    is_well_placed(FittedFrame { lines, height }, flow.box.own_frame(), flow.box, scale, tightening)
+  }
+
+  prove if frames.are_full(flow, wrapped, scale, measure) {
+    is_frame_measured(FittedFrame { lines, height }, flow.box, measure)
+  }
+
   var further_frames = List<FittedFrame>()
-  for share in wrapped.further {
+  for done, share in wrapped.further {
+    invariant further_frames.size == done
+    invariant every at, fitted in further_frames {
+      are_lines_of(fitted.lines, wrapped.further[at].rows, flow.box, flow.words)
+    }
+
+    invariant if frames.holds(flow, wrapped, scale, tightening) {
+      every at, fitted in further_frames {
+        is_well_placed(fitted, flow.box.further_frames[at], flow.box, scale, tightening)
+      }
+    }
+
+    invariant if frames.are_full(flow, wrapped, scale, measure) {
+      every fitted in further_frames { is_frame_measured(fitted, flow.box, measure) }
+    }
+
+    prove identical(wrapped.share(done + 1), share)
+    prove flow.box.frame(done + 1) == flow.box.further_frames[done]
+    prove frames.is_next_share(flow, wrapped.share(done).end, share)
     further_frames.push(set_frame(flow, share, scale, tightening, measure))
   }
 
@@ -351,6 +496,18 @@ fn set_frame<E>(
   claim if succeeds { has_height_of(result.lines, flow, rows, share.start, scale) }
   claim if succeeds { are_lines_of(result.lines, rows, flow.box, flow.words) }
 
+  claim every frame: Frame {
+    if succeeds and flow.holds(rows, share.start, frame, scale, tightening) {
+      is_well_placed(result, frame, flow.box, scale, tightening)
+    }
+  }
+
+  claim every frame: Frame {
+    if succeeds and flow.are_full(rows, frame, scale, measure) {
+      is_frame_measured(result, flow.box, measure)
+    }
+  }
+
   var lines = List<Line>(), bottom: Length = 0
   for at, row in share.rows {
     invariant lines.size == at
@@ -360,6 +517,12 @@ fn set_frame<E>(
       and is_stacked(lines, flow.box, scale, tightening)
     invariant every line in lines { is_styled(line, flow.box, scale, tightening) }
     invariant every index, line in lines { is_line_of(line, rows[index], flow.box, flow.words) }
+
+    invariant every index, line in lines {
+      if line.width.units == flow.exact_width(rows[index].first, rows[index].end, scale, measure) {
+        is_measured(line, flow.box, measure)
+      }
+    }
 
     invariant every index, line in lines {
       line.top >= 0

@@ -48,6 +48,12 @@ pub spec fn any_overflows<E>(
   }
 }
 
+// This doesn't mention the measuring function, so it's known even of one that keeps a cache.
+pub spec fn are_sound(wraps: [Wrapped], flows: [Flow], scale: Scale) -> Bool {
+  wraps.size == flows.size
+    and every index, flow in flows { frames.is_sound(flow, wraps[index], scale, fully_tight) }
+}
+
 // These are the boxes' rows at this scale, and at the tightest spacing.
 pub spec fn are_wraps_of<E>(
   wraps: [Wrapped],
@@ -56,7 +62,7 @@ pub spec fn are_wraps_of<E>(
   measure: fn(Str, Str, F64) -> F64 fails E,
 ) -> Bool {
   wraps.size == flows.size and every index, flow in flows {
-    frames.is_sound(flow, wraps[index], scale, fully_tight, measure)
+    frames.are_full(flow, wraps[index], scale, measure)
       and frames.wrap(flow, scale, fully_tight, measure) returns wrapped
       and identical(wrapped, wraps[index])
   }
@@ -98,6 +104,7 @@ pub fn choose<E>(flows: [Flow], sizes: Sizes, measure: fn(Str, Str, F64) -> F64 
     every size in sizes { result.scale.minimum <= size }
   }
 
+  claim if succeeds { are_sound(result.wraps, flows, result.scale) }
   claim if succeeds { are_wraps_of(result.wraps, flows, result.scale, measure) }
 
   claim if succeeds {
@@ -112,8 +119,10 @@ pub fn choose<E>(flows: [Flow], sizes: Sizes, measure: fn(Str, Str, F64) -> F64 
     }
   }
 
+  claim if succeeds and result.held_back is none { all_fit(flows, result.scale, measure) }
+
   claim if succeeds and result.held_back is none {
-    all_fit(flows, result.scale, measure) and every size in sizes { size <= result.scale.body }
+    every size in sizes { size <= result.scale.body }
   }
 
   claim if succeeds and result.held_back is some(blamed) {
@@ -144,9 +153,8 @@ pub fn choose<E>(flows: [Flow], sizes: Sizes, measure: fn(Str, Str, F64) -> F64 
     invariant at > 0 and (held_back is none) == (at == ascending.size)
 
     // The blame is for the size just above.
-    invariant if held_back is some(blamed) {
-      minimum < blamed.size == ascending[at] and is_to_blame(blamed, flows, minimum, measure)
-    }
+    invariant if held_back is some(blamed) { minimum < blamed.size == ascending[at] }
+    invariant if held_back is some(blamed) { is_to_blame(blamed, flows, minimum, measure) }
 
     if body == minimum { break }
     scale = Scale { body, minimum }
@@ -180,8 +188,13 @@ fn try_size<E>(
     all_fit(flows, scale, measure) and are_wraps_of(wraps, flows, scale, measure)
   }
 
+  claim if succeeds and result is :fits(wraps) {
+    are_sound(wraps, flows, scale) and every wrapped in wraps { wrapped.obstacle is none }
+  }
+
+  claim if succeeds and result is :refused(blamed) { blamed.size == scale.body }
   claim if succeeds and result is :refused(blamed) {
-    blamed.size == scale.body and is_to_blame(blamed, flows, scale.minimum, measure)
+    is_to_blame(blamed, flows, scale.minimum, measure)
   }
 
   if suspect is some(index) {

@@ -3,6 +3,7 @@
 import ./flow { Flow }
 import ./frames { Wrapped }
 import ./paragraph { BadMeasurement }
+import ./sizing
 import ./style { Scale, Tightening, fully_tight }
 
 // `refills` has the boxes that were wrapped again at this tightening, by their indexes. The others
@@ -22,15 +23,43 @@ pub fn choose<E>(
 ) -> Choice fails E | BadMeasurement {
   require wraps.size == flows.size
 
-  claim if succeeds and result.tightening == fully_tight { result.refills.is_empty() }
-  claim if succeeds and result.tightening < fully_tight {
-    all_keep_up(flows, wraps, result.refills, scale, result.tightening, measure)
+  claim if succeeds and sizing.are_sound(wraps, flows, scale) {
+    every index, flow in flows {
+      gets_as_far(
+        flow,
+        result.refills.get(index) else wraps[index],
+        wraps[index],
+        scale,
+        result.tightening,
+      )
+    }
+  }
+
+  claim if succeeds and sizing.are_wraps_of(wraps, flows, scale, measure) {
+    every index, flow in flows {
+      is_spaced(
+        flow,
+        result.refills.get(index) else wraps[index],
+        scale,
+        result.tightening,
+        measure,
+      )
+    }
   }
 
   claim if succeeds { is_loosest(flows, wraps, scale, result.tightening, measure) }
 
+  prove if sizing.are_wraps_of(wraps, flows, scale, measure) {
+    every index, flow in flows { is_spaced(flow, wraps[index], scale, fully_tight, measure) }
+  }
+
   var suspect: Size = 0
   for tightening in 0..fully_tight {
+    invariant suspect <= flows.size
+    invariant every looser in 0..tightening {
+      any_falls_short(flows, wraps, scale, looser, measure)
+    }
+
     match try_tightening(flows, wraps, scale, tightening, suspect, measure) {
       :accepted(refills) => return Choice { tightening, refills }
       :refused(index) => suspect = index
@@ -53,15 +82,46 @@ fn try_tightening<E>(
   require wraps.size == flows.size and suspect <= flows.size
 
   claim if succeeds and result is :accepted(refills) {
-    all_keep_up(flows, wraps, refills, scale, tightening, measure)
+    every index, flow in flows {
+      if frames.is_sound(flow, wraps[index], scale, fully_tight) {
+        gets_as_far(flow, refills.get(index) else wraps[index], wraps[index], scale, tightening)
+      }
+    }
   }
 
+  claim if succeeds and result is :accepted(refills) {
+    every index, flow in flows {
+      if is_spaced(flow, wraps[index], scale, fully_tight, measure) {
+        is_spaced(flow, refills.get(index) else wraps[index], scale, tightening, measure)
+      }
+    }
+  }
+
+  claim if succeeds and result is :refused(index) { index < flows.size }
   claim if succeeds and result is :refused(index) {
-    index < flows.size and falls_short(flows[index], wraps[index], scale, tightening, measure)
+    falls_short(flows[index], wraps[index], scale, tightening, measure)
   }
 
   var refills = Map<Size, Wrapped>()
   for turn in suspect..suspect + flows.size {
+    invariant every at, flow in flows {
+      if flow.box.further_frames.is_empty() { not refills.has(at) }
+    }
+
+    invariant every at, flow in flows {
+      if (suspect <= at < turn or at + flows.size < turn)
+          and frames.is_sound(flow, wraps[at], scale, fully_tight) {
+        gets_as_far(flow, refills.get(at) else wraps[at], wraps[at], scale, tightening)
+      }
+    }
+
+    invariant every at, flow in flows {
+      if (suspect <= at < turn or at + flows.size < turn)
+          and is_spaced(flow, wraps[at], scale, fully_tight, measure) {
+        is_spaced(flow, refills.get(at) else wraps[at], scale, tightening, measure)
+      }
+    }
+
     index = if turn < flows.size { turn } else { turn - flows.size }
     flow = flows[index]
 
@@ -69,9 +129,15 @@ fn try_tightening<E>(
     if flow.box.further_frames.is_empty() {
       height = flow.height(wraps[index].own.rows, 0, scale, tightening)
       if height > flow.box.height { return :refused(index) }
+      proof rows_still_fit(flow, wraps[index], scale, tightening)
+      prove if is_spaced(flow, wraps[index], scale, fully_tight, measure) {
+        is_spaced(flow, wraps[index], scale, tightening, measure)
+      }
     } else {
       refill = frames.wrap(flow, scale, tightening, measure)
       if refill.placed() != wraps[index].placed() { return :refused(index) }
+      prove gets_as_far(flow, refill, wraps[index], scale, tightening)
+      prove is_spaced(flow, refill, scale, tightening, measure)
       refills[index] = refill
     }
   }
@@ -79,40 +145,44 @@ fn try_tightening<E>(
   :accepted(refills)
 }
 
-pub spec fn all_keep_up<E>(
-  flows: [Flow],
-  wraps: [Wrapped],
-  refills: Map<Size, Wrapped>,
+// The frames hold the text at this spacing, and it stops where it did at the tightest.
+pub spec fn gets_as_far(
+  flow: Flow,
+  spaced: Wrapped,
+  tightest: Wrapped,
   scale: Scale,
   tightening: Tightening,
-  measure: fn(Str, Str, F64) -> F64 fails E,
 ) -> Bool {
-  wraps.size == flows.size and every index, flow in flows {
-    keeps_up(flow, wraps[index], refills.get(index), scale, tightening, measure)
-  }
+  opaque
+
+  frames.is_sound(flow, spaced, scale, tightening) and spaced.placed() == tightest.placed()
 }
 
-// The text gets as far as it did at the tightest spacing.
-pub spec fn keeps_up<E>(
+proof fn rows_still_fit(flow: Flow, tightest: Wrapped, scale: Scale, tightening: Tightening) {
+  require flow.box.further_frames.is_empty()
+  require flow.exact_height(tightest.own.rows, 0, scale, tightening) <= flow.box.height.units
+
+  claim if frames.is_sound(flow, tightest, scale, fully_tight) {
+    gets_as_far(flow, tightest, tightest, scale, tightening)
+  }
+
+  prove identical(tightest.share(0), tightest.own) and flow.box.frame(0) == flow.box.own_frame()
+}
+
+// The box is filled at this spacing. If it has one frame, it keeps the rows of the tightest.
+pub spec fn is_spaced<E>(
   flow: Flow,
-  tightest: Wrapped,
-  refill: Wrapped?,
+  spaced: Wrapped,
   scale: Scale,
   tightening: Tightening,
   measure: fn(Str, Str, F64) -> F64 fails E,
 ) -> Bool {
   opaque
 
-  if refill is some(loose) {
-    not flow.box.further_frames.is_empty()
-      and frames.wrap(flow, scale, tightening, measure) returns wrapped
-      and identical(wrapped, loose)
-      and frames.is_sound(flow, loose, scale, tightening, measure)
-      and loose.placed() == tightest.placed()
-  } else {
-    flow.box.further_frames.is_empty()
-      and flow.exact_height(tightest.own.rows, 0, scale, tightening) <= flow.box.height.units
-  }
+  filled_at = if flow.box.further_frames.is_empty() { fully_tight } else { tightening }
+  frames.wrap(flow, scale, filled_at, measure) returns wrapped
+    and identical(wrapped, spaced)
+    and frames.are_full(flow, spaced, scale, measure)
 }
 
 // With any less tightening, some box's text doesn't get as far.
@@ -125,9 +195,21 @@ pub spec fn is_loosest<E>(
 ) -> Bool {
   opaque
 
-  wraps.size == flows.size and every looser in 0..tightening {
-    any index, flow in flows { falls_short(flow, wraps[index], scale, looser, measure) }
-  }
+  wraps.size == flows.size
+    and every looser in 0..tightening { any_falls_short(flows, wraps, scale, looser, measure) }
+}
+
+pub spec fn any_falls_short<E>(
+  flows: [Flow],
+  wraps: [Wrapped],
+  scale: Scale,
+  tightening: Tightening,
+  measure: fn(Str, Str, F64) -> F64 fails E,
+) -> Bool {
+  opaque
+
+  wraps.size == flows.size
+    and any index, flow in flows { falls_short(flow, wraps[index], scale, tightening, measure) }
 }
 
 pub spec fn falls_short<E>(
