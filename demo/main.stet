@@ -1,9 +1,9 @@
-// Prints a slide as SVG, with a title, a row of linked cards and a row of linked badges. A note
-// under each row says what held it back.
+// Prints a slide as SVG, with a title, a row of linked cards, a story in two columns and a row of
+// linked badges. A note under each row says what held it back.
 
 import markup
 import textfit {
-  Fit, FittedBox, Group, Length, Paragraph, Spacing, Span, Style, TextBox, sizes_between,
+  Fit, FittedFrame, Frame, Group, Length, Paragraph, Spacing, Span, Style, TextBox, sizes_between,
 }
 import ./helvetica { bold, regular }
 
@@ -13,7 +13,14 @@ const body = Style {
   space_before: 0.5,
 }
 
-const heading = Style { font: bold, ratio: 1.4, spacing: Spacing { usual: 1.15, tightest: 1.05 } }
+const heading = Style {
+  font: bold,
+  ratio: 1.4,
+  spacing: Spacing { usual: 1.15, tightest: 1.05 },
+  space_before: 0.5,
+  keep_with_next: true,
+}
+
 const caption = Style { font: regular, ratio: 0.6, space_before: 0.3 }
 
 const margin: Length = 36
@@ -47,6 +54,33 @@ fn cards() -> Group {
   Group { boxes, sizes: sizes_between(12, 28, step: 0.5) }
 }
 
+// There's room for the second heading at the foot of the first column, but not for its text.
+fn story() -> Group {
+  paragraphs = [
+    Paragraph("Getting here", heading),
+    Paragraph(
+      "Take the number 9 tram to the end of the line, and follow the lamps up the hill.",
+      body,
+    ),
+    Paragraph("If it's cloudy", heading),
+    Paragraph(
+      "The dome stays shut, and we show last winter's pictures in the library instead. Your ticket is then good for any clear night this year.",
+      body,
+    ),
+  ]
+
+  column = Frame { width: 403, height: 140 }
+  box = TextBox {
+    name: "story",
+    width: column.width,
+    height: column.height,
+    paragraphs,
+    further_frames: [column],
+  }
+
+  Group { boxes: [box], sizes: sizes_between(12, 28) }
+}
+
 fn badge(name: Str, role: Str) -> TextBox {
   paragraphs = [Paragraph(name, Style { font: bold }), Paragraph(role, caption)]
   TextBox { name, width: 176.5, height: 70, paragraphs }
@@ -63,8 +97,8 @@ fn badges() -> Group {
   Group { boxes, sizes: sizes_between(12, 32) }
 }
 
-// Draws a box's frame with its corner at (x, y), and its lines inside that.
-fn draw(box: TextBox, fitted: FittedBox, x: Length, y: Length) -> Html {
+// Draws a frame with its corner at (x, y), and its lines inside that.
+fn draw(frame: Frame, fitted: FittedFrame, x: Length, y: Length) -> Html {
   var texts = List<Html>()
   for line in fitted.lines {
     // This puts a capital letter in the middle of the line's band.
@@ -78,7 +112,7 @@ fn draw(box: TextBox, fitted: FittedBox, x: Length, y: Length) -> Html {
   }
 
   """
-    <rect x="{x}" y="{y}" width="{box.width + padding * 2}" height="{box.height + padding * 2}" rx="10" fill="#fdf8ee"/>
+    <rect x="{x}" y="{y}" width="{frame.width + padding * 2}" height="{frame.height + padding * 2}" rx="10" fill="#fdf8ee"/>
     <g transform="translate({x + padding} {y + padding})">{texts}</g>
     """
 }
@@ -96,14 +130,18 @@ fn describe(fit: Fit) -> Text {
 }
 
 fn main() {
-  groups = [title(), cards(), badges()]
+  groups = [title(), cards(), story(), badges()]
   var drawn = List<Html>(), y = margin
   for index, fit in textfit.fit_all(groups, helvetica.measure) {
     var x = margin, bottom = y
     for at, box in groups[index].boxes {
-      drawn.push(draw(box, fit.boxes[at], x, y))
-      x += box.width + padding * 2 + gutter
-      bottom = max(bottom, y + box.height + padding * 2)
+      frames = [box.own_frame()] + box.further_frames
+      for number, fitted in fit.boxes[at].frames() {
+        frame = frames[number]
+        drawn.push(draw(frame, fitted, x, y))
+        x += frame.width + padding * 2 + gutter
+        bottom = max(bottom, y + frame.height + padding * 2)
+      }
     }
 
     drawn.push("""
