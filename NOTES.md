@@ -1,7 +1,7 @@
 # Notes
 
 ## Open questions about the spec
-- **Must an older program compile if it takes a `Style`, a `TextBox` or a `FittedBox` apart with a pattern that lists every field?** It has to add `..` to that pattern. Stet refuses such a pattern once a record gains a field, and a style can't be marked without one. Code that builds, reads or compares these records is unaffected.
+- **Must an older program compile if it takes a `Style`, a `TextBox` or a `FittedBox` apart with a pattern that lists every field?** It has to add `..` to that pattern. Stet refuses such a pattern once a record gains a field, and a style can't be marked without one. Code that builds, reads or compares these records is unaffected, though printing a whole one now shows the new field.
 
 ## Rules that must always hold
 1. My text is set at the largest permitted size at which every linked box's text goes through its frames.
@@ -31,7 +31,7 @@
 - Text fills each frame as far as it can, wrapped to that frame's width, and never goes back. A frame ends when the next line is too tall for the room left, or its first word is too wide. One that can take nothing, or isn't needed, stays empty.
 - Blank lines that would start a further frame are dropped, even if that frame then takes nothing. So a remainder only starts with blank lines if the last frame has a line.
 - A "keep with next" paragraph moves whole to the next frame, or to the remainder, even if that costs a size or leaves a frame empty. Several in a row move together. A blank one keeps nothing, and one with no word after it only stays whole.
-- The tightening is the least whole percent at which every box's text stops just where it would at the tightest, and the frames are filled at that spacing. So a box needs none while its later frames have room, and a box that's cut may still be looser than its limit.
+- The tightening is the least whole percent at which every box's text stops just where it would at the tightest, and the frames are filled at that spacing. Only a font that makes a line narrower by adding a word can get further at a looser spacing, and that doesn't count. A box needs none while its later frames have room, and a box that's cut may still be looser than its limit.
 - A blank line is worth tightening for like any other line, even if the text is cut just after it.
 - One box that doesn't fit at any size takes its whole group to the minimum.
 - The reason for a box is what stopped its text in its last frame, at the tightest spacing. If paragraphs were kept with the next, it's that of the line that wouldn't go in.

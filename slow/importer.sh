@@ -12,7 +12,7 @@ cd "$program"
 stet new . tool empty >/dev/null
 stet add "$package" local/textfit >/dev/null
 cat >src/main.stet <<'STET'
-import local/textfit { Fit, Group, Paragraph, Span, Style, TextBox }
+import local/textfit { Fit, Frame, Group, Paragraph, Span, Style, TextBox }
 
 data NoSuchFont { name: Text }
 
@@ -26,7 +26,15 @@ fn main() {
   style = Style { font: "regular" }
   name = Paragraph.of_spans([Span { text: "To " }, Span { text: "Ann", font: "bold" }], style)
   box = TextBox { name: "tag", width: 60, height: 20, paragraphs: [name, Paragraph("Hi", style)] }
-  group = Group { boxes: [box], sizes: textfit.sizes_between(9, 24) }
+  story = TextBox {
+    name: "story",
+    width: 60,
+    height: 20,
+    paragraphs: [Paragraph("Tea", Style { ..style, keep_with_next: true }), Paragraph("at 4", style)],
+    further_frames: [box.own_frame(), Frame { width: 99, height: 99 }],
+  }
+
+  group = Group { boxes: [box, story], sizes: textfit.sizes_between(9, 24) }
 
   // This measuring function keeps a cache, uses a port and may fail.
   var cache = Map<Text, F64>()
@@ -37,12 +45,12 @@ fn main() {
   })
 
   fit = set(group)
-  Console.print("{fits == [fit]} {fit.is_complete()} {name.spans().size}")
+  Console.print("{fits == [fit]} {fit.is_complete()} {name.spans().size} {fit.boxes[1].frames().size}")
   Console.print(fit.held_back?.text() else "")
 }
 STET
 
 stet release
 out/main >printed
-printf 'true true 2\ntag is too tall at 11\n' | diff - printed
+printf 'true true 2 3\ntag is too tall at 11\n' | diff - printed
 stet prove deps

@@ -1,7 +1,7 @@
 #!/bin/sh
-# Does what a new user does: adds the package to a program, pastes in README.md's example, releases
-# it and runs it. An importer proves the package's `proved require`s again, with fewer facts to go
-# on, so the package's own gate can pass while no program that uses it can be released.
+# Does what a new user does: adds the package to a program, pastes in README.md's examples, releases
+# one and runs both. An importer proves the package's `proved require`s again, with fewer facts to
+# go on, so the package's own gate can pass while no program that uses it can be released.
 set -eu
 
 package=$PWD
@@ -18,3 +18,7 @@ block 1 >src/main.stet
 stet release
 out/main >printed
 block 2 | diff - printed
+
+block 3 >src/main.stet
+stet run src/main.stet >printed
+block 4 | diff - printed
