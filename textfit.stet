@@ -180,21 +180,12 @@ pub fn fit<E>(group: Group, measure: fn(text: Str, font: Str, size: F64) -> F64 
   spacing.Choice { tightening, refills } = spacing.choose(flows, wraps, scale, measure)
   prove scale.minimum == minimum
 
-  prove every at, box_flow in flows {
-    spacing.gets_as_far(box_flow, refills.get(at) else wraps[at], wraps[at], scale, tightening)
-  }
-
-  prove every at, box_flow in flows {
-    spacing.is_spaced(box_flow, refills.get(at) else wraps[at], scale, tightening, measure)
-  }
-
   var boxes = List<FittedBox>()
   for at, box_flow in flows {
     invariant boxes.size == at
     invariant every done, fitted in boxes { lines.are_measured(fitted, group.boxes[done], measure) }
 
     invariant every done, fitted in boxes { lines.keeps_text(fitted, group.boxes[done]) }
-    invariant every done, fitted in boxes { lines.keeps_with_next(fitted, group.boxes[done]) }
     invariant every done, fitted in boxes {
       lines.is_well_set(fitted, group.boxes[done], scale, tightening)
     }
@@ -207,18 +198,8 @@ pub fn fit<E>(group: Group, measure: fn(text: Str, font: Str, size: F64) -> F64 
       is_wrapped(fitted, group.boxes[done], scale, tightening, measure)
     }
 
-    invariant every done, fitted in boxes {
-      shows_shortfall(fitted, flows[done], wraps[done], scale, measure)
-    }
-
     wrapped = refills.get(at) else wraps[at]
     prove spacing.gets_as_far(box_flow, wrapped, wraps[at], scale, tightening)
-    prove frames.is_sound(box_flow, wrapped, scale, tightening)
-      and wrapped.placed() == wraps[at].placed()
-    prove frames.is_sound(box_flow, wraps[at], scale, fully_tight)
-    prove spacing.is_spaced(box_flow, wrapped, scale, tightening, measure)
-    prove frames.are_full(box_flow, wrapped, scale, measure)
-    prove spacing.is_spaced(box_flow, wraps[at], scale, fully_tight, measure)
     fitted = lines.set_box(box_flow, wrapped, scale, tightening, measure)
     proof box_is_wrapped(
       fitted,
@@ -364,8 +345,6 @@ proof fn looser_falls_short<E>(
 
   claim every looser in 0..tightening {
     any at, box in boxes { is_too_loose(fitted[at], box, scale, looser, measure) }
-  } by {
-    prove spacing.any_falls_short(flows, wraps, scale, looser, measure)
   }
 }
 

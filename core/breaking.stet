@@ -94,12 +94,8 @@ proof fn frames_stay_ahead<E>(
   if index > 0 {
     frames_stay_ahead(flow, full, other, index - 1, scale, tightening, measure)
     prove frames.is_next_share(flow, full.share(index - 1).end, ours)
-    prove frames.is_next_share(flow, other.share(index - 1).end, theirs)
   }
 
-  prove theirs.start <= ours.start
-  prove flow.covers(ours.rows, ours.start, ours.end)
-  prove ours.start <= ours.end
   frame_stays_ahead(
     flow,
     ours.start,
@@ -130,21 +126,16 @@ proof fn frame_stays_ahead<E>(
 
   claim end >= other.end
 
-  prove other.end <= flow.words.size or other.end <= start
   prove every filled: Filled {
     if frames.takes_all_it_can(flow, filled, start, frame, scale, fully_tight, measure) {
       filled.placed >= other.end
     }
   } by {
-    prove flow.covers(filled.rows, start, filled.placed) and start <= filled.placed
     if filled.placed < other.end {
       stays_ahead(
         flow, filled.rows, start, filled.placed, other.rows, other.start, other.end, frame, scale,
         tightening, measure,
       )
-      prove filled.obstacle is not none
-      prove flow.has_true_obstacle(filled, start, frame, scale, fully_tight, measure)
-      prove filled.obstacle is not some(:too_tall)
     }
   }
 }

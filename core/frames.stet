@@ -48,26 +48,6 @@ pub fn wrap<E>(
       is_next_share(flow, further.get(at - 1)?.end else own.end, share)
     }
 
-    invariant every at, share in further {
-      flow.holds(share.rows, share.start, flow.box.further_frames[at], scale, tightening)
-    }
-
-    invariant every at, share in further {
-      flow.are_full(share.rows, flow.box.further_frames[at], scale, measure)
-    }
-
-    invariant every at, share in further {
-      is_filled(
-        flow,
-        share.start,
-        share.end,
-        flow.box.further_frames[at],
-        scale,
-        tightening,
-        measure,
-      )
-    }
-
     invariant every refusing, at in refusals {
       is_filled(flow, at, at, refusing, scale, tightening, measure)
     }
@@ -134,14 +114,11 @@ fn fill_frame<E>(
 
   var filled = flow.fill(start, frame, scale, tightening, measure)
   spec full = filled
-  prove takes_all_it_can(flow, full, start, frame, scale, tightening, measure)
   while keeps_with(flow, filled.placed) and filled.rows.pop() is some(row) {
     decreases filled.rows.size
     invariant flow.covers(filled.rows, start, filled.placed)
-    invariant flow.holds(filled.rows, start, frame, scale, tightening)
-    invariant flow.are_full(filled.rows, frame, scale, measure)
-    invariant filled.obstacle == full.obstacle
-    invariant (filled.obstacle is none) == (filled.placed >= flow.words.size)
+
+    // The frame may not end anywhere in the rows that were given back.
     invariant every later in filled.placed + 1..=full.placed { is_tied(flow, later) }
 
     proof row_is_tied(flow, row)
@@ -175,10 +152,8 @@ fn skip_blank_lines(flow: Flow, from: Size) -> Size {
   var start = from
   while flow.words.get(start) is some(word) and word.start == word.end {
     decreases flow.words.size - start
-    invariant from <= start and every at in from..start { is_blank_line(flow, at) }
     invariant is_tied(flow, from) or not is_tied(flow, start)
 
-    prove follows(flow.box.paragraphs, flow.words.get(start - 1), word, start)
     start += 1
   }
 

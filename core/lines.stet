@@ -276,16 +276,7 @@ proof fn shown_text_is_kept(fitted: FittedBox, flow: Flow, wrapped: Wrapped) {
   claim keeps_text(fitted, flow.box) and keeps_with_next(fitted, flow.box)
 
   count = wrapped.further.size + 1
-  placed = wrapped.placed()
   frames_keep_text(fitted, flow, wrapped, count)
-  prove wrapped.share(count - 1).end == placed
-  prove placed <= flow.words.size
-  stop = fitted.cut_at?.place() else Place { paragraph: flow.box.paragraphs.size, offset: 0 }
-  if flow.words.get(placed) is some(next) {
-    prove follows(flow.box.paragraphs, flow.words.get(placed - 1), next, placed)
-  }
-
-  blanks_join(flow.box.paragraphs, reach(fitted, count), end_of(flow.words.get(placed - 1)), stop)
 }
 
 // The first `count` frames have the text as far as their shares go.
@@ -308,7 +299,6 @@ proof fn frames_keep_text(fitted: FittedBox, flow: Flow, wrapped: Wrapped, count
   if count > 1 {
     frames_keep_text(fitted, flow, wrapped, count - 1)
     before = wrapped.share(count - 2).end
-    prove frames.is_next_share(flow, before, share)
     blank_lines_hide_nothing(flow, from, before, share.start)
   }
 
@@ -326,14 +316,7 @@ proof fn blank_lines_hide_nothing(flow: Flow, from: Place, first: Size, end: Siz
 
   if first < end {
     blank_lines_hide_nothing(flow, from, first, end - 1)
-    prove frames.is_blank_line(flow, end - 1)
     prove follows(flow.box.paragraphs, flow.words.get(end - 2), flow.words[end - 1], end - 1)
-    blanks_join(
-      flow.box.paragraphs,
-      from,
-      end_of(flow.words.get(end - 2)),
-      end_of(flow.words.get(end - 1)),
-    )
   }
 }
 
@@ -364,16 +347,7 @@ proof fn frame_keeps_text(lines: [Line], flow: Flow, share: Share, from: Place) 
     flow.words_make_line(row.first, row.end - 1)
     previous = flow.words.get(row.first - 1)
     prove follows(flow.box.paragraphs, previous, flow.words[row.first], row.first)
-    if at == 0 {
-      blanks_join(flow.box.paragraphs, from, end_of(previous), lines[at].start.place())
-    }
   }
-}
-
-proof fn blanks_join(paragraphs: [Paragraph], from: Place, middle: Place, to: Place) {
-  require is_blank_between(paragraphs, from, middle), is_blank_between(paragraphs, middle, to)
-
-  claim is_blank_between(paragraphs, from, to)
 }
 
 // The lines and the rows are as high as each other, at any tightening.
@@ -445,21 +419,10 @@ pub fn set_box<E>(
   }
 
   FittedFrame { lines, height } = set_frame(flow, wrapped.own, scale, tightening, measure)
-  prove identical(wrapped.share(0), wrapped.own) and flow.box.frame(0) == flow.box.own_frame()
-  prove if frames.holds(flow, wrapped, scale, tightening) {
-    is_well_placed(FittedFrame { lines, height }, flow.box.own_frame(), flow.box, scale, tightening)
-  }
-
-  prove if frames.are_full(flow, wrapped, scale, measure) {
-    is_frame_measured(FittedFrame { lines, height }, flow.box, measure)
-  }
 
   var further_frames = List<FittedFrame>()
   for done, share in wrapped.further {
     invariant further_frames.size == done
-    invariant every at, fitted in further_frames {
-      are_lines_of(fitted.lines, wrapped.further[at].rows, flow.box, flow.words)
-    }
 
     invariant if frames.holds(flow, wrapped, scale, tightening) {
       every at, fitted in further_frames {
@@ -471,9 +434,6 @@ pub fn set_box<E>(
       every fitted in further_frames { is_frame_measured(fitted, flow.box, measure) }
     }
 
-    prove identical(wrapped.share(done + 1), share)
-    prove flow.box.frame(done + 1) == flow.box.further_frames[done]
-    prove frames.is_next_share(flow, wrapped.share(done).end, share)
     further_frames.push(set_frame(flow, share, scale, tightening, measure))
   }
 
@@ -515,15 +475,9 @@ fn set_frame<E>(
       and bottom.units == flow.exact_height(rows[..at], share.start, scale, tightening)
     invariant has_height_of(lines, flow, rows[..at], share.start, scale)
       and is_stacked(lines, flow.box, scale, tightening)
-    invariant every line in lines { is_styled(line, flow.box, scale, tightening) }
     invariant every index, line in lines { is_line_of(line, rows[index], flow.box, flow.words) }
 
-    invariant every index, line in lines {
-      if line.width.units == flow.exact_width(rows[index].first, rows[index].end, scale, measure) {
-        is_measured(line, flow.box, measure)
-      }
-    }
-
+    // No line overlaps the one above it, or the space that's left.
     invariant every index, line in lines {
       line.top >= 0
         and line.top.units + line.height.units <= bottom.units

@@ -49,13 +49,9 @@ pub fn choose<E>(
 
   claim if succeeds { is_loosest(flows, wraps, scale, result.tightening, measure) }
 
-  prove if sizing.are_wraps_of(wraps, flows, scale, measure) {
-    every index, flow in flows { is_spaced(flow, wraps[index], scale, fully_tight, measure) }
-  }
-
   var suspect: Size = 0
   for tightening in 0..fully_tight {
-    invariant suspect <= flows.size
+    // Every looser spacing has been refused.
     invariant every looser in 0..tightening {
       any_falls_short(flows, wraps, scale, looser, measure)
     }
@@ -129,15 +125,9 @@ fn try_tightening<E>(
     if flow.box.further_frames.is_empty() {
       height = flow.height(wraps[index].own.rows, 0, scale, tightening)
       if height > flow.box.height { return :refused(index) }
-      proof rows_still_fit(flow, wraps[index], scale, tightening)
-      prove if is_spaced(flow, wraps[index], scale, fully_tight, measure) {
-        is_spaced(flow, wraps[index], scale, tightening, measure)
-      }
     } else {
       refill = frames.wrap(flow, scale, tightening, measure)
       if refill.placed() != wraps[index].placed() { return :refused(index) }
-      prove gets_as_far(flow, refill, wraps[index], scale, tightening)
-      prove is_spaced(flow, refill, scale, tightening, measure)
       refills[index] = refill
     }
   }
@@ -156,17 +146,6 @@ pub spec fn gets_as_far(
   opaque
 
   frames.is_sound(flow, spaced, scale, tightening) and spaced.placed() == tightest.placed()
-}
-
-proof fn rows_still_fit(flow: Flow, tightest: Wrapped, scale: Scale, tightening: Tightening) {
-  require flow.box.further_frames.is_empty()
-  require flow.exact_height(tightest.own.rows, 0, scale, tightening) <= flow.box.height.units
-
-  claim if frames.is_sound(flow, tightest, scale, fully_tight) {
-    gets_as_far(flow, tightest, tightest, scale, tightening)
-  }
-
-  prove identical(tightest.share(0), tightest.own) and flow.box.frame(0) == flow.box.own_frame()
 }
 
 // The box is filled at this spacing. If it has one frame, it keeps the rows of the tightest.
