@@ -38,7 +38,7 @@ pub data Row { first: Size, end: Size, width: Length }
 // Why text doesn't fit: there's no room for another line, or this word is wider than the frame.
 pub type Obstacle = too_tall | word_too_wide(Text)
 
-// The rows hold the words before `placed`. There's an obstacle if that isn't the end of the text.
+// One frame's rows, which stop before the word `placed`. There's an obstacle unless the text ends.
 pub data Filled { rows: List<Row>, placed: Size, obstacle: Obstacle? }
 
 pub fn Flow.new(box: TextBox) -> Flow {

@@ -114,7 +114,7 @@ fn fill_frame<E>(
 
   var filled = flow.fill(start, frame, scale, tightening, measure)
   spec full = filled
-  while keeps_with(flow, filled.placed) and filled.rows.pop() is some(row) {
+  while is_kept_with_previous(flow, filled.placed) and filled.rows.pop() is some(row) {
     decreases filled.rows.size
     invariant flow.covers(filled.rows, start, filled.placed)
 
@@ -139,7 +139,7 @@ proof fn row_is_tied(flow: Flow, row: Row) {
   }
 }
 
-fn keeps_with(flow: Flow, word: Size) -> Bool {
+fn is_kept_with_previous(flow: Flow, word: Size) -> Bool {
   claim result == is_tied(flow, word)
 
   0 < word < flow.words.size and flow.paragraph_of(word - 1).style.keep_with_next

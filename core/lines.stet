@@ -20,10 +20,10 @@ pub data Line {
 // A place in a box's text: a paragraph's index, and a byte offset in that paragraph.
 pub data Position { paragraph: Size, offset: Size }
 
-// A frame's lines, and how much of its height they use. Both are measured from its own top.
+// A frame's lines, and how much of its height they use, measured from its own top.
 pub data FittedFrame { lines: List<Line>, height: Length }
 
-// `lines` and `height` are those of the box's own frame, as its width and height were.
+// As in a TextBox, the first frame is the box's own. `lines` and `height` are only that frame's.
 pub data FittedBox {
   name: Text,
   lines: List<Line>,

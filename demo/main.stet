@@ -64,7 +64,8 @@ fn story() -> Group {
     ),
     Paragraph("If it's cloudy", heading),
     Paragraph(
-      "The dome stays shut, and we show last winter's pictures in the library instead. Your ticket is then good for any clear night this year.",
+      "The dome stays shut, and we show last winter's pictures in the library instead. "
+        + "Your ticket is then good for any clear night this year.",
       body,
     ),
   ]
