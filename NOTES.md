@@ -1,7 +1,7 @@
 # Notes
 
 ## Open questions about the spec
-- **Must an older program compile if it takes a `Style`, a `TextBox` or a `FittedBox` apart with a pattern that lists every field?** It has to add `..` to that pattern. Stet refuses such a pattern once a record gains a field, and a style can't be marked without one. Code that builds, reads or compares these records is unaffected, though printing a whole one now shows the new field.
+- **What should happen when the last line has no room for the ellipsis?** It's left off, so that box is cut with no sign of it: "aaaa bbbb" fills a frame that's 45 wide, and stays "aaaa bbbb". The ticket would add one, but the line would then leave its frame (rule 3), and giving up a word to make room would cut text that fits (rule 5). To have an ellipsis there too, one of those rules has to give way.
 
 ## Rules that must always hold
 1. My text is set at the largest permitted size at which every linked box's text goes through its frames.
@@ -12,6 +12,8 @@
 6. No text is lost or repeated: read frame by frame and then into the remainder, it's all there, in order and once. The remainder starts exactly where the lines stop.
 7. The box that's blamed for a small size really doesn't fit the next size up.
 8. No frame ends inside a "keep with next" paragraph, or between it and the next word.
+9. A box has one added ellipsis at most, and only if it asked for one and has a remainder.
+10. Programs that don't ask for an ellipsis get the same answers as before there was one, and are no slower.
 
 ## Other rules that a user would notice
 - A box fits a size if it fits with any spacing that its styles allow, so spacing is tightened to gain a size. A style that allows no tightening keeps its spacing at every size.
@@ -37,3 +39,6 @@
 - The reason for a box is what stopped its text in its last frame, at the tightest spacing. If paragraphs were kept with the next, it's that of the line that wouldn't go in.
 - A line that would be both too low and too wide is reported as too tall.
 - If several boxes hold a group back equally, the first is named. With a font that's sometimes wider at a smaller size, it may be another of them.
+- A box that asks for an ellipsis and has a remainder gets "…" straight after the last word that it shows, in whichever frame, if the line still fits that frame. It's in that word's last font, and is measured with the line's last piece. It changes no size, spacing, line break or remainder.
+- A line counts as ending in a typed ellipsis only if its very last character is U+2026. So one is still added after three full stops, or after "…" and a closing quote or a zero-width space.
+- A line of nothing but no-break or zero-width spaces is a line of words, and can take the ellipsis.
