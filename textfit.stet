@@ -3,6 +3,7 @@
 
 pub module
 
+import ./core/ellipsis
 import ./core/flow { Flow }
 import ./core/frames { Wrapped }
 import ./core/lines
@@ -200,7 +201,8 @@ pub fn fit<E>(group: Group, measure: fn(text: Str, font: Str, size: F64) -> F64 
 
     wrapped = refills.get(at) else wraps[at]
     prove spacing.gets_as_far(box_flow, wrapped, wraps[at], scale, tightening)
-    fitted = lines.set_box(box_flow, wrapped, scale, tightening, measure)
+    var fitted = lines.set_box(box_flow, wrapped, scale, tightening, measure)
+    ellipsis.add_if_cut(edit fitted, box_flow.box, measure)
     proof box_is_wrapped(
       fitted,
       group.boxes[at],

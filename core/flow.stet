@@ -13,6 +13,9 @@ pub data TextBox {
   height: Extent,
   paragraphs: List<Paragraph>,
   further_frames: List<Frame> = [],
+
+  // If the box has a remainder, its last line of words ends in "…", where there's room for that.
+  ellipsis: Bool = false,
 }
 
 pub fn TextBox.own_frame(self) -> Frame { Frame { width: @width, height: @height } }

@@ -15,6 +15,9 @@ pub data Line {
   height: Length,
   width: Length,
   start: Position,
+
+  // The text, the last piece and the width include a "…" that isn't in the paragraph.
+  has_added_ellipsis: Bool = false,
 }
 
 // A place in a box's text: a paragraph's index, and a byte offset in that paragraph.

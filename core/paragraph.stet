@@ -186,7 +186,7 @@ fn Paragraph.text_of(self, run: Run, start: Size, end: Size) -> Str {
 }
 
 // Returns how wide a line of this `width` is once `text` is added to it.
-fn width_after<E>(
+internal fn width_after<E>(
   width: Length,
   text: Str,
   font: Str,
