@@ -130,6 +130,25 @@ fn run_frames() {
   })
 }
 
+fn run_ellipses() {
+  card = TextBox { ..box(70, 24, words(20)), ellipsis: true }
+  run("100,000 cards that are cut", List.filled(100_000, card), 20_000_000, fit => {
+    fit.boxes.all(fitted => fitted.lines.last()?.text == "aaaa aaaa aaaa…")
+  })
+
+  // The last line of words is a long way back, behind blank lines and empty frames.
+  blanks = Paragraph("a{"\n".repeat(1_000_000)}{"x".repeat(100)}", body)
+  far_back = TextBox { ..columns(2000, 250, 100_000_000, [blanks]), ellipsis: true }
+  run_at("an ellipsis before 1 MB of blank lines", [10], [far_back], 1000, fit => {
+    fit.boxes[0].lines.size == 1_000_000 and fit.boxes[0].lines[0].text == "a…"
+  })
+
+  long = TextBox { ..box(20_000_010, 10, words(2_000_000)), ellipsis: true }
+  run_at("an ellipsis on a line of 4 MB", [10], [long], 200_000_000, fit => {
+    fit.boxes[0].lines[0].has_added_ellipsis
+  })
+}
+
 fn main() {
   var badges =
     List.filled_by(100_000, number => box(200, 60, Paragraph("Guest number {number}", body)))
@@ -162,4 +181,5 @@ fn main() {
   )
 
   run_frames()
+  run_ellipses()
 }

@@ -17,9 +17,14 @@ fn cards() -> Group {
   linked([name, box("menu", 60, 30, "Tea and two scones"), story])
 }
 
-fn count_measurements() -> Int {
+// The same, with a box that's cut and ends in an ellipsis.
+fn cut_cards() -> Group {
+  linked(cards().boxes + [TextBox { ..box("note", 40, 8, "Closed on Mondays"), ellipsis: true }])
+}
+
+fn count_measurements(group: Group) -> Int {
   var calls = 0
-  _ = fit(cards(), (text, font, size) => {
+  _ = fit(group, (text, font, size) => {
     calls += 1
     typewriter(text, font, size)
   })
@@ -30,9 +35,10 @@ fn count_measurements() -> Int {
 data FontLost {}
 
 test "whichever measurement fails, so does fit" {
-  unlucky = each(1..=count_measurements())
+  group = each(cards(), cut_cards())
+  unlucky = each(1..=count_measurements(group))
   var calls = 0
-  expect fit(cards(), (text, font, size) => {
+  expect fit(group, (text, font, size) => {
     calls += 1
     if calls == unlucky { fail FontLost {} }
     typewriter(text, font, size)
@@ -40,35 +46,38 @@ test "whichever measurement fails, so does fit" {
 }
 
 test "whichever measurement is unusable, it's reported" {
-  unlucky = each(1..=count_measurements())
+  group = each(cards(), cut_cards())
+  unlucky = each(1..=count_measurements(group))
   width = each(-0.001, 0.0 / 0.0, F64.infinity())
   var calls = 0
-  expect fit(cards(), (text, font, size) => {
+  expect fit(group, (text, font, size) => {
     calls += 1
     if calls == unlucky { width } else { typewriter(text, font, size) }
   }) fails BadMeasurement { .. }
 }
 
 test "a cache in the measuring function changes nothing" {
+  group = each(cards(), cut_cards())
   var cache = Map<Text, F64>()
-  cached = fit(cards(), (text, font, size) => {
+  cached = fit(group, (text, font, size) => {
     cache.get_or_insert("{font} {size} {text}", typewriter(text, font, size))
   })
 
-  expect cached == fit(cards(), typewriter)
+  expect cached == fit(group, typewriter)
 }
 
 test "any boxes, styles and sizes are fitted, if the widths are usable" (
-  frames: List<(Extent, Extent, List<(Text, Style)>, List<Frame>)>,
+  frames: List<(Extent, Extent, List<(Text, Style)>, List<Frame>, Bool)>,
   sizes: textfit.Sizes,
 ) {
-  boxes = frames.map(((width, height, texts, further_frames)) => {
+  boxes = frames.map(((width, height, texts, further_frames, ellipsis)) => {
     TextBox {
       name: "",
       width,
       height,
       paragraphs: texts.map(((text, style)) => Paragraph(text, style)),
       further_frames,
+      ellipsis,
     }
   })
 

@@ -3,7 +3,7 @@
 
 import random
 import textfit {
-  Extent, FittedBox, Frame, Group, Paragraph, Ratio, Spacing, Span, Style, TextBox, TypeSize,
+  Extent, FittedBox, Frame, Group, Line, Paragraph, Ratio, Spacing, Span, Style, TextBox, TypeSize,
 }
 
 table Look | ratio: Int | usual: Int | tightest: Int | gap: Int {  // In tenths.
@@ -23,11 +23,11 @@ type Letters = Int where 1 <= it <= 6
 type Room = Int where 0 <= it <= 15
 type Step = Int where 0 <= it <= 12
 
-data Token { letters: Letters, is_bold: Bool, after: Separator }
+data Token { letters: Letters, is_bold: Bool, trails_off: Bool, after: Separator }
 data Block { look: Look, is_kept: Bool, tokens: List<Token> } where tokens.size <= 9
 data Column { width: Room, height: Room }
 
-data Card { own: Column, further: List<Column>, blocks: List<Block> }
+data Card { own: Column, further: List<Column>, blocks: List<Block>, ellipsis: Bool }
   where further.size <= 3 and blocks.size <= 3
 
 data Case { cards: List<Card>, first_step: Step, steps: List<Step> } where cards.size <= 3
@@ -35,7 +35,10 @@ data Case { cards: List<Card>, first_step: Step, steps: List<Step> } where cards
 fn Column.wide(self) -> Int { 20_000 + @width * 7_000 }
 fn Column.high(self) -> Int { @height * 12_000 }
 fn Case.sizes(self) -> List<Int> { (@steps + [@first_step]).map(step => 6_000 + step * 500) }
-fn Token.word(self) -> Str { "wo-rds"[..@letters] }
+
+fn Token.word(self) -> Text {
+  "wo-rds"[..@letters] + if @trails_off { "…" } else { "" }
+}
 
 // Whole sizes are narrower, as in a hinted font, so a larger size may fit where a smaller doesn't.
 fn letter_width(is_bold: Bool, size: Int) -> Int {
@@ -54,7 +57,14 @@ fn measure(text: Str, font: Str, size: F64) -> F64 {
 data Item { text: Text, is_bold: Bool, space: Text?, block: Int }
 
 // `first` is the index of the line's first item.
-data ModelLine { text: Text, width: Int, size: Int, bottom: Int, first: Int }
+data ModelLine {
+  text: Text,
+  width: Int,
+  size: Int,
+  bottom: Int,
+  first: Int,
+  is_ended: Bool = false,
+}
 
 // `next` is the index of the first item that's left out.
 data Poured { frames: List<List<ModelLine>>, next: Int, obstacle: textfit.Obstacle? }
@@ -125,6 +135,25 @@ fn model_pour(card: Card, body: Int, minimum: Int, percent: Int) -> Poured {
   poured
 }
 
+// Returns each frame's lines, with an ellipsis after the last word that was placed, if one is due.
+fn model_show(card: Card, poured: Poured) -> List<List<ModelLine>> {
+  items = items_of(card)
+  if not card.ellipsis or poured.next == items.size { return poured.frames }
+  last = items[..poured.next].find_last_where(item => item.text != "") else return poured.frames
+  if items[last].text.ends_with("…") { return poured.frames }
+
+  var frames = poured.frames
+  index = frames.find_last_where(lines => lines.any(line => line.first <= last))
+    else panic("the word was placed")
+  edit line = frames[index].last_where(line => line.first <= last) else panic("it has a line")
+  width = line.width + "…".size * letter_width(items[last].is_bold, line.size)
+  if width <= ([card.own] + card.further)[index].wide() {
+    line = ModelLine { ..line, text: "{line.text}…", width, is_ended: true }
+  }
+
+  frames
+}
+
 fn model_advance(look: Look, size: Int, has_gap: Bool, percent: Int) -> Int {
   usual = size * look.usual / 10
   tightest = size * look.tightest / 10
@@ -171,6 +200,7 @@ fn group_of(case: Case) -> Group {
     height: frame_of(card.own).height,
     paragraphs: card.blocks.map(paragraph_of),
     further_frames: card.further.map(frame_of),
+    ellipsis: card.ellipsis,
   })
 
   Group { boxes, sizes: case.sizes().map(size => TypeSize.units(size)) }
@@ -203,11 +233,12 @@ fn crowded_card(edit rng: random.Rng) -> Card {
     tokens: List.filled_by(rng.below(6), _ => Token {
       letters: 1 + rng.below(6),
       is_bold: rng.below(2) == 0,
+      trails_off: rng.below(8) == 0,
       after: Separator.all[rng.below(4)],
     }),
   })
 
-  Card { own: columns[0], further: columns[1..], blocks }
+  Card { own: columns[0], further: columns[1..], blocks, ellipsis: rng.below(2) == 0 }
 }
 
 fn compare_with_model(case: Case) {
@@ -240,7 +271,7 @@ fn compare_with_model(case: Case) {
 
   expect fitted.boxes.size == case.cards.size
   for index, card in case.cards {
-    shown = model_pour(card, body, minimum, percent).frames
+    shown = model_show(card, model_pour(card, body, minimum, percent))
     frames = fitted.boxes[index].frames()
     expect frames.size == shown.size
     for at, frame in frames {
@@ -248,6 +279,8 @@ fn compare_with_model(case: Case) {
       expect frame.lines.map(
         line => (line.text, line.width.units, line.size.units, (line.top + line.height).units)
       ) == shown[at].map(line => (line.text, line.width, line.size, line.bottom))
+      expect frame.lines.map(line => line.has_added_ellipsis)
+        == shown[at].map(line => line.is_ended)
     }
   }
 }
@@ -264,6 +297,13 @@ test "the first box that doesn't fit is named, if the font widens with its size"
   expect blamed.index == cards.find_where(card => not model_fits(card, blamed.size.units, 6_000))
 }
 
+// Returns a line's pieces as spans, without an ellipsis that it says was added.
+fn own_spans(line: Line) -> List<Span> {
+  var spans = line.pieces.map(piece => Span { text: piece.text, font: piece.font })
+  if line.has_added_ellipsis { expect spans[spans.size - 1].text.pop() == '…' }
+  spans
+}
+
 // Puts a box's text back together from its lines, the white space between them, and its remainder.
 fn reassembled(box: TextBox, fitted: FittedBox) -> List<Text> {
   var texts = List<Text>.filled(box.paragraphs.size, "")
@@ -273,7 +313,7 @@ fn reassembled(box: TextBox, fitted: FittedBox) -> List<Text> {
       box.paragraphs[line.start.paragraph].text,
       line.start.offset,
     )
-    for piece in line.pieces { texts[line.start.paragraph].add(piece.text) }
+    for span in own_spans(line) { texts[line.start.paragraph].add(span.text) }
   }
 
   first_left = box.paragraphs.size - fitted.remainder.size
@@ -297,6 +337,7 @@ test "no text is lost or repeated, whatever it is" (
   width: Room,
   height: Room,
   further: List<(Room, Room)>,
+  ellipsis: Bool,
 ) {
   paragraphs = texts.map(((plain, bold)) => {
     Paragraph.of_spans([Span { text: plain }, Span { text: bold, font: "bold" }], Style {
@@ -312,6 +353,7 @@ test "no text is lost or repeated, whatever it is" (
     further_frames: further.map(((wide, high)) => {
       Frame { width: Extent(wide * 10), height: Extent(high * 10) }
     }),
+    ellipsis,
   }
 
   fitted = textfit.fit(Group { boxes: [box], sizes: [8, 10] }, measure).boxes[0]
@@ -345,8 +387,9 @@ test "a line's pieces stand side by side, each in its own font" (case: Case) {
   for index, fitted in textfit.fit(group, measure).boxes {
     for line in fitted.frames().flat_map(frame => frame.lines) {
       whole = group.boxes[index].paragraphs[line.start.paragraph]
-      drawn = line.pieces.map(piece => Span { text: piece.text, font: piece.font })
-      expect fonts_of(drawn) == fonts_of(whole.spans())[line.start.offset..][..line.text.size]
+      own_size = line.text.size - if line.has_added_ellipsis { "…".size } else { 0 }
+      expect fonts_of(own_spans(line)) == fonts_of(whole.spans())[line.start.offset..][..own_size]
+      expect line.pieces.map(piece => piece.text).join("") == line.text
 
       var left = 0
       for piece in line.pieces {
