@@ -182,6 +182,7 @@ pub fn fit<E>(group: Group, measure: fn(text: Str, font: Str, size: F64) -> F64 
   prove scale.minimum == minimum
 
   var boxes = List<FittedBox>()
+  boxes.reserve(flows.size)
   for at, box_flow in flows {
     invariant boxes.size == at
     invariant every done, fitted in boxes { lines.are_measured(fitted, group.boxes[done], measure) }
@@ -227,6 +228,7 @@ fn flows_of(boxes: [TextBox]) -> List<Flow> {
   claim are_flows_of(result, boxes)
 
   var flows = List<Flow>()
+  flows.reserve(boxes.size)
   for box in boxes { flows.push(Flow(box)) }
   flows
 }

@@ -1,6 +1,7 @@
 // Ends the text of a box that's cut with an ellipsis. It comes after everything else is settled, so
 // it changes no size, spacing, line break or remainder.
 
+import hint
 import ./flow { TextBox }
 import ./lines { FittedBox, Line }
 import ./paragraph { BadMeasurement, width_after }
@@ -9,12 +10,17 @@ import ./style { Extent }
 const mark = "…"
 
 // Adds an ellipsis to the box's last line of words, if the box asks for one and has a remainder.
-pub inline fn add_if_cut<E>(
+pub fn add_if_cut<E>(
   edit fitted: FittedBox,
   box: TextBox,
   measure: fn(Str, Str, F64) -> F64 fails E,
 ) fails E | BadMeasurement {
-  if not box.ellipsis or fitted.remainder.is_empty() { return }
+  if box.ellipsis and not fitted.remainder.is_empty() { add_to_box(edit fitted, box, measure) }
+}
+
+fn add_to_box<E>(edit fitted: FittedBox, box: TextBox, measure: fn(Str, Str, F64) -> F64 fails E)
+    fails E | BadMeasurement {
+  hint.no_inline()  // Inlined in `fit`, this slows small groups that don't ask for it by 5%.
 
   if fitted.further_frames.find_last_where(frame => frame.lines.any(has_words)) is some(index) {
     add_to_frame(edit fitted.further_frames[index].lines, box.further_frames[index].width, measure)

@@ -472,6 +472,7 @@ fn set_frame<E>(
   }
 
   var lines = List<Line>(), bottom: Length = 0
+  lines.reserve(share.rows.size)
   for at, row in share.rows {
     invariant lines.size == at
       and bottom >= 0
