@@ -154,6 +154,20 @@ pub fn fit<E>(group: Group, measure: fn(text: Str, font: Str, size: F64) -> F64 
     every at, box in group.boxes { lines.are_measured(result.boxes[at], box, measure) }
   }
 
+  // A box has one added ellipsis at most, and only if it asked for one and has a remainder.
+  claim if succeeds {
+    every at, box in group.boxes { ellipsis.is_sparing(result.boxes[at], box) }
+  }
+
+  // It's on the last line of words, unless that has a typed one or no room, and never elsewhere.
+  claim if succeeds {
+    every at, box in group.boxes { ellipsis.is_only_where_due(result.boxes[at], box) }
+  }
+
+  claim if succeeds {
+    every at, box in group.boxes { ellipsis.is_never_missing(result.boxes[at], box, measure) }
+  }
+
   // The box that's blamed doesn't fit the next size up, or the minimum if text was cut.
   claim if succeeds and result.held_back is some(blamed) {
     group.boxes.get(blamed.index) is some(box)
@@ -200,10 +214,21 @@ pub fn fit<E>(group: Group, measure: fn(text: Str, font: Str, size: F64) -> F64 
       is_wrapped(fitted, group.boxes[done], scale, tightening, measure)
     }
 
+    invariant every done, fitted in boxes {
+      ellipsis.is_never_missing(fitted, group.boxes[done], measure)
+    }
+
+    invariant every done, fitted in boxes { ellipsis.is_only_where_due(fitted, group.boxes[done]) }
+    invariant every done, fitted in boxes { ellipsis.is_sparing(fitted, group.boxes[done]) }
+    invariant every done, fitted in boxes { lines.keeps_with_next(fitted, group.boxes[done]) }
+
     wrapped = refills.get(at) else wraps[at]
     prove spacing.gets_as_far(box_flow, wrapped, wraps[at], scale, tightening)
     var fitted = lines.set_box(box_flow, wrapped, scale, tightening, measure)
+    spec bare = fitted
     ellipsis.add_if_cut(edit fitted, box_flow.box, measure)
+    proof ellipsis.changes_nothing_else(fitted, bare, box_flow, wrapped, scale, tightening)
+    proof ellipsis.due_is_sparing(fitted, box_flow.box)
     proof box_is_wrapped(
       fitted,
       group.boxes[at],

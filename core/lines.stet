@@ -2,7 +2,7 @@
 
 import ./flow { BoxWord, Flow, Frame, Place, Row, TextBox, end_of, follows, is_blank_between }
 import ./frames { Share, Wrapped }
-import ./paragraph { BadMeasurement, Paragraph, Piece }
+import ./paragraph { BadMeasurement, Paragraph, Piece, measured }
 import ./style { Length, Scale, Tightening }
 import ./words { is_line }
 
@@ -18,6 +18,11 @@ pub data Line {
 
   // The text, the last piece and the width include a "…" that isn't in the paragraph.
   has_added_ellipsis: Bool = false,
+}
+
+// The line's text, without an ellipsis that was added to it.
+internal spec fn Line.own_text(self) -> [u8] {
+  @text.bytes[..if @has_added_ellipsis { max(@text.size - "…".size, 0) } else { @text.size }]
 }
 
 // A place in a box's text: a paragraph's index, and a byte offset in that paragraph.
@@ -70,7 +75,7 @@ pub spec fn is_well_set(
     }
 }
 
-spec fn is_well_placed(
+internal spec fn is_well_placed(
   fitted: FittedFrame,
   frame: Frame,
   box: TextBox,
@@ -152,10 +157,34 @@ spec fn is_measured<E>(
   opaque
 
   start = line.start.offset
-  end = start + line.text.size
+  end = start + line.own_text().size
   box.paragraphs.get(line.start.paragraph) is some(paragraph)
-    and paragraph.are_pieces(line.pieces, start, end, line.size, measure)
-    and line.width.units == paragraph.exact_width(start, end, line.size, measure)
+    and if line.has_added_ellipsis {
+      any own: List<Piece> {
+        paragraph.are_pieces(own, start, end, line.size, measure)
+          and ends_pieces(line, own, measure)
+      }
+    } else {
+      paragraph.are_pieces(line.pieces, start, end, line.size, measure)
+        and line.width.units == paragraph.exact_width(start, end, line.size, measure)
+    }
+}
+
+// The line has these pieces, but the last has an ellipsis, which is measured together with it.
+internal spec fn ends_pieces<E>(
+  line: Line,
+  own: [Piece],
+  measure: fn(Str, Str, F64) -> F64 fails E,
+) -> Bool {
+  opaque
+
+  own.last() is some(bare)
+    and line.pieces.last() is some(last)
+    and line.pieces[..line.pieces.size - 1] == own[..own.size - 1]
+    and last.text.bytes == bare.text.bytes + "…".bytes
+    and last.font == bare.font
+    and last.left == bare.left
+    and line.width.units == last.left.units + measured(last.text, last.font, line.size, measure)
 }
 
 // The remainder is the text from the cut on, byte for byte, and in the same styles and fonts.
@@ -190,7 +219,7 @@ pub spec fn shows(fitted: FittedBox, box: TextBox, words: [BoxWord], wrapped: Wr
     }
 }
 
-spec fn are_lines_of(lines: [Line], rows: [Row], box: TextBox, words: [BoxWord]) -> Bool {
+internal spec fn are_lines_of(lines: [Line], rows: [Row], box: TextBox, words: [BoxWord]) -> Bool {
   opaque
 
   lines.size == rows.size and every at, row in rows { is_line_of(lines[at], row, box, words) }
@@ -201,8 +230,8 @@ spec fn is_line_of(line: Line, row: Row, box: TextBox, words: [BoxWord]) -> Bool
     and words.get(row.end - 1) is some(last)
     and box.paragraphs.get(first.paragraph) is some(paragraph)
     and first.start <= last.end <= paragraph.text.size
-    and line.text.bytes == paragraph.text.bytes[first.start..last.end]
-    and line.width == row.width
+    and line.own_text() == paragraph.text.bytes[first.start..last.end]
+    and (line.has_added_ellipsis or line.width == row.width)
     and line.start.paragraph == first.paragraph
     and line.start.offset == first.start
 }
@@ -238,10 +267,10 @@ spec fn is_next_line(box: TextBox, from: Place, line: Line) -> Bool {
   opaque
 
   start = line.start.offset
-  end = start + line.text.size
+  end = start + line.own_text().size
   box.paragraphs.get(line.start.paragraph) is some(paragraph)
     and end <= paragraph.text.size
-    and line.text.bytes == paragraph.text.bytes[start..end]
+    and line.own_text() == paragraph.text.bytes[start..end]
     and is_line(paragraph.text, start, end)
     and is_blank_between(box.paragraphs, from, line.start.place())
 }
@@ -249,7 +278,7 @@ spec fn is_next_line(box: TextBox, from: Place, line: Line) -> Bool {
 spec fn Position.place(self) -> Place { Place { paragraph: @paragraph, offset: @offset } }
 
 spec fn Line.end(self) -> Place {
-  Place { paragraph: @start.paragraph, offset: @start.offset + @text.size }
+  Place { paragraph: @start.paragraph, offset: @start.offset + @own_text().size }
 }
 
 // If a frame's last line is in a "keep with next" paragraph, there's no word after it in the box.
@@ -273,7 +302,7 @@ spec fn may_end_frame(line: Line, box: TextBox) -> Bool {
     }
 }
 
-proof fn shown_text_is_kept(fitted: FittedBox, flow: Flow, wrapped: Wrapped) {
+internal proof fn shown_text_is_kept(fitted: FittedBox, flow: Flow, wrapped: Wrapped) {
   require shows(fitted, flow.box, flow.words, wrapped), frames.covers(flow, wrapped)
 
   claim keeps_text(fitted, flow.box) and keeps_with_next(fitted, flow.box)
@@ -353,6 +382,16 @@ proof fn frame_keeps_text(lines: [Line], flow: Flow, share: Share, from: Place) 
   }
 }
 
+internal spec fn has_no_ellipsis(fitted: FittedBox) -> Bool {
+  opaque
+
+  every index in 0..=fitted.further_frames.size { are_bare(fitted.frame(index).lines) }
+}
+
+spec fn are_bare(lines: [Line]) -> Bool {
+  every line in lines { not line.has_added_ellipsis }
+}
+
 // The lines and the rows are as high as each other, at any tightening.
 pub spec fn has_height_of(
   lines: [Line],
@@ -406,6 +445,7 @@ pub fn set_box<E>(
     has_height_of(result.lines, flow, wrapped.own.rows, 0, scale)
   }
 
+  claim if succeeds { has_no_ellipsis(result) }
   claim if succeeds { shows(result, flow.box, flow.words, wrapped) }
   claim if succeeds {
     keeps_text(result, flow.box) and keeps_with_next(result, flow.box)
@@ -426,6 +466,7 @@ pub fn set_box<E>(
   var further_frames = List<FittedFrame>()
   for done, share in wrapped.further {
     invariant further_frames.size == done
+    invariant every fitted in further_frames { are_bare(fitted.lines) }
 
     invariant if frames.holds(flow, wrapped, scale, tightening) {
       every at, fitted in further_frames {
@@ -458,6 +499,7 @@ fn set_frame<E>(
 
   claim if succeeds { has_height_of(result.lines, flow, rows, share.start, scale) }
   claim if succeeds { are_lines_of(result.lines, rows, flow.box, flow.words) }
+  claim if succeeds { are_bare(result.lines) }
 
   claim every frame: Frame {
     if succeeds and flow.holds(rows, share.start, frame, scale, tightening) {
@@ -474,6 +516,7 @@ fn set_frame<E>(
   var lines = List<Line>(), bottom: Length = 0
   lines.reserve(share.rows.size)
   for at, row in share.rows {
+    invariant are_bare(lines)
     invariant lines.size == at
       and bottom >= 0
       and bottom.units == flow.exact_height(rows[..at], share.start, scale, tightening)

@@ -252,7 +252,7 @@ spec fn Paragraph.width_in<E>(
 }
 
 // What the measuring function says, in thousandths.
-spec fn measured<E>(
+internal spec fn measured<E>(
   text: Str,
   font: Str,
   size: Length,
