@@ -23,13 +23,19 @@ const bold_widths = [
   611, 611, 389, 556, 333, 611, 556, 778, 556, 556, 500, 389, 280, 389, 584,
 ]
 
+const ellipsis_width = 1000  // It's the same in bold.
+
 pub data UnknownCharacter { character: Char }
 
 pub fn measure(text: Str, font: Str, size: F64) -> F64 {
   widths = if font == bold { bold_widths } else { regular_widths }
   var total = 0
   for character in text.chars {
-    total += widths.get(Int(character) - Int(Char(' '))) else fail UnknownCharacter { character }
+    total += if character == '…' {
+      ellipsis_width
+    } else {
+      widths.get(Int(character) - Int(Char(' '))) else fail UnknownCharacter { character }
+    }
   }
 
   F64(total) * size / 1000.0

@@ -1,5 +1,5 @@
-// Prints a slide as SVG, with a title, a row of linked cards, a story in two columns and a row of
-// linked badges. A note under each row says what held it back.
+// Prints a slide as SVG, with a title, a row of linked cards, a story in two columns, a card that's
+// cut and a row of linked badges. A note under each row says what held it back.
 
 import markup
 import textfit {
@@ -82,6 +82,21 @@ fn story() -> Group {
   Group { boxes: [box], sizes: sizes_between(12, 28) }
 }
 
+// This has too much text even for its smallest size, so it ends in an ellipsis.
+fn shop() -> Group {
+  paragraphs = [
+    Paragraph("In the shop", heading),
+    Paragraph(
+      "Star charts for every month, red flashlights that spare your night vision, postcards of "
+        + "the dome and secondhand eyepieces. Members pay a tenth less.",
+      body,
+    ),
+  ]
+
+  box = TextBox { name: "shop", width: 856, height: 76, paragraphs, ellipsis: true }
+  Group { boxes: [box], sizes: sizes_between(18, 28) }
+}
+
 fn badge(name: Str, role: Str) -> TextBox {
   paragraphs = [Paragraph(name, Style { font: bold }), Paragraph(role, caption)]
   TextBox { name, width: 176.5, height: 70, paragraphs }
@@ -131,7 +146,7 @@ fn describe(fit: Fit) -> Text {
 }
 
 fn main() {
-  groups = [title(), cards(), story(), badges()]
+  groups = [title(), cards(), story(), shop(), badges()]
   var drawn = List<Html>(), y = margin
   for index, fit in textfit.fit_all(groups, helvetica.measure) {
     var x = margin, bottom = y

@@ -17,3 +17,14 @@ test "the second heading starts the second column, and would be stranded without
     Paragraph("If it's cloudy", Style { ..heading, keep_with_next: false })
   expect textfit.fit(unmarked, helvetica.measure).boxes[0].lines.last()?.text == "If it's cloudy"
 }
+
+test "the shop's card is cut, and ends in an ellipsis" {
+  cut = textfit.fit(shop(), helvetica.measure)
+  expect cut.boxes[0].lines.map(line => line.has_added_ellipsis) == [false, true]
+  expect describe(cut)
+    == "Size 18, 0% tightened: shop is too tall at 18. "
+      + "Left out of shop: secondhand eyepieces. Members pay a tenth less."
+
+  drawn = draw(shop().boxes[0].own_frame(), cut.boxes[0].frames()[0], 0, 0)
+  expect drawn.text().contains("postcards of the dome and…</text></g>")
+}
