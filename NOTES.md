@@ -1,7 +1,7 @@
 # Notes
 
 ## Open questions about the spec
-- **What should happen when the last line has no room for the ellipsis?** It's left off, so that box is cut with no sign of it: "aaaa bbbb" fills a frame that's 45 wide, and stays "aaaa bbbb". The ticket would add one, but the line would then leave its frame (rule 3), and giving up a word to make room would cut text that fits (rule 5). To have an ellipsis there too, one of those rules has to give way.
+- **What should happen when the last line has no room for the ellipsis?** It's left off, so that box is cut with no sign of it: "aaaa bbbb" fills a frame that's 45 wide, and stays "aaaa bbbb". That's about one cut box in three, with English in Helvetica. The ticket would add one, but the line would then leave its frame (rule 3), and giving up a word to make room would cut text that fits (rule 5). To have an ellipsis there too, one of those rules has to give way.
 
 ## Rules that must always hold
 1. My text is set at the largest permitted size at which every linked box's text goes through its frames.

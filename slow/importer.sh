@@ -32,6 +32,7 @@ fn main() {
     height: 20,
     paragraphs: [Paragraph("Tea", Style { ..style, keep_with_next: true }), Paragraph("at 4", style)],
     further_frames: [box.own_frame(), Frame { width: 99, height: 99 }],
+    ellipsis: true,
   }
 
   group = Group { boxes: [box, story], sizes: textfit.sizes_between(9, 24) }

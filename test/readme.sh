@@ -1,6 +1,6 @@
 #!/bin/sh
 # Does what a new user does: adds the package to a program, pastes in README.md's examples, releases
-# one and runs both. An importer proves the package's `proved require`s again, with fewer facts to
+# one and runs all. An importer proves the package's `proved require`s again, with fewer facts to
 # go on, so the package's own gate can pass while no program that uses it can be released.
 set -eu
 
@@ -22,3 +22,7 @@ block 2 | diff - printed
 block 3 >src/main.stet
 stet run src/main.stet >printed
 block 4 | diff - printed
+
+block 5 >src/main.stet
+stet run src/main.stet >printed
+block 6 | diff - printed

@@ -285,6 +285,28 @@ fn compare_with_model(case: Case) {
   }
 }
 
+test "asking for an ellipsis changes nothing but the line that gets one" (case: Case) {
+  quiet = textfit.fit(group_asking(case, false), measure)
+  asked = textfit.fit(group_asking(case, true), measure)
+  expect textfit.Fit { ..asked, boxes: quiet.boxes } == quiet
+  for index, fitted in asked.boxes {
+    before = quiet.boxes[index]
+    expect fitted.cut_at == before.cut_at and fitted.remainder == before.remainder
+    for number, frame in before.frames() {
+      after = fitted.frames()[number]
+      expect after.height == frame.height and after.lines.size == frame.lines.size
+      for at, line in after.lines {
+        expect line == frame.lines[at]
+          or (line.has_added_ellipsis and line.text == "{frame.lines[at].text}…")
+      }
+    }
+  }
+}
+
+fn group_asking(case: Case, ellipsis: Bool) -> Group {
+  group_of(Case { ..case, cards: case.cards.map(card => Card { ..card, ellipsis }) })
+}
+
 test "the first box that doesn't fit is named, if the font widens with its size" (case: Case) {
   // The model's font does, from one whole size to the next, apart from its headings and captions.
   cards = case.cards.map(card => Card {
