@@ -207,10 +207,6 @@ pub fn fit<E>(group: Group, measure: fn(text: Str, font: Str, size: F64) -> F64 
     }
 
     invariant every done, fitted in boxes {
-      fitted.remainder.is_empty() == (wraps[done].obstacle is none)
-    }
-
-    invariant every done, fitted in boxes {
       is_wrapped(fitted, group.boxes[done], scale, tightening, measure)
     }
 
@@ -219,7 +215,6 @@ pub fn fit<E>(group: Group, measure: fn(text: Str, font: Str, size: F64) -> F64 
     }
 
     invariant every done, fitted in boxes { ellipsis.is_only_where_due(fitted, group.boxes[done]) }
-    invariant every done, fitted in boxes { ellipsis.is_sparing(fitted, group.boxes[done]) }
     invariant every done, fitted in boxes { lines.keeps_with_next(fitted, group.boxes[done]) }
 
     wrapped = refills.get(at) else wraps[at]

@@ -245,6 +245,8 @@ pub proof fn changes_nothing_else(
   }
 
   prove are_lines_like(fitted.frame(0).lines, bare.frame(0).lines, box.frame(0).width)
+
+  // The lines are just as high at any other tightening, so the group's is still the loosest.
   prove every other: Tightening {
     height_of(fitted.lines, box, scale, other) == height_of(bare.lines, box, scale, other)
   } by {
@@ -271,8 +273,6 @@ proof fn frame_stays_placed(
   prove every at in 0..bare.lines.size {
     height_of(fitted.lines[..at + 1], box, scale, tightening)
       == height_of(bare.lines[..at + 1], box, scale, tightening)
-  } by {
-    takes_same_room(fitted.lines[..at + 1], bare.lines[..at + 1], box, scale, tightening)
   }
 }
 

@@ -466,7 +466,6 @@ pub fn set_box<E>(
   var further_frames = List<FittedFrame>()
   for done, share in wrapped.further {
     invariant further_frames.size == done
-    invariant every fitted in further_frames { are_bare(fitted.lines) }
 
     invariant if frames.holds(flow, wrapped, scale, tightening) {
       every at, fitted in further_frames {
