@@ -219,10 +219,7 @@ pub fn fit<E>(group: Group, measure: fn(text: Str, font: Str, size: F64) -> F64 
 
     wrapped = refills.get(at) else wraps[at]
     prove spacing.gets_as_far(box_flow, wrapped, wraps[at], scale, tightening)
-    var fitted = lines.set_box(box_flow, wrapped, scale, tightening, measure)
-    spec bare = fitted
-    ellipsis.add_if_cut(edit fitted, box_flow.box, measure)
-    proof ellipsis.changes_nothing_else(fitted, bare, box_flow, wrapped, scale, tightening)
+    fitted = lines.set_box(box_flow, wrapped, scale, tightening, measure)
     proof ellipsis.due_is_sparing(fitted, box_flow.box)
     proof box_is_wrapped(
       fitted,

@@ -1,7 +1,6 @@
 // Ends the text of a box that's cut with an ellipsis. It comes after everything else is settled, so
 // it changes no size, spacing, line break or remainder.
 
-import hint
 import ./flow { Flow, Frame, TextBox }
 import ./frames { Wrapped }
 import ./lines { FittedBox, FittedFrame, Line, has_no_ellipsis, height_of }
@@ -10,25 +9,15 @@ import ./style { Extent, Scale, Tightening }
 
 const mark = "…"
 
-// Adds an ellipsis to the box's last line of words, if the box asks for one and has a remainder.
-pub fn add_if_cut<E>(
-  edit fitted: FittedBox,
-  box: TextBox,
-  measure: fn(Str, Str, F64) -> F64 fails E,
-) fails E | BadMeasurement {
+// Adds an ellipsis to the last line of words in a box that asks for one and has a remainder.
+pub fn add<E>(edit fitted: FittedBox, box: TextBox, measure: fn(Str, Str, F64) -> F64 fails E)
+    fails E | BadMeasurement {
   claim if succeeds and is_ready(old fitted, box) { is_box_like(fitted, old fitted, box) }
   claim if succeeds and is_ready(old fitted, box) { is_only_where_due(fitted, box) }
   claim if succeeds and is_ready(old fitted, box) { is_never_missing(fitted, box, measure) }
   claim if succeeds and is_ready(old fitted, box) and lines.are_measured(old fitted, box, measure) {
     lines.are_measured(fitted, box, measure)
   }
-
-  if box.ellipsis and not fitted.remainder.is_empty() { add_to_box(edit fitted, box, measure) }
-}
-
-fn add_to_box<E>(edit fitted: FittedBox, box: TextBox, measure: fn(Str, Str, F64) -> F64 fails E)
-    fails E | BadMeasurement {
-  hint.no_inline()  // Inlined in `fit`, this slows small groups that don't ask for it by 5%.
 
   if fitted.further_frames.find_last_where(frame => frame.lines.any(has_words)) is some(index) {
     add_to_frame(edit fitted.further_frames[index].lines, box.further_frames[index].width, measure)
@@ -165,9 +154,12 @@ pub spec fn is_sparing(fitted: FittedBox, box: TextBox) -> Bool {
   }
 }
 
-// The box has a result for each frame, and no ellipsis yet.
+// The box asks and is cut. It has a result for each frame, and no ellipsis yet.
 pub spec fn is_ready(fitted: FittedBox, box: TextBox) -> Bool {
-  fitted.further_frames.size == box.further_frames.size and has_no_ellipsis(fitted)
+  box.ellipsis
+    and not fitted.remainder.is_empty()
+    and fitted.further_frames.size == box.further_frames.size
+    and has_no_ellipsis(fitted)
 }
 
 // They're the same, apart from an ellipsis that stays in its frame.
@@ -217,27 +209,30 @@ pub proof fn changes_nothing_else(
   tightening: Tightening,
 ) {
   require is_box_like(fitted, bare, flow.box), frames.covers(flow, wrapped)
-  require lines.is_well_set(bare, flow.box, scale, tightening)
   require lines.shows(bare, flow.box, flow.words, wrapped)
   require lines.has_height_of(bare.lines, flow, wrapped.own.rows, 0, scale)
 
-  claim lines.is_well_set(fitted, flow.box, scale, tightening)
+  claim if lines.is_well_set(bare, flow.box, scale, tightening) {
+    lines.is_well_set(fitted, flow.box, scale, tightening)
+  }
+
   claim lines.shows(fitted, flow.box, flow.words, wrapped)
   claim lines.has_height_of(fitted.lines, flow, wrapped.own.rows, 0, scale)
-  claim lines.keeps_text(fitted, flow.box) and lines.keeps_with_next(fitted, flow.box)
 
   box = flow.box
-  prove every index in 0..=box.further_frames.size {
-    lines.is_well_placed(fitted.frame(index), box.frame(index), box, scale, tightening)
-  } by {
-    frame_stays_placed(
-      fitted.frame(index),
-      bare.frame(index),
-      box.frame(index),
-      box,
-      scale,
-      tightening,
-    )
+  if lines.is_well_set(bare, box, scale, tightening) {
+    prove every index in 0..=box.further_frames.size {
+      lines.is_well_placed(fitted.frame(index), box.frame(index), box, scale, tightening)
+    } by {
+      frame_stays_placed(
+        fitted.frame(index),
+        bare.frame(index),
+        box.frame(index),
+        box,
+        scale,
+        tightening,
+      )
+    }
   }
 
   prove every index in 0..=box.further_frames.size {
@@ -252,8 +247,6 @@ pub proof fn changes_nothing_else(
   } by {
     takes_same_room(fitted.lines, bare.lines, box, scale, other)
   }
-
-  lines.shown_text_is_kept(fitted, flow, wrapped)
 }
 
 proof fn frame_stays_placed(

@@ -1,5 +1,6 @@
 // Turns a box's rows into the lines that the caller draws, and the remainder.
 
+import ./ellipsis
 import ./flow { BoxWord, Flow, Frame, Place, Row, TextBox, end_of, follows, is_blank_between }
 import ./frames { Share, Wrapped }
 import ./paragraph { BadMeasurement, Paragraph, Piece, measured }
@@ -302,7 +303,7 @@ spec fn may_end_frame(line: Line, box: TextBox) -> Bool {
     }
 }
 
-internal proof fn shown_text_is_kept(fitted: FittedBox, flow: Flow, wrapped: Wrapped) {
+proof fn shown_text_is_kept(fitted: FittedBox, flow: Flow, wrapped: Wrapped) {
   require shows(fitted, flow.box, flow.words, wrapped), frames.covers(flow, wrapped)
 
   claim keeps_text(fitted, flow.box) and keeps_with_next(fitted, flow.box)
@@ -445,7 +446,8 @@ pub fn set_box<E>(
     has_height_of(result.lines, flow, wrapped.own.rows, 0, scale)
   }
 
-  claim if succeeds { has_no_ellipsis(result) }
+  claim if succeeds { ellipsis.is_only_where_due(result, flow.box) }
+  claim if succeeds { ellipsis.is_never_missing(result, flow.box, measure) }
   claim if succeeds { shows(result, flow.box, flow.words, wrapped) }
   claim if succeeds {
     keeps_text(result, flow.box) and keeps_with_next(result, flow.box)
@@ -482,7 +484,15 @@ pub fn set_box<E>(
 
   cut_at = find_cut(flow, wrapped.placed())
   remainder = if cut_at is some(cut) { text_from(flow.box.paragraphs, cut) } else { [] }
-  FittedBox { name: flow.box.name, lines, height, cut_at, remainder, further_frames }
+  var whole = FittedBox { name: flow.box.name, lines, height, cut_at, remainder, further_frames }
+  spec bare = whole
+  prove has_no_ellipsis(bare)
+  if flow.box.ellipsis and not whole.remainder.is_empty() {
+    ellipsis.add(edit whole, flow.box, measure)
+    proof ellipsis.changes_nothing_else(whole, bare, flow, wrapped, scale, tightening)
+  }
+
+  whole
 }
 
 fn set_frame<E>(
