@@ -244,8 +244,6 @@ pub proof fn changes_nothing_else(
   // The lines are just as high at any other tightening, so the group's is still the loosest.
   prove every other: Tightening {
     height_of(fitted.lines, box, scale, other) == height_of(bare.lines, box, scale, other)
-  } by {
-    takes_same_room(fitted.lines, bare.lines, box, scale, other)
   }
 }
 
