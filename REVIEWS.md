@@ -47,3 +47,45 @@ The notes name these, so they aren't bugs, but each could hurt a user.
 3. **Invisible text counts as a word.** In 20 × 10 with the sizes 8 to 10, "aaaa" gets 10, but `aaaa \u{200b}` gets 8. In 40 × 10 at 10, `aaaa\n\u{200b}` is reported as cut and shows "aaaa…", though nothing visible is missing. In 40 × 20, `aaaa\n\u{a0}\nbbb` has its "…" alone on the spacer line. Pasted text often has these characters.
 
 I also tried the breaks that NOTES.md lists as exceptions, and a spacing below 1. They're as it says, and the owner has already accepted them.
+
+## 2027-01-07, at ccb559a
+A second review, of the same code and where the first didn't look. I found two small bugs, both in where a line may end. Widths and notation are as above.
+
+**Tried, with nothing wrong**
+- 200,000 random boxes. Pouring each remainder into the next box by hand gave the same lines as frames do. More room never cost a size or any text. Shuffled or repeated sizes, a linked twin and a span for each character changed nothing. With random widths, nothing panicked or left its frame.
+- A JavaScript build, which gave the native answers at the extremes of size, ratio and spacing. Also 16 tasks at once, an importer's own `stet test`, and slow/importer.sh.
+- README.md's way to take a length from outside, with infinite, negative and huge numbers, and one that's not a number.
+- Four times the text took four to six times as long, with many frames, headings, blank paragraphs, spaces or fonts. 400,000 permitted sizes took 0.2 s.
+
+### Bugs, worst first
+**4. A word in narrow letters is split at a wide ＆ or ＠ to gain a size.** It's akin to bug 1, but has no Korean in it. The sizes are 10 to 24.
+
+| Text | Box | Right | What it did |
+|-|-|-|-|
+| Q＆A | 40 × 50 | 20, on one line | 24, "Q＆" / "A" |
+| info＠example.co.jp | 140 × 40 | 14, on one line | 20, "info＠" / "example.co.jp" |
+
+In 80 × 12 at 10, the address is cut to "info＠", and the remainder is "example.co.jp".
+
+SPEC.md says that words are never split to gain a size, and these are common on Japanese slides and cards. NOTES.md allows a break in Ｃ＋＋ and at a wide comma, but not at these marks, which don't end a clause. "Q&A", "Ｑ＆Ａ" and "info@example.co.jp" all stay whole.
+
+**5. Some punctuation lands at the wrong end of a Chinese or Japanese line.** Unlike bug 2, this needs no invisible character. The size is 10.
+
+| Text | Box | Right | What it did |
+|-|-|-|-|
+| ありがとう～ (U+FF5E) | 50 × 40 | "ありがと" / "う～" | "ありがとう" / "～" |
+| 年度报告_终稿 | 40 × 40 | "年度报" / "告_终稿" | "年度报告" / "_终稿" |
+| 说明书＜草案＞ | 40 × 50 | "说明书" / "＜草案＞" | "说明书＜" / "草案＞" |
+
+NOTES.md says that beside such a character, no line ends with an opening mark or starts with other punctuation. The right lines are where it breaks with 〜 (U+301C), "，" and 〈草案〉. Unicode calls ～ and ＜ symbols, but readers can't tell the two wave dashes apart, and ＜＞ are used as brackets.
+
+### For the owner to decide
+The notes or README.md name or allow these, but each could hurt a user.
+1. **A heading that's too long blanks its card.** In 60 × 20 at 10, a marked "aaaa bbbb cccc" and then "dddd" show nothing, and no ellipsis, though the heading fits. So does a box with only a marked title of three lines.
+2. **The first column can be left empty to gain a size.** "Congratulations to all of you", in frames of 80 × 100 and 200 × 100 with the sizes 10 to 24, is all in the second frame at 24.
+3. **A person's name is split to gain a size.** In 90 × 50 with the sizes 10 to 40, "山田 太郎" is "山田 太" / "郎" at 25, though it has a space to break at. Badges and certificates are mostly names, and README.md doesn't say that a word joiner prevents this.
+4. **A blank line that nobody sees can tighten a whole group.** In 60 × 30 at 10, `one\ntwo\n\nthree` is cut after its blank line, and takes its linked boxes to 100%. In 60 × 29 it shows the same words at 0%.
+5. **One invisible character can fail every group.** If `measure` takes 0.02 of the size off each character, as tight letter spacing does, `\u{200b}Bo` gives a negative width. `fit_all` then fails with `BadMeasurement`, and returns none of its groups.
+6. **Frames repeat a lot of measuring.** 23 KB in 30 frames, at the sizes 12 to 28, called `measure` 311,052 times, with only 5,434 different arguments. Nine calls in ten were at the chosen size, while it looked for the tightening. A slow font library needs a cache.
+7. **A ratio or a spacing from outside has no checked conversion.** README.md's way only makes lengths. `Multiple.from_float`, `Multiple.from_decimal`, `Ratio.read` and `Ratio.of(length)` don't compile, and `Ratio.units(150_000)` panics. A program that reads its styles from a theme has to test the range itself.
+8. **Right-to-left text isn't mentioned.** A Hebrew line with a name in bold has its first piece at `left` 0, as English does. Drawn as the demo draws it, the pieces are in reverse order.
