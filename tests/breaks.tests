@@ -1,0 +1,49 @@
+// Where lines end in text that has wide characters.
+
+import textfit { Extent, Fit, Group, Paragraph, Sizes, fit, sizes_between }
+import unicode
+import ./helpers { box, plain, texts }
+
+// A wide character is as wide as the type size, a narrow one is half that, and an invisible one has
+// no width.
+fn measure(text: Str, _font: Str, size: F64) -> F64 {
+  F64(unicode.display_width(text)) * size / 2.0
+}
+
+fn set(text: Str, width: Extent, height: Extent, sizes: Sizes = [10]) -> Fit {
+  fit(Group { boxes: [box("card", width, height, text, plain)], sizes }, measure)
+}
+
+// Returns the lines, with a / between them.
+fn shown(card: Fit) -> Text { texts(card.boxes[0])[0] }
+
+test "a Korean word isn't split at a wide symbol or bracket to gain a size" {
+  area = set("전용면적 84㎡의 아파트", 110, 40, sizes_between(10, 24))
+  expect shown(area) == "전용면적/84㎡의 아파트" and area.size == 16
+  expect area.held_back?.text() == "card is too tall at 17"
+
+  company = set("㈜한빛소프트", 100, 60, sizes_between(10, 24))
+  expect shown(company) == "㈜한빛소프트" and company.size == 16
+  expect company.held_back?.text() == "\"㈜한빛소프트\" is too wide for card at 17"
+
+  law = set("「민법」에", 80, 40, sizes_between(10, 24))
+  expect shown(law) == "「민법」에" and law.size == 16
+  expect law.held_back?.text() == "\"「민법」에\" is too wide for card at 17"
+}
+
+test "a Korean word isn't split at a wave dash" {
+  expect shown(set("정원 3～5명", 40, 50)) == "정원/3～5명"
+}
+
+test "a number isn't parted from its unit, by a cut or by a line's end" {
+  cut = set("전용면적 1200㎡의 아파트", 70, 12)
+  expect shown(cut) == "전용면적"
+  expect cut.boxes[0].remainder == [Paragraph("1200㎡의 아파트", plain)]
+  expect shown(set("面積は84㎡です", 40, 50)) == "面積は/84㎡です"
+}
+
+test "a line may end after a wide comma, or between Japanese brackets" {
+  expect shown(set("tea，cake", 25, 50)) == "tea，/cake"
+  expect shown(set("사과，배", 30, 50)) == "사과，/배"
+  expect shown(set("「ケーキ」「アイス」", 50, 50)) == "「ケーキ」/「アイス」"
+}
