@@ -245,3 +245,71 @@ test "what a reader sees as one character is never divided" (picks: List<u8>) {
     expect graphemes == unicode.graphemes(text).list()
   }
 }
+
+// Returns the wide characters that have a property, apart from emoji, Chinese and hiragana.
+fn wide_chars_with(property: Str) -> List<Char> {
+  emoji = Set.of(chars_with("Emoji_Presentation"))
+  chars_with(property).filter(c => {
+    unicode.char_width(c) == 2 and not emoji.has(c) and unicode.script(c) is not :han | :hiragana
+  })
+}
+
+// Every wide symbol, bracket and wave dash.
+fn wide_signs() -> List<Char> {
+  kinds = ["Symbol", "Open_Punctuation", "Close_Punctuation", "Connector_Punctuation"]
+  kinds.flat_map(kind => wide_chars_with(kind))
+    + wide_chars_with("Punctuation").filter(c => "#%&*@\\〜〰".contains(unicode.nfkc("{c}")))
+}
+
+test "no wide symbol, bracket or wave dash divides a Korean word, wherever its Korean letter is" {
+  for c in wide_signs() {
+    for word in [
+      "한{c}글",
+      "{c}{c}한",
+      "한{c}{c}",
+      "A{c}3{c}b의",
+      "ㄱ1{c}B",
+      "{c}\u{1112}\u{1161}",
+    ] {
+      expect split(word) == word
+    }
+  }
+}
+
+test "any Korean letter makes a word Korean, and nothing else does" {
+  for c in chars_with("Hangul") {
+    expect split("A㈜B{c}").starts_with("A㈜B") == unicode.is_letter(c)
+  }
+
+  expect split("한글 A㈜B 「ア」「イ」 한글") == "한글|A|㈜|B|「ア」|「イ」|한글"
+}
+
+test "a Korean word still divides at an emoji, a Chinese character or a clause's end" {
+  for c in chars_with("Emoji_Presentation") {
+    if unicode.grapheme_count("한{c}") == 2 { expect split("한{c}글") == "한|{c}|글" }
+  }
+
+  middle = each("㊗\u{fe0f}", "☝\u{1f3fd}", "字", "の", "⼀")
+  expect split("한㈜{middle}㈜글") == "한㈜|{middle}|㈜글"
+  for c in "，、。！？：；・—\u{200b}".chars { expect split("한{c}「글」") == "한{c}|「글」" }
+}
+
+test "a number stays with any unit or currency sign, in any language" {
+  // The squared words that have Chinese characters are eras, a company, hours and dates.
+  units = chars_with("Symbol").filter(c => {
+    c is '\u{3300}'..='\u{33ff}'
+      and not unicode.nfkc("{c}").chars.any(part => unicode.script(part) == :han)
+  })
+
+  number = each("84", "８４", "1.5", "٨٤", "1½")
+  for c in units + "㋌㋍㋎％℃".char_list() + chars_with("Currency_Symbol") {
+    expect split("は{number}{c}") == "は|{number}{c}"
+  }
+}
+
+test "a line may end after a unit, before one with no number, and between a number and a symbol" {
+  expect split("84㎡です") == "84㎡|で|す"
+  expect split("約㎡A㎏") == "約|㎡|A|㎏"
+  expect split("1㈱2＜3💲") == "1|㈱|2|＜|3|💲"
+  expect split("84\u{200b}㎡") == "84\u{200b}|㎡"
+}
