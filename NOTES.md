@@ -24,7 +24,9 @@
 - The caller names no language, so only the text that's listed below wraps without a space. A line may end inside a Korean word that's written in Chinese characters, in Ｃ＋＋, at the wide comma of 1，000, at a wave dash in katakana, and between an emoji or an em dash and a German quote („Super🎉“). It can't end in Tibetan, Khmer or Burmese, beside a keycap emoji (1️⃣), or between an emoji and a #tag.
 - A line may end at any white space but a no-break space, and at a zero-width space or beside an em dash or an emoji. Without white space, it never ends at a hyphen, a soft hyphen or a slash, narrow or wide, even in Chinese. A flag counts as an emoji, and so does a symbol with the emoji mark U+FE0F.
 - Beside an em dash, an emoji or a Chinese or Japanese character, punctuation clings: no line ends with an opening mark (¡ and ¿ too), a currency sign or a straight quote, and none starts with other punctuation. A line may end after a zero-width space whatever follows, unless that's a hyphen, a slash, a no-break space or a word joiner.
-- Korean and katakana words stay whole. Thai and Lao need zero-width spaces to wrap. A word joiner (U+2060) keeps Chinese or Japanese characters together.
+- A Korean word is whatever lies between spaces and has a Korean letter in it. A wide symbol, bracket or wave dash gives no place to end a line in it, and ＃, ％, ＆, ＊, ＠, ＼ and ＿ count as symbols. Other wide punctuation, an emoji, an em dash and a Chinese character still do.
+- In any language, a digit or a fraction stays with a currency sign or a squared unit (㎡, ㌔) that's straight after it.
+- Katakana words stay whole. Thai and Lao need zero-width spaces to wrap. A word joiner (U+2060) keeps Chinese or Japanese characters together.
 - A full-width mark doesn't divide full-width letters or digits (Ｒ＆Ｄ, １，０００). Nor does a full-width point or colon divide any digits (10：30), or ＝ a name in katakana.
 - A line break in a paragraph starts a new line, and a blank line in the middle of one takes a line's room.
 - White space at either end of a line or a paragraph takes no room, and nor does a blank paragraph. Indent with no-break spaces. White space inside a line, tabs included, goes to the measuring function as it is.

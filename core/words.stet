@@ -5,6 +5,10 @@ import unicode
 const zero_width_space: Char = '\u{200b}'
 const small_kana = "ぁぃぅぇぉっゃゅょゎゕゖァィゥェォッャュョヮヵヶ"
 
+// The first and last code point of each range of symbols that are emoji without being marked.
+const emoji_ranges: List<Int> =
+  unicode.property_ranges("Emoji_Presentation") else panic("Unicode has this property")
+
 // The bytes `start..end` of a text. A blank line is an empty word.
 pub data Word { start: Size, end: Size } where start <= end
 
@@ -91,6 +95,7 @@ fn add_words(edit words: List<Word>, text: Str, start: Size, end: Size) {
   token = text[start..end]
   var word_start = start
   if not token.is_ascii() {
+    is_korean = token.chars.any(is_korean_letter)
     var previous = start, at = start
     for grapheme in unicode.graphemes(token) {
       invariant start <= word_start <= previous <= at and at + _rest.rest.size == end
@@ -104,7 +109,7 @@ fn add_words(edit words: List<Word>, text: Str, start: Size, end: Size) {
       }
 
       next = at + grapheme.size
-      if previous < at and is_word_boundary(text, previous, at, next) {
+      if previous < at and is_word_boundary(text, previous, at, next, is_korean) {
         words.push(Word { start: word_start, end: at })
         word_start = at
       }
@@ -118,7 +123,7 @@ fn add_words(edit words: List<Word>, text: Str, start: Size, end: Size) {
 }
 
 // Says whether a line may end between the graphemes `before..at` and `at..after`.
-fn is_word_boundary(text: Str, before: Size, at: Size, after: Size) -> Bool {
+fn is_word_boundary(text: Str, before: Size, at: Size, after: Size, is_korean: Bool) -> Bool {
   proved require before < at < after <= text.size
     and text.is_boundary(before)
     and text.is_boundary(at)
@@ -132,16 +137,23 @@ fn is_word_boundary(text: Str, before: Size, at: Size, after: Size) -> Bool {
   }
 
   is_invited = text.bytes.decode_char(at - zero_width_space.utf8_size())?.0 == zero_width_space
-  (is_separator(text, before, at) or is_separator(text, at, after))
+  (is_separator(text, before, at, is_korean) or is_separator(text, at, after, is_korean))
     and find_char(text, before, at, clings_to_next) is none
     and find_char(text, at, after, c => clings_to_previous(c, is_invited)) is none
+    and not is_quantity(text[before..at], text[at..after])
+}
+
+// Says whether these graphemes are the end of a number, and then its unit.
+fn is_quantity(before: Str, after: Str) -> Bool {
+  after.chars.any(is_unit) and before.chars.any(is_numeral)
 }
 
 // A letter with a stray skin tone after it is one grapheme, and is still part of its word.
-fn is_separator(text: Str, start: Size, end: Size) -> Bool {
+fn is_separator(text: Str, start: Size, end: Size, is_korean: Bool) -> Bool {
   proved require text.is_boundary(start)
 
-  find_char(text, start, end, separates_words) is not none
+  find_char(text, start, end, c => separates_words(c) and not (is_korean and is_wide_sign(c)))
+      is not none
     and find_char(text, start, end, spells_words) is none
     and not is_mark_in_word(text, start)
 }
@@ -208,6 +220,36 @@ fn separates_words(c: Char) -> Bool {
     or unicode.script(c) is :han | :hiragana
     or (unicode.char_width(c) == 2 and unicode.is_punctuation_or_symbol(c))
     or makes_emoji(c)
+}
+
+// A wide symbol, bracket or wave dash, which is part of a Korean word. Unicode files ％, ＠ and
+// their like with the punctuation that ends a clause.
+fn is_wide_sign(c: Char) -> Bool {
+  unicode.char_width(c) == 2 and match unicode.category(c) {
+    :open_punctuation | :close_punctuation | :connector_punctuation => true
+    :math_symbol | :currency_symbol | :modifier_symbol | :other_symbol =>
+      unicode.script(c) is not :han | :hiragana and not is_emoji(c)
+    :dash_punctuation | :other_punctuation =>
+      "〜〰＃％＆＊＠\u{ff3c}﹟﹪﹠﹡﹫\u{fe68}".chars.has(c)
+    else => false
+  }
+}
+
+fn is_emoji(c: Char) -> Bool {
+  at = emoji_ranges.partition_point(code => code < Int(c))
+  at % 2 == 1 or emoji_ranges.get(at) == Int(c)
+}
+
+fn is_korean_letter(c: Char) -> Bool { unicode.script(c) == :hangul and unicode.is_letter(c) }
+
+// A digit, or a fraction such as ½.
+fn is_numeral(c: Char) -> Bool { unicode.category(c) is :decimal_number | :other_number }
+
+// A currency sign, or a measure that's written in one square, such as ㎡ or ㌔.
+fn is_unit(c: Char) -> Bool {
+  c is '\u{32cc}'..='\u{32ce}' | '\u{3300}'..='\u{3357}' | '\u{3371}'..='\u{337a}'
+      | '\u{3380}'..='\u{33df}' | '\u{33ff}'
+    or unicode.category(c) == :currency_symbol
 }
 
 // The mark that turns a narrow symbol into an emoji, and the halves of a flag.
