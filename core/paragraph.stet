@@ -208,8 +208,12 @@ internal fn width_after<E>(
 
 // Rounding forgives the noise in a float, so that text which is just as wide as its box fits.
 fn to_length(width: F64) -> Length? {
+  // It's less by under a thousandth, or more by under two parts in a trillion. Across the widest
+  // frame, those can't add up to a thousandth, so an exact fit isn't lost.
   claim if 0.0 <= width <= 1e9 {
-    result is some(length) and (F64(length.units) - width * 1000.0).abs() <= 0.501
+    result is some(length)
+      and width * 1000.0 < F64(length.units + 1)
+      and F64(length.units) <= width * 1000.000_000_002
   }
 
   claim if result is some(length) { length >= 0 and width >= 0.0 }

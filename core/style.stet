@@ -47,17 +47,15 @@ internal fn Style.size(self, scale: Scale) -> Length {
 }
 
 internal fn Style.line_height(self, scale: Scale, tightening: Tightening) -> Length {
-  claim 0 <= times(@size(scale), @spacing.tightest) <= result
-  claim result <= times(@size(scale), @spacing.usual)
-  claim if tightening == 0 { result == times(@size(scale), @spacing.usual) }
-  claim if tightening == fully_tight { result == times(@size(scale), @spacing.tightest) }
+  claim is_rounded_down(
+    result,
+    @size(scale),
+    @spacing.usual.units * (100 - tightening) + @spacing.tightest.units * tightening,
+  )
 
-  // In between, it's the two limits' weighted average, rounded up to a thousandth.
-  claim 0
-    <= result.units * 100
-      - times(@size(scale), @spacing.usual).units * (100 - tightening)
-      - times(@size(scale), @spacing.tightest).units * tightening
-    < 100
+  // It's never tighter than the style's limit, or looser than its usual spacing.
+  claim 0 <= @size(scale).units * @spacing.tightest.units / 1000 <= result.units
+  claim result.units * 1000 <= @size(scale).units * @spacing.usual.units
   claim never panics
 
   size = @size(scale)
@@ -69,7 +67,7 @@ internal fn Style.line_height(self, scale: Scale, tightening: Tightening) -> Len
 
 internal fn Style.gap(self, scale: Scale) -> Length {
   claim result >= 0
-  claim is_product(result, @size(scale), @space_before)
+  claim is_rounded_down(result, @size(scale), @space_before.units * 100)
   claim never panics
 
   times(@size(scale), @space_before)
@@ -88,4 +86,10 @@ fn times(length: Length, multiple: Multiple) -> Length {
 // It's the nearest thousandth, or the larger of two that are as near.
 spec fn is_product(product: Length, length: Length, multiple: Multiple) -> Bool {
   -500 < product.units * 1000 - length.units * multiple.units <= 500
+}
+
+// The room is never more than this percentage of the size, so an exact fit isn't lost, and it's
+// less by under a thousandth. The percentage is in thousandths too.
+spec fn is_rounded_down(room: Length, size: Length, percentage: Int) -> Bool {
+  0 <= size.units * percentage - room.units * 100_000 < 100_000
 }

@@ -154,11 +154,12 @@ fn model_show(card: Card, poured: Poured) -> List<List<ModelLine>> {
   frames
 }
 
+// A line's height is rounded down.
 fn model_advance(look: Look, size: Int, has_gap: Bool, percent: Int) -> Int {
   usual = size * look.usual / 10
   tightest = size * look.tightest / 10
   gap = if has_gap { size * look.gap / 10 } else { 0 }
-  gap + usual - (usual - tightest) * percent / 100
+  gap + (usual * (100 - percent) + tightest * percent) / 100
 }
 
 fn model_fits(card: Card, body: Int, minimum: Int) -> Bool {

@@ -1,7 +1,10 @@
 // Text that fits exactly, though its lengths have more than three places.
 
-import textfit { Extent, Fit, Group, Paragraph, Sizes, Spacing, Span, Style, TextBox, fit }
-import ./helpers { box, plain, texts, typewriter }
+import textfit {
+  Extent, Fit, Group, Length, Multiple, Paragraph, Ratio, Sizes, Spacing, Span, Style, TextBox,
+  Tightening, TypeSize, fit,
+}
+import ./helpers { box, framed, plain, texts, typewriter }
 
 fn four_lines(height: Extent, sizes: Sizes) -> Fit {
   style = Style { font: "mono", spacing: Spacing { usual: 1.15, tightest: 1.15 } }
@@ -31,4 +34,130 @@ test "a word in two fonts that's exactly as wide as its box keeps its size" {
 
   narrow = in_two_fonts(19.99)
   expect narrow.size == 9 and narrow.held_back?.text() == "\"abc\" is too wide for card at 10"
+}
+
+// The tests below work out a frame from its text, in whole numbers and with no rounding.
+
+type Thousandths = Int where 1 <= it <= 3000
+type Count = Int where 1 <= it <= 9
+
+data Block {
+  ratio: Thousandths,
+  tightest: Thousandths,
+  slack: Thousandths,
+  gap: Thousandths,
+  lines: Count,
+}
+
+fn Block.paragraph(self) -> Paragraph {
+  Paragraph("a\n".repeat(@lines), Style {
+    font: "mono",
+    ratio: Ratio.units(@ratio),
+    spacing: Spacing { usual: Ratio.units(@tightest + @slack), tightest: Ratio.units(@tightest) },
+    space_before: Multiple.units(@gap),
+  })
+}
+
+// Returns each line's height and each gap, in hundred-millionths. The minimum size is 6.
+fn exact_heights(blocks: [Block], body: TypeSize, percent: Tightening) -> List<Int> {
+  var heights = List<Int>()
+  for at, block in blocks {
+    size = max((body.units * block.ratio + 500) / 1000, 6000)
+    if at > 0 { heights.push(size * block.gap * 100) }
+    heights.grow_by(block.lines, size * (block.tightest * 100 + block.slack * (100 - percent)))
+  }
+
+  heights
+}
+
+// The text goes in the box's own frame, or in a further one.
+fn stacked(blocks: [Block], body: TypeSize, height: Extent, is_further: Bool) -> Fit {
+  frames: List<(Extent, Extent)> = if is_further { [(0, 0), (99, height)] } else { [(99, height)] }
+  story = framed(frames, blocks.map(block => block.paragraph()))
+  fit(Group { boxes: [story], sizes: [6, body] }, typewriter)
+}
+
+test "lines that fit before rounding keep their size and spacing, and stay in their frame" (
+  blocks: List<Block>,
+  step: Thousandths,
+  percent: Tightening,
+  is_further: Bool,
+) {
+  body = TypeSize.units(6000 + step * 7)
+  height = Extent.units(exact_heights(blocks, body, percent).sum().ceil_div(100_000))
+  set = stacked(blocks, body, height, is_further)
+  expect set.size == body and set.is_complete() and set.tightening <= percent
+
+  var bottom: Length = 0
+  for line in set.boxes[0].frames().flat_map(frame => frame.lines) {
+    expect line.top >= bottom
+    bottom = line.top + line.height
+  }
+
+  expect bottom <= height
+}
+
+test "lines that miss by a thousandth for each line and gap don't fit" (
+  first: Block,
+  others: List<Block>,
+  step: Thousandths,
+  is_further: Bool,
+) {
+  body = TypeSize.units(6000 + step * 7)
+  heights = exact_heights([first] + others, body, 100)
+  height = Extent.units(heights.sum() / 100_000 - heights.size)
+  expect stacked([first] + others, body, height, is_further).size == 6
+}
+
+// Each piece has this many letters, and is in another font than the one before.
+fn patchwork(pieces: [Count]) -> List<Span> {
+  List.filled_by(pieces.size, at => Span { text: "a".repeat(pieces[at]), font: "font {at % 2}" })
+}
+
+test "a word fits if it does before rounding, and not if it misses by a thousandth a piece" (
+  first: Count,
+  others: List<Count>,
+  per_em: Count,
+  step: Thousandths,
+) {
+  pieces = [first] + others
+  size = TypeSize.units(6000 + step * 7)
+  exact = pieces.sum() * size.units  // This is still to be divided by `per_em`.
+  paragraphs = [Paragraph.of_spans(patchwork(pieces), plain)]
+  for (width, fits) in [(exact.ceil_div(per_em), true), (exact / per_em - pieces.size, false)] {
+    group = Group { boxes: [framed([(Extent.units(width), 99)], paragraphs)], sizes: [size] }
+    set = fit(group, (text, _, em) => F64(text.size) * em / F64(per_em))
+    expect set.is_complete() == fits
+    expect set.boxes[0].lines.all(line => line.width.units <= width)
+  }
+}
+
+test "an exact fit is kept however many pieces there are, each a hair under a thousandth" {
+  paragraphs = [Paragraph.of_spans(patchwork(List.filled(10_000, 1)), plain)]
+  group = Group { boxes: [framed([(9.999, 99)], paragraphs)], sizes: [10] }
+  expect fit(group, (_, _, _) => 0.000_999_9).is_complete()
+}
+
+test "an ellipsis that exactly fills its line isn't left off" {
+  paragraphs = [Paragraph.of_spans(patchwork([1, 1, 1]), plain), Paragraph("b", plain)]
+  card = TextBox { name: "card", width: 40, height: 10, paragraphs, ellipsis: true }
+
+  // The ellipsis is three bytes, and so three letters wide.
+  expect texts(fit(Group { boxes: [card], sizes: [10] }, two_thirds).boxes[0]) == ["aaa…"]
+}
+
+test "noise in a float doesn't change a width that has three places" (
+  count: u16,
+  letter: Thousandths,
+) {
+  // This adds up a letter at a time, so the noise builds up.
+  text = "a".repeat(1 + count % 2000)
+  group = Group { boxes: [box("card", 99_999, 99, text)], sizes: [10] }
+  set = fit(group, (part, _, _) => {
+    var width = 0.0
+    for _ in part.bytes { width += F64(letter) / 1000.0 }
+    width
+  })
+
+  expect set.boxes[0].lines[0].width.units == text.size * letter
 }
