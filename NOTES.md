@@ -7,13 +7,14 @@
 1. My text is set at the largest permitted size at which every linked box's text goes through its frames.
 2. Linked boxes match: the same style has the same size and spacing in all of them, and in all of their frames.
 3. No line leaves its own frame.
-4. No word is split, and no text is smaller than the minimum.
+4. No word is split, either to gain a size or by a cut, and no text is smaller than the minimum.
 5. Nothing is cut that the smallest size and the tightest spacing would have kept, with each "keep with next" paragraph held to its next word.
 6. No text is lost or repeated: read frame by frame and then into the remainder, it's all there, in order and once. The remainder starts exactly where the lines stop.
 7. The box that's blamed for a small size really doesn't fit the next size up.
 8. No frame ends inside a "keep with next" paragraph, or between it and the next word.
 9. A box has one added ellipsis at most, and only if it asked for one and has a remainder.
 10. Programs that don't ask for an ellipsis get the same answers as before there was one, and are no slower.
+11. Text that fits its frames exactly is neither made smaller nor cut. That's judged before its widths, line heights and gaps are rounded, at the type size that each line is given.
 
 ## Other rules that a user would notice
 - A box fits a size if it fits with any spacing that its styles allow, so spacing is tightened to gain a size. A style that allows no tightening keeps its spacing at every size.

@@ -206,7 +206,8 @@ internal fn width_after<E>(
   added?.checked_add(width) else fail BadMeasurement { text, font, size }
 }
 
-// Rounding forgives the noise in a float, so that text which is just as wide as its box fits.
+// Rounds down, so that pieces which are together just as wide as their frame fit it. It first adds
+// a part in a trillion, or the noise in a float would turn 0.1 + 0.7 into 0.799.
 fn to_length(width: F64) -> Length? {
   // It's less by under a thousandth, or more by under two parts in a trillion. Across the widest
   // frame, those can't add up to a thousandth, so an exact fit isn't lost.
@@ -222,7 +223,7 @@ fn to_length(width: F64) -> Length? {
   claim if width > 1e9 and result is some(length) { length > 100_000_000 }
 
   if width < 0.0 { return none }
-  Length.units(try (width * 1000.0).round().to_int())
+  Length.units(try (width * 1000.000_000_001).to_int())
 }
 
 // The width of `text[start..end]` in thousandths, which is the sum of its parts in each font.

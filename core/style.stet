@@ -1,6 +1,7 @@
 // Lengths and styles, and what a style comes to at a given size.
 //
 // Lengths are decimals, so that three lines of 14.4 fit a box of 43.2, which in floats they don't.
+// Line heights and gaps that have more places are rounded down, so that no exact fit is lost.
 // The upper limits keep size x ratio x spacing from overflowing.
 
 // A length in the caller's own unit, such as points or pixels.
@@ -59,10 +60,11 @@ internal fn Style.line_height(self, scale: Scale, tightening: Tightening) -> Len
   claim never panics
 
   size = @size(scale)
-  if tightening == fully_tight { return times(size, @spacing.tightest) }
-  usual = times(size, @spacing.usual)
-  slack = usual - times(size, @spacing.tightest)
-  usual - Length.units(slack.units * tightening / 100)
+  if tightening == fully_tight { return times_down(size, @spacing.tightest) }
+
+  // This is size x spacing / 100,000, in two parts so that it can't overflow.
+  spacing = @spacing.usual.units * (100 - tightening) + @spacing.tightest.units * tightening
+  Length.units(size.units / 100_000 * spacing + size.units % 100_000 * spacing / 100_000)
 }
 
 internal fn Style.gap(self, scale: Scale) -> Length {
@@ -70,7 +72,14 @@ internal fn Style.gap(self, scale: Scale) -> Length {
   claim is_rounded_down(result, @size(scale), @space_before.units * 100)
   claim never panics
 
-  times(@size(scale), @space_before)
+  times_down(@size(scale), @space_before)
+}
+
+// Multiplies, and rounds down to a thousandth.
+fn times_down(size: Length, multiple: Multiple) -> Length {
+  require 0 <= size <= 10_000_000_000
+
+  Length.units(size.units * multiple.units / 1000)
 }
 
 // Multiplies, and rounds to the nearest thousandth.
