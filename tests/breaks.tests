@@ -47,3 +47,19 @@ test "a line may end after a wide comma, or between Japanese brackets" {
   expect shown(set("사과，배", 30, 50)) == "사과，/배"
   expect shown(set("「ケーキ」「アイス」", 50, 50)) == "「ケーキ」/「アイス」"
 }
+
+test "a Latin word isn't split at a wide sign to gain a size" {
+  questions = set("Q＆A", 40, 50, sizes_between(10, 24))
+  expect shown(questions) == "Q＆A" and questions.size == 20
+
+  address = set("info＠example.co.jp", 140, 40, sizes_between(10, 24))
+  expect shown(address) == "info＠example.co.jp" and address.size == 14
+  expect shown(set("明日のQ＆Aです", 45, 50)) == "明日の/Q＆Aです"
+}
+
+test "an address isn't cut at its wide sign" {
+  cut = set("info＠example.co.jp", 80, 12)
+  expect cut.boxes[0].lines.is_empty()
+  expect cut.held_back?.obstacle == :word_too_wide("info＠example.co.jp")
+  expect cut.boxes[0].remainder == [Paragraph("info＠example.co.jp", plain)]
+}
