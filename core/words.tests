@@ -313,3 +313,19 @@ test "a line may end after a unit, before one with no number, and between a numb
   expect split("1㈱2＜3💲") == "1|㈱|2|＜|3|💲"
   expect split("84\u{200b}㎡") == "84\u{200b}|㎡"
 }
+
+test "a wide ＆, ＠, ＃, ＋ or ＿ doesn't divide any Latin letters or digits" {
+  sign = each("＆", "＠", "＃", "＋", "＿")
+  for c in chars_with("Latin").filter(unicode.is_letter) + chars_with("Decimal_Number") {
+    for word in ["{c}{sign}a", "1{sign}{c}", "{c}\u{323}\u{302}{sign}Ａ{sign}{c}"] {
+      expect split(word) == word
+    }
+  }
+}
+
+test "those signs still divide other text, and other wide signs still divide narrow letters" {
+  expect split("C＋＋") == "C|＋|＋"
+  expect split("a＋字＠b") == "a|＋|字＠|b"
+  expect split("ア＆イ＋α＋b") == "ア＆|イ|＋|α|＋|b"
+  expect split("a＊b｜c％d") == "a＊|b|｜|c％|d"
+}
