@@ -28,7 +28,7 @@
 - A Korean word is whatever lies between spaces and has a Korean letter in it. A wide symbol, bracket or wave dash gives no place to end a line in it, and ＃, ％, ＆, ＊, ＠, ＼ and ＿ count as symbols. Other wide punctuation, an emoji, an em dash and a Chinese character still do.
 - In any language, a digit or a fraction stays with a currency sign or a squared unit (㎡, ㌔) that's straight after it.
 - Katakana words stay whole. Thai and Lao need zero-width spaces to wrap. A word joiner (U+2060) keeps Chinese or Japanese characters together.
-- A full-width mark doesn't divide full-width letters or digits (Ｒ＆Ｄ, １，０００). Nor does a full-width point or colon divide any digits (10：30), or ＝ a name in katakana.
+- A full-width mark doesn't divide full-width letters or digits (Ｒ＆Ｄ, １，０００). Nor does a full-width point or colon divide any digits (10：30), or ＝ a name in katakana. A wide ＆, ＠, ＃, ＋ or ＿ between two Latin letters or digits, narrow or wide, is part of their word.
 - A line break in a paragraph starts a new line, and a blank line in the middle of one takes a line's room.
 - White space at either end of a line or a paragraph takes no room, and nor does a blank paragraph. Indent with no-break spaces. White space inside a line, tabs included, goes to the measuring function as it is.
 - The gap above a paragraph isn't tightened, and there's none at the top of a frame.

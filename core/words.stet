@@ -159,13 +159,30 @@ fn is_separator(text: Str, start: Size, end: Size, is_korean: Bool) -> Bool {
 }
 
 // Says whether the character at this byte is a full-width mark within a word or a number, as in
-// Ｒ＆Ｄ, 10：30 or ジャン＝ポール.
+// Q＆A, 10：30 or ジャン＝ポール.
 fn is_mark_in_word(text: Str, at: Size) -> Bool {
   (mark, size) = text.bytes.decode_char(at) else return false
   if not is_full_width(mark) { return false }
   before = text[..at].last_bytes(4).chars.last() else return false
   (after, _) = text.bytes.decode_char(at + size) else return false
-  is_word_with(before, mark) and is_word_with(after, mark)
+  (is_word_with(before, mark) and is_word_with(after, mark))
+    or (joins_latin(mark)
+      and is_latin(after)
+      and last_base(text[..at]) is some(base)
+      and is_latin(base))
+}
+
+// Returns the last character that isn't an accent on the one before.
+fn last_base(text: Str) -> Char? {
+  (rest, _) = unicode.split_suffix_where(text, c => unicode.category(c) == :nonspacing_mark)
+  rest.last_bytes(4).chars.last()
+}
+
+fn joins_latin(mark: Char) -> Bool { mark is '＆' | '＠' | '＃' | '＋' | '＿' }
+
+// A Latin letter or a digit, narrow or wide.
+fn is_latin(c: Char) -> Bool {
+  unicode.is_digit(c) or (unicode.script(c) == :latin and unicode.is_letter(c))
 }
 
 // Most marks only join full-width letters and digits, since Chinese puts them between narrow ones
