@@ -63,3 +63,14 @@ test "an address isn't cut at its wide sign" {
   expect cut.held_back?.obstacle == :word_too_wide("info＠example.co.jp")
   expect cut.boxes[0].remainder == [Paragraph("info＠example.co.jp", plain)]
 }
+
+// A mark that's at a break may go on either line, so this leaves them out.
+fn shown_without_marks(card: Fit) -> Text {
+  shown(card).replace("\u{2068}", "").replace("\u{2069}", "").replace("\u{200e}", "")
+}
+
+test "a direction mark doesn't put punctuation at the wrong end of a line" {
+  expect shown_without_marks(set("\u{2068}张三\u{2069}，你好", 20, 40)) == "张/三，/你好"
+  expect shown_without_marks(set("好「\u{2068}张三\u{2069}」", 20, 40)) == "好/「张/三」"
+  expect shown_without_marks(set("你好\u{200e}。", 20, 40)) == "你/好。"
+}
