@@ -310,6 +310,11 @@ fn is_hyphen_or_slash(c: Char) -> Bool {
     | '\u{10d6e}' | '\u{10ead}' | '/' | '\u{ff0f}'
 }
 
+// The invisible marks that set the direction of text, as around a name that's filled in.
+fn is_direction_mark(c: Char) -> Bool {
+  c is '\u{61c}' | '\u{200e}' | '\u{200f}' | '\u{202a}'..='\u{202e}' | '\u{2066}'..='\u{2069}'
+}
+
 fn is_no_break_space(c: Char) -> Bool { c is '\u{a0}' | '\u{2007}' | '\u{202f}' }
 
 // White space that a line may end at, which is all but the no-break spaces.
@@ -446,16 +451,45 @@ pub spec fn may_end_line(text: Str, at: Int) -> Bool {
   at == text.size or is_gap_at(text, at) or may_divide(text, at)
 }
 
-// Without a space, that takes a separator such as a Chinese character, and nothing that clings.
+// Without a space, that takes a separator such as a Chinese character, and nothing that clings,
+// even from behind direction marks.
 spec fn may_divide(text: Str, at: Int) -> Bool {
   opaque
 
   is_invited = char_at(text, at - zero_width_space.utf8_size()) == zero_width_space
   (any other in 0..text.size { is_separator_beside(text, other, at) })
-    and (char_at(text, at) is some(after) and not clings_to_previous(after, is_invited))
+    and (every later in at..text.size {
+      if char_after(text, at, later) is some(after) { not clings_to_previous(after, is_invited) }
+    })
     and every earlier in 0..at {
-      if char_in(text, earlier, at) is some(before) { not clings_to_next(before) }
+      if char_before(text, earlier, at) is some(before) { not clings_to_next(before) }
     }
+}
+
+// The character at `later`, if it's the first from `at` on that isn't a direction mark.
+spec fn char_after(text: Str, at: Int, later: Int) -> Char? {
+  if at <= later and is_visible_at(text, later) and not has_visible(text, at, later) {
+    char_at(text, later)
+  } else {
+    none
+  }
+}
+
+// The character at `earlier`, if it's the last before `at` that isn't a direction mark.
+spec fn char_before(text: Str, earlier: Int, at: Int) -> Char? {
+  if earlier < at and is_visible_at(text, earlier) and not has_visible(text, earlier + 1, at) {
+    char_at(text, earlier)
+  } else {
+    none
+  }
+}
+
+spec fn has_visible(text: Str, start: Int, end: Int) -> Bool {
+  any at in start..end { is_visible_at(text, at) }
+}
+
+spec fn is_visible_at(text: Str, at: Int) -> Bool {
+  char_at(text, at) is some(c) and not is_direction_mark(c)
 }
 
 // There's a separator at `other`, and no letter, digit or space from there to `at`.
@@ -468,9 +502,10 @@ spec fn is_separator_beside(text: Str, other: Int, at: Int) -> Bool {
 }
 
 // Whatever the separators are, a line never ends between two letters, or at a hyphen or a slash.
-pub proof fn words_stay_whole(text: Str, earlier: Int, at: Int) {
-  claim if char_in(text, earlier, at) is some(before)
-      and char_at(text, at) is some(after)
+// Direction marks between them make no difference.
+pub proof fn words_stay_whole(text: Str, earlier: Int, at: Int, later: Int) {
+  claim if char_before(text, earlier, at) is some(before)
+      and char_after(text, at, later) is some(after)
       and not is_gap(after)
       and may_end_line(text, at) {
     not (spells_words(before) and spells_words(after)) and every c in [before, after] {

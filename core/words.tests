@@ -329,3 +329,44 @@ test "those signs still divide other text, and other wide signs still divide nar
   expect split("ア＆イ＋α＋b") == "ア＆|イ|＋|α|＋|b"
   expect split("a＊b｜c％d") == "a＊|b|｜|c％|d"
 }
+
+const direction_marks =
+  "\u{61c}\u{200e}\u{200f}\u{202a}\u{202b}\u{202c}\u{202d}\u{202e}\u{2066}\u{2067}\u{2068}\u{2069}"
+
+// The text has no spaces. Each number that's given is a place for a mark, and which one it is.
+fn check_marks_change_nothing(chars: [Char], insertions: [(u8, u8)]) {
+  marks = direction_marks.char_list()
+  var marked = copy chars
+  for (place, pick) in insertions {
+    marked.insert(place % (marked.size + 1), marks[pick % marks.size])
+  }
+
+  divided = split(text_of(marked))
+  expect divided.replace("|", "") == text_of(marked)
+  expect text_of(divided.char_list().filter(c => not marks.has(c))) == split(text_of(chars))
+}
+
+fn text_of(chars: [Char]) -> Text { chars.map(c => "{c}").join("") }
+
+// This has a character of each kind that decides a break, and the parts of longer graphemes.
+const mixed_alphabet = "a1Ａ字のカっ한\u{1112}\u{1161}，：「」㎡￦＆＜＞～_-—🎉🇫❤\u{a0}\u{200b}\u{200d}\u{2060}\u{301}\u{fe0f}\u{1f3fd}\u{600}"
+
+test "direction marks neither add a break nor take one away" (
+  picks: List<u8>,
+  insertions: List<(u8, u8)>,
+) {
+  alphabet = mixed_alphabet.char_list()
+  check_marks_change_nothing(picks.map(pick => alphabet[pick % alphabet.size]), insertions)
+}
+
+test "nor does one at any place among any three characters" {
+  alphabet = mixed_alphabet.char_list()
+  first = each(alphabet)
+  for pick, second in alphabet {
+    for third in alphabet {
+      for place in 0..=3 {
+        check_marks_change_nothing([first, second, third], [(u8(place), u8(pick))])
+      }
+    }
+  }
+}
