@@ -29,6 +29,7 @@
 - In any language, a digit or a fraction stays with a currency sign or a squared unit (㎡, ㌔) that's straight after it.
 - Katakana words stay whole. Thai and Lao need zero-width spaces to wrap. A word joiner (U+2060) keeps Chinese or Japanese characters together.
 - A full-width mark doesn't divide full-width letters or digits (Ｒ＆Ｄ, １，０００). Nor does a full-width point or colon divide any digits (10：30), or ＝ a name in katakana. A wide ＆, ＠, ＃, ＋ or ＿ between two Latin letters or digits, narrow or wide, is part of their word.
+- Inside a word, or in text without spaces, a direction mark (U+061C, U+200E, U+200F, U+202A to U+202E, U+2066 to U+2069) neither adds a place where a line may end nor takes one away. One that's at such a place goes on the next line.
 - A line break in a paragraph starts a new line, and a blank line in the middle of one takes a line's room.
 - White space at either end of a line or a paragraph takes no room, and nor does a blank paragraph. Indent with no-break spaces. White space inside a line, tabs included, goes to the measuring function as it is.
 - The gap above a paragraph isn't tightened, and there's none at the top of a frame.

@@ -96,9 +96,14 @@ fn add_words(edit words: List<Word>, text: Str, start: Size, end: Size) {
   var word_start = start
   if not token.is_ascii() {
     is_korean = token.chars.any(is_korean_letter)
+
+    // A direction mark would divide the grapheme that it's in, so they're found without the marks.
+    // Each mark then goes with the character after it.
+    unmarked = without_direction_marks(token)
     var previous = start, at = start
-    for grapheme in unicode.graphemes(token) {
-      invariant start <= word_start <= previous <= at and at + _rest.rest.size == end
+    for grapheme in unicode.graphemes(unmarked else token) {
+      invariant start <= word_start <= previous <= at <= end
+      invariant previous == at or has_visible(text, previous, at)
       invariant text.is_boundary(at) and text.is_boundary(previous) and text.is_boundary(word_start)
       invariant word_start < end
       invariant is_passage(text, words)
@@ -108,7 +113,7 @@ fn add_words(edit words: List<Word>, text: Str, start: Size, end: Size) {
         word_start == first_start
       }
 
-      next = at + grapheme.size
+      next = grapheme_end(text, at, end, grapheme)
       if previous < at and is_word_boundary(text, previous, at, next, is_korean) {
         words.push(Word { start: word_start, end: at })
         word_start = at
@@ -122,19 +127,49 @@ fn add_words(edit words: List<Word>, text: Str, start: Size, end: Size) {
   words.push(Word { start: word_start, end })
 }
 
+// Returns none if the text has no marks, so that it needn't be copied.
+fn without_direction_marks(text: Str) -> Text? {
+  if not text.chars.any(is_direction_mark) { return none }
+  var unmarked = ""
+  for c in text.chars {
+    if not is_direction_mark(c) { unmarked.push_char(c) }
+  }
+
+  unmarked
+}
+
+// Returns where the first grapheme in `start..end` ends, with the direction marks before and in it.
+fn grapheme_end(text: Str, start: Size, end: Size, grapheme: Str) -> Size {
+  proved require text.is_boundary(start) and text.is_boundary(end) and grapheme.size > 0
+
+  claim start < result <= end and text.is_boundary(result) and has_visible(text, start, result)
+
+  var at = start, left: Int = grapheme.size
+  while left > 0 {
+    decreases left
+    invariant start <= at and text.is_boundary(at)
+    invariant left == grapheme.size or (at <= end and has_visible(text, start, at))
+
+    found = find_char(text, at, end, c => not is_direction_mark(c))
+      else panic("the grapheme is in the text")
+    proof char_is_whole(text, found)
+    size = text.bytes.decode_char(found)?.1 else panic("a character was found")
+    at = found + size
+    left -= size
+  }
+
+  at
+}
+
 // Says whether a line may end between the graphemes `before..at` and `at..after`.
 fn is_word_boundary(text: Str, before: Size, at: Size, after: Size, is_korean: Bool) -> Bool {
   proved require before < at < after <= text.size
     and text.is_boundary(before)
     and text.is_boundary(at)
   proved require is_solid(text, before, after)
+  proved require has_visible(text, before, at) and has_visible(text, at, after)
 
   claim if result { may_divide(text, at) }
-
-  proof char_is_whole(text, at)
-  prove every earlier in 0..before {
-    if char_at(text, earlier) is not none { earlier + utf8_width(text[earlier]) <= before }
-  }
 
   is_invited = text.bytes.decode_char(at - zero_width_space.utf8_size())?.0 == zero_width_space
   (is_separator(text, before, at, is_korean) or is_separator(text, at, after, is_korean))
@@ -158,13 +193,13 @@ fn is_separator(text: Str, start: Size, end: Size, is_korean: Bool) -> Bool {
     and not is_mark_in_word(text, start)
 }
 
-// Says whether the character at this byte is a full-width mark within a word or a number, as in
+// Says whether the grapheme at this byte is a full-width mark within a word or a number, as in
 // Q＆A, 10：30 or ジャン＝ポール.
 fn is_mark_in_word(text: Str, at: Size) -> Bool {
-  (mark, size) = text.bytes.decode_char(at) else return false
+  (mark, end) = next_visible(text, at) else return false
   if not is_full_width(mark) { return false }
   before = text[..at].last_bytes(4).chars.last() else return false
-  (after, _) = text.bytes.decode_char(at + size) else return false
+  (after, _) = next_visible(text, end) else return false
   (is_word_with(before, mark) and is_word_with(after, mark))
     or (joins_latin(mark)
       and is_latin(after)
@@ -172,10 +207,30 @@ fn is_mark_in_word(text: Str, at: Size) -> Bool {
       and is_latin(base))
 }
 
-// Returns the last character that isn't an accent on the one before.
+// Returns the first character from `start` on that isn't a direction mark, and where it ends.
+fn next_visible(text: Str, start: Size) -> (Char, Size)? {
+  var at = start
+  while text.bytes.decode_char(at) is some((c, size)) {
+    decreases text.size - at
+
+    at += size
+    if not is_direction_mark(c) { return (c, at) }
+  }
+
+  none
+}
+
+// Returns the last character that's neither an accent nor a direction mark.
 fn last_base(text: Str) -> Char? {
-  (rest, _) = unicode.split_suffix_where(text, c => unicode.category(c) == :nonspacing_mark)
-  rest.last_bytes(4).chars.last()
+  var end = text.size
+  while text[..end].last_bytes(4).chars.last() is some(c) {
+    decreases end
+
+    if unicode.category(c) != :nonspacing_mark and not is_direction_mark(c) { return c }
+    end -= c.utf8_size()
+  }
+
+  none
 }
 
 fn joins_latin(mark: Char) -> Bool { mark is '＆' | '＠' | '＃' | '＋' | '＿' }
@@ -512,6 +567,10 @@ pub proof fn words_stay_whole(text: Str, earlier: Int, at: Int, later: Int) {
       c is not '-' | '\u{ad}' | '\u{2010}' | '\u{2011}' | '/' | '\u{a0}' | '\u{2007}' | '\u{202f}'
         | '\u{2060}' | '\u{30a0}' | '\u{fe63}' | '\u{ff0d}' | '\u{ff0f}'
     }
+  }
+
+  prove every c: Char {
+    if is_direction_mark(c) { not separates_words(c) }
   }
 }
 

@@ -207,7 +207,8 @@ test "a line may end after a zero-width space, unless what follows is there to j
   joiners = "\u{a0}\u{2007}\u{202f}\u{200b}\u{2060}\u{feff}"
   for c in chars_with("Assigned") {
     if c.is_space() or joiners.chars.has(c) or is_hyphen_or_slash(c) { continue }
-    expect split("a\u{200b}{c}") == "a\u{200b}|{c}"
+    next = if direction_marks.chars.has(c) { "{c}b" } else { "{c}" }  // A mark alone is no word.
+    expect split("a\u{200b}{next}") == "a\u{200b}|{next}"
   }
 
   for c in (joiners + "-/").chars { expect split("a\u{200b}{c}") == "a\u{200b}{c}" }
