@@ -74,3 +74,9 @@ test "a direction mark doesn't put punctuation at the wrong end of a line" {
   expect shown_without_marks(set("好「\u{2068}张三\u{2069}」", 20, 40)) == "好/「张/三」"
   expect shown_without_marks(set("你好\u{200e}。", 20, 40)) == "你/好。"
 }
+
+test "a tilde, an underscore, ＜ and ＞ cling in Chinese and Japanese" {
+  expect shown(set("ありがとう\u{ff5e}", 50, 40)) == "ありがと/う\u{ff5e}"
+  expect shown(set("年度报告_终稿", 40, 40)) == "年度报/告_终稿"
+  expect shown(set("说明书＜草案＞", 40, 50)) == "说明书/＜草案＞"
+}
