@@ -371,3 +371,33 @@ test "nor does one at any place among any three characters" {
     }
   }
 }
+
+test "a tilde, an underscore, ＜ and ＞ cling beside any Chinese or Japanese character" {
+  sign = each("＞", "~", "\u{ff5e}", "_", "＿", "＜")
+  broken = if sign == "＜" { "{sign}|" } else { "|{sign}" }
+  kana = chars_with("scx=Hiragana") + chars_with("scx=Katakana") + chars_with("Bopomofo")
+  for c in chars_with("Han") + kana.filter(unicode.is_letter) {
+    expect not split("{c}{sign}🎉{sign}{c}").contains(broken)
+  }
+}
+
+test "they cling past an accent, a wide bracket or another of their kind" {
+  expect split("葛\u{e0100}\u{ff5e}か\u{3099}_") == "葛\u{e0100}\u{ff5e}|か\u{3099}_"
+  expect split("書＜＜「案」＞＞") == "書|＜＜「案」＞＞"
+  expect split("ねえ\u{ff5e}\u{ff5e}\u{ff5e}") == "ね|え\u{ff5e}\u{ff5e}\u{ff5e}"
+  expect split("84㎡\u{ff5e}90㎡") == "84㎡\u{ff5e}|90㎡"
+}
+
+test "a line may still end on their other side, and beside them in other text" {
+  expect split("書＜案＞書_書~書") == "書|＜案＞|書_|書~|書"
+  expect split("書<案>") == "書|<|案|>"
+  expect split("書\u{200b}_案") == "書\u{200b}|_|案"
+  expect split("a＜b＞c") == "a|＜|b|＞|c"
+
+  sign = each("＞", "~", "\u{ff5e}", "_", "＿")
+  for other in ["🎉", "—", "，"] {
+    expect split("書{other}{sign}{sign}").contains("{other}|{sign}")
+  }
+
+  expect split("＜🎉") == "＜|🎉"
+}
