@@ -25,6 +25,7 @@
 - The caller names no language, so only the text that's listed below wraps without a space. A line may end inside a Korean word that's written in Chinese characters, in Ｃ＋＋, at the wide comma of 1，000, at a wave dash in katakana, and between an emoji or an em dash and a German quote („Super🎉“). It can't end in Tibetan, Khmer or Burmese, beside a keycap emoji (1️⃣), or between an emoji and a #tag.
 - A line may end at any white space but a no-break space, and at a zero-width space or beside an em dash or an emoji. Without white space, it never ends at a hyphen, a soft hyphen or a slash, narrow or wide, even in Chinese. A flag counts as an emoji, and so does a symbol with the emoji mark U+FE0F.
 - Beside an em dash, an emoji or a Chinese or Japanese character, punctuation clings: no line ends with an opening mark (¡ and ¿ too), a currency sign or a straight quote, and none starts with other punctuation. A line may end after a zero-width space whatever follows, unless that's a hyphen, a slash, a no-break space or a word joiner.
+- With a Chinese or Japanese character on either side of it, ＞, a tilde or an underscore (narrow or wide) starts no line, and ＜ ends none. They cling to a wide symbol or bracket too, as in ～～ and 」＞. Narrow < and > don't cling.
 - A Korean word is whatever lies between spaces and has a Korean letter in it. A wide symbol, bracket or wave dash gives no place to end a line in it, and ＃, ％, ＆, ＊, ＠, ＼ and ＿ count as symbols. Other wide punctuation, an emoji, an em dash and a Chinese character still do.
 - In any language, a digit or a fraction stays with a currency sign or a squared unit (㎡, ㌔) that's straight after it.
 - Katakana words stay whole. Thai and Lao need zero-width spaces to wrap. A word joiner (U+2060) keeps Chinese or Japanese characters together.

@@ -176,6 +176,24 @@ fn is_word_boundary(text: Str, before: Size, at: Size, after: Size, is_korean: B
     and find_char(text, before, at, clings_to_next) is none
     and find_char(text, at, after, c => clings_to_previous(c, is_invited)) is none
     and not is_quantity(text[before..at], text[at..after])
+    and (is_invited or not is_clinging_sign(text, before, at, after))
+}
+
+// Says whether a line that ended at `at` would strand one of the symbols that Chinese and Japanese
+// use as punctuation.
+fn is_clinging_sign(text: Str, before: Size, at: Size, after: Size) -> Bool {
+  left = next_visible(text, before)?.0
+  right = next_visible(text, at)?.0
+  (left == '＜' and sign_clings(right, last_base(text[..before])))
+    or (right is some('＞' | '~' | '\u{ff5e}' | '_' | '＿')
+      and sign_clings(last_base(text[..at]), next_visible(text, after)?.0))
+}
+
+// `across` is the sign's neighbor across the break, and `behind` is its other one. A wide sign
+// counts too, so that ～～ and 」＞ stay together.
+fn sign_clings(across: Char?, behind: Char?) -> Bool {
+  (across is some(c) and (is_chinese_or_japanese(c) or is_wide_sign(c)))
+    or (behind is some(other) and is_chinese_or_japanese(other))
 }
 
 // Says whether these graphemes are the end of a number, and then its unit.
@@ -310,6 +328,13 @@ fn is_wide_sign(c: Char) -> Bool {
 fn is_emoji(c: Char) -> Bool {
   at = emoji_ranges.partition_point(code => code < Int(c))
   at % 2 == 1 or emoji_ranges.get(at) == Int(c)
+}
+
+// The ones that are listed lengthen, voice or repeat a syllable, or stand for a word. Unicode gives
+// them no script.
+fn is_chinese_or_japanese(c: Char) -> Bool {
+  unicode.script(c) is :han | :hiragana | :katakana | :bopomofo
+    or c is 'ー' | 'ｰ' | '\u{ff9e}' | '\u{ff9f}' | '\u{3031}'..='\u{3035}' | '〆' | '〼'
 }
 
 fn is_korean_letter(c: Char) -> Bool { unicode.script(c) == :hangul and unicode.is_letter(c) }

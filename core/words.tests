@@ -377,7 +377,10 @@ test "a tilde, an underscore, ＜ and ＞ cling beside any Chinese or Japanese c
   broken = if sign == "＜" { "{sign}|" } else { "|{sign}" }
   kana = chars_with("scx=Hiragana") + chars_with("scx=Katakana") + chars_with("Bopomofo")
   for c in chars_with("Han") + kana.filter(unicode.is_letter) {
-    expect not split("{c}{sign}🎉{sign}{c}").contains(broken)
+    expect not split("{c}{sign}🎉").contains(broken)
+
+    // A few combine with the sign before them, and so aren't beside it.
+    if unicode.grapheme_count("{sign}{c}") == 2 { expect not split("🎉{sign}{c}").contains(broken) }
   }
 }
 
