@@ -3,7 +3,6 @@
 import unicode
 
 const zero_width_space: Char = '\u{200b}'
-const small_kana = "ぁぃぅぇぉっゃゅょゎゕゖァィゥェォッャュョヮヵヶ"
 
 // The first and last code point of each range of symbols that are emoji without being marked.
 const emoji_ranges: List<Int> =
@@ -14,6 +13,11 @@ pub data Word { start: Size, end: Size } where start <= end
 
 // The words between two line breaks that the author typed.
 pub type Passage = List<Word>
+
+// The bytes `start..end` of a text, which a reader sees as one character. After any direction marks
+// comes its `first` character, and any others are in `rest..end`.
+data Grapheme { start: Size, end: Size, first: Char, rest: Size, is_separator: Bool = false }
+  where start < rest <= end
 
 // Returns the text's passages, in order. White space at either end of the text is left out, so a
 // blank text has none.
@@ -94,17 +98,26 @@ fn add_words(edit words: List<Word>, text: Str, start: Size, end: Size) {
 
   token = text[start..end]
   var word_start = start
-  if not token.is_ascii() {
-    is_korean = token.chars.any(is_korean_letter)
+
+  // A separator takes three bytes or more, and needs something to separate.
+  if token.size > 3 and not token.is_ascii() {
+    var is_korean = false, has_marks = false
+    for c in token.chars {
+      is_korean = is_korean or is_korean_letter(c)
+      has_marks = has_marks or is_direction_mark(c)
+    }
 
     // A direction mark would divide the grapheme that it's in, so they're found without the marks.
     // Each mark then goes with the character after it.
-    unmarked = without_direction_marks(token)
-    var previous = start, at = start
-    for grapheme in unicode.graphemes(unmarked else token) {
-      invariant start <= word_start <= previous <= at <= end
-      invariant previous == at or has_visible(text, previous, at)
-      invariant text.is_boundary(at) and text.is_boundary(previous) and text.is_boundary(word_start)
+    unmarked: Text? = if has_marks { without_direction_marks(token) } else { none }
+    var previous: Grapheme? = none, at = start
+    for letters in unicode.graphemes(unmarked else token) {
+      invariant start <= word_start <= at <= end and (has_marks or at + _rest.rest.size == end)
+      invariant text.is_boundary(at) and text.is_boundary(word_start)
+      invariant if previous is some(before) {
+        word_start <= before.start and before.end == at and is_grapheme(text, before)
+      }
+
       invariant word_start < end
       invariant is_passage(text, words)
       invariant if words.last() is some(last) {
@@ -113,13 +126,14 @@ fn add_words(edit words: List<Word>, text: Str, start: Size, end: Size) {
         word_start == first_start
       }
 
-      next = grapheme_end(text, at, end, grapheme)
-      if previous < at and is_word_boundary(text, previous, at, next, is_korean) {
+      next = at + if has_marks { size_with_marks(text[at..end], letters) } else { letters.size }
+      grapheme = read_grapheme(text, at, next, is_korean)
+      if previous is some(before) and is_word_boundary(text, before, grapheme) {
         words.push(Word { start: word_start, end: at })
         word_start = at
       }
 
-      previous = at
+      previous = grapheme
       at = next
     }
   }
@@ -127,9 +141,7 @@ fn add_words(edit words: List<Word>, text: Str, start: Size, end: Size) {
   words.push(Word { start: word_start, end })
 }
 
-// Returns none if the text has no marks, so that it needn't be copied.
-fn without_direction_marks(text: Str) -> Text? {
-  if not text.chars.any(is_direction_mark) { return none }
+fn without_direction_marks(text: Str) -> Text {
   var unmarked = ""
   for c in text.chars {
     if not is_direction_mark(c) { unmarked.push_char(c) }
@@ -138,101 +150,111 @@ fn without_direction_marks(text: Str) -> Text? {
   unmarked
 }
 
-// Returns where the first grapheme in `start..end` ends, with the direction marks before and in it.
-fn grapheme_end(text: Str, start: Size, end: Size, grapheme: Str) -> Size {
-  proved require text.is_boundary(start) and text.is_boundary(end) and grapheme.size > 0
+// Returns the size of the grapheme that starts the text, with the direction marks before and in it.
+fn size_with_marks(text: Str, grapheme: Str) -> Size {
+  claim result <= text.size and text.is_boundary(result)
 
-  claim start < result <= end and text.is_boundary(result) and has_visible(text, start, result)
-
-  var at = start, left: Int = grapheme.size
-  while left > 0 {
-    decreases left
-    invariant start <= at and text.is_boundary(at)
-    invariant left == grapheme.size or (at <= end and has_visible(text, start, at))
-
-    found = find_char(text, at, end, c => not is_direction_mark(c))
-      else panic("the grapheme is in the text")
-    proof char_is_whole(text, found)
-    size = text.bytes.decode_char(found)?.1 else panic("a character was found")
-    at = found + size
-    left -= size
+  var size: Size = 0
+  for _ in grapheme.chars {
+    size = next_visible(text, size)?.1 else panic("the text has the grapheme's characters")
   }
 
-  at
+  size
 }
 
-// Says whether a line may end between the graphemes `before..at` and `at..after`.
-fn is_word_boundary(text: Str, before: Size, at: Size, after: Size, is_korean: Bool) -> Bool {
-  proved require before < at < after <= text.size
-    and text.is_boundary(before)
-    and text.is_boundary(at)
-  proved require is_solid(text, before, after)
-  proved require has_visible(text, before, at) and has_visible(text, at, after)
+// Looks a grapheme up once, for the breaks on both sides of it.
+inline fn read_grapheme(text: Str, start: Size, end: Size, is_korean: Bool) -> Grapheme {
+  proved require text.is_boundary(start)
+  require text.is_boundary(end)
 
-  claim if result { may_divide(text, at) }
+  claim result.start == start and result.end == end and is_grapheme(text, result)
 
-  is_invited = text.bytes.decode_char(at - zero_width_space.utf8_size())?.0 == zero_width_space
-  (is_separator(text, before, at, is_korean) or is_separator(text, at, after, is_korean))
-    and find_char(text, before, at, clings_to_next) is none
-    and find_char(text, at, after, c => clings_to_previous(c, is_invited)) is none
-    and not is_quantity(text[before..at], text[at..after])
-    and (is_invited or not is_clinging_sign(text, before, at, after))
+  prove every c: Char {
+    if is_direction_mark(c) { not spells_words(c) }
+  }
+
+  (first, rest) = next_visible(text, start) else panic("a grapheme has a character")
+  grapheme = Grapheme { start, end, first, rest }
+  Grapheme { ..grapheme, is_separator: is_separator(text, grapheme, is_korean) }
 }
 
-// Says whether a line that ended at `at` would strand one of the symbols that Chinese and Japanese
-// use as punctuation.
-fn is_clinging_sign(text: Str, before: Size, at: Size, after: Size) -> Bool {
-  left = next_visible(text, before)?.0
-  right = next_visible(text, at)?.0
-  (left == '＜' and sign_clings(right, last_base(text[..before])))
-    or (right is some('＞' | '~' | '\u{ff5e}' | '_' | '＿')
-      and sign_clings(last_base(text[..at]), next_visible(text, after)?.0))
+// A letter with a stray skin tone after it is one grapheme, and is still part of its word.
+inline fn is_separator(text: Str, grapheme: Grapheme, is_korean: Bool) -> Bool {
+  proved require text.is_boundary(grapheme.rest)
+
+  grapheme.has(text, c => separates_words(c) and not (is_korean and is_wide_sign(c)))
+    and not grapheme.has(text, spells_words)
+    and not (is_full_width(grapheme.first) and is_mark_in_word(text, grapheme))
+}
+
+// Says whether one of the grapheme's characters passes a test. Most have only one.
+inline fn Grapheme.has(self, text: Str, test: fn(Char) -> Bool) -> Bool {
+  proved require text.is_boundary(@rest)
+
+  test(@first) or find_char(text, @rest, @end, test) is not none
+}
+
+// Says whether a line may end between two graphemes.
+fn is_word_boundary(text: Str, before: Grapheme, after: Grapheme) -> Bool {
+  proved require is_grapheme(text, before)
+    and is_grapheme(text, after)
+    and before.end == after.start
+  proved require is_solid(text, before.start, after.end)
+
+  claim if result { may_divide(text, after.start) }
+
+  if not before.is_separator and not after.is_separator { return false }
+
+  is_invited = before.first == zero_width_space and before.rest == before.end
+  not before.has(text, clings_to_next)
+    and not after.has(text, c => clings_to_previous(c, is_invited))
+    and not (is_numeral(before.first) and is_unit(after.first))
+    and (is_invited or not strands_sign(text, before, after))
+}
+
+// Says whether a line that ended here would strand one of the symbols that Chinese and Japanese use
+// as punctuation.
+fn strands_sign(text: Str, before: Grapheme, after: Grapheme) -> Bool {
+  (before.first == '＜' and sign_clings(after.first, last_base(text[..before.start])))
+    or (after.first is '＞' | '~' | '\u{ff5e}' | '_' | '＿'
+      and sign_clings(before.first, next_visible(text, after.end)?.0))
 }
 
 // `across` is the sign's neighbor across the break, and `behind` is its other one. A wide sign
 // counts too, so that ～～ and 」＞ stay together.
-fn sign_clings(across: Char?, behind: Char?) -> Bool {
-  (across is some(c) and (is_chinese_or_japanese(c) or is_wide_sign(c)))
+fn sign_clings(across: Char, behind: Char?) -> Bool {
+  is_chinese_or_japanese(across)
+    or is_wide_sign(across)
     or (behind is some(other) and is_chinese_or_japanese(other))
 }
 
-// Says whether these graphemes are the end of a number, and then its unit.
-fn is_quantity(before: Str, after: Str) -> Bool {
-  after.chars.any(is_unit) and before.chars.any(is_numeral)
-}
-
-// A letter with a stray skin tone after it is one grapheme, and is still part of its word.
-fn is_separator(text: Str, start: Size, end: Size, is_korean: Bool) -> Bool {
-  proved require text.is_boundary(start)
-
-  find_char(text, start, end, c => separates_words(c) and not (is_korean and is_wide_sign(c)))
-      is not none
-    and find_char(text, start, end, spells_words) is none
-    and not is_mark_in_word(text, start)
-}
-
-// Says whether the grapheme at this byte is a full-width mark within a word or a number, as in
-// Q＆A, 10：30 or ジャン＝ポール.
-fn is_mark_in_word(text: Str, at: Size) -> Bool {
-  (mark, end) = next_visible(text, at) else return false
-  if not is_full_width(mark) { return false }
-  before = text[..at].last_bytes(4).chars.last() else return false
-  (after, _) = next_visible(text, end) else return false
-  (is_word_with(before, mark) and is_word_with(after, mark))
-    or (joins_latin(mark)
-      and is_latin(after)
-      and last_base(text[..at]) is some(base)
-      and is_latin(base))
+// Says whether a full-width mark is within a word or a number, as in Q＆A, 10：30 or
+// ジャン＝ポール.
+fn is_mark_in_word(text: Str, mark: Grapheme) -> Bool {
+  before = text[..mark.start].last_bytes(4).chars.last() else return false
+  (after, _) = next_visible(text, mark.rest) else return false
+  if is_word_with(before, mark.first) and is_word_with(after, mark.first) { return true }
+  joins_latin(mark.first)
+    and is_latin(after)
+    and last_base(text[..mark.start]) is some(base)
+    and is_latin(base)
 }
 
 // Returns the first character from `start` on that isn't a direction mark, and where it ends.
-fn next_visible(text: Str, start: Size) -> (Char, Size)? {
+inline fn next_visible(text: Str, start: Size) -> (Char, Size)? {
+  claim if text.is_boundary(start) and result is some((c, end)) {
+    text.is_boundary(end) and starts_with_visible(text, start, c, end)
+  }
+
   var at = start
   while text.bytes.decode_char(at) is some((c, size)) {
     decreases text.size - at
+    invariant start <= at and not has_visible(text, start, at)
+    invariant if text.is_boundary(start) { text.is_boundary(at) }
 
+    proof char_is_whole(text, at)
+    if not is_direction_mark(c) { return (c, at + size) }
     at += size
-    if not is_direction_mark(c) { return (c, at) }
   }
 
   none
@@ -295,9 +317,13 @@ inline fn find_char(text: Str, start: Size, end: Size, test: fn(Char) -> Bool) -
 
 // A letter or a digit, in a script that doesn't wrap between characters.
 fn spells_words(c: Char) -> Bool {
-  unicode.script(c) is not :han | :hiragana
+  not is_common_han(c)
     and (unicode.is_letter(c) or unicode.is_digit(c) or voices_kana(c))
+    and unicode.script(c) is not :han | :hiragana
 }
+
+// Nearly all Chinese text is in this range, so testing for it first saves looking it up.
+fn is_common_han(c: Char) -> Bool { c is '\u{4e00}'..='\u{9fff}' }
 
 // These turn カ into ガ and ハ into パ, though Unicode files them as symbols.
 fn voices_kana(c: Char) -> Bool { c is '\u{309b}' | '\u{309c}' }
@@ -305,8 +331,10 @@ fn voices_kana(c: Char) -> Bool { c is '\u{309b}' | '\u{309c}' }
 // Hyphens, slashes, Korean syllables and katakana aren't among these, though browsers end lines
 // beside them, because that would split a word.
 fn separates_words(c: Char) -> Bool {
+  if c < zero_width_space { return false }  // Most alphabets needn't be looked up.
   c == '—'
     or c == zero_width_space
+    or is_common_han(c)
     or unicode.script(c) is :han | :hiragana
     or (unicode.char_width(c) == 2 and unicode.is_punctuation_or_symbol(c))
     or makes_emoji(c)
@@ -337,7 +365,11 @@ fn is_chinese_or_japanese(c: Char) -> Bool {
     or c is 'ー' | 'ｰ' | '\u{ff9e}' | '\u{ff9f}' | '\u{3031}'..='\u{3035}' | '〆' | '〼'
 }
 
-fn is_korean_letter(c: Char) -> Bool { unicode.script(c) == :hangul and unicode.is_letter(c) }
+// Syllables and jamo. This is faster than looking up every character's script.
+fn is_korean_letter(c: Char) -> Bool {
+  c is '\u{1100}'..='\u{11ff}' | '\u{3131}'..='\u{318e}' | '\u{a960}'..='\u{a97c}'
+    | '\u{ac00}'..='\u{d7fb}' | '\u{ffa0}'..='\u{ffdc}'
+}
 
 // A digit, or a fraction such as ½.
 fn is_numeral(c: Char) -> Bool { unicode.category(c) is :decimal_number | :other_number }
@@ -354,6 +386,7 @@ fn makes_emoji(c: Char) -> Bool { c is '\u{fe0f}' | '\u{1f1e6}'..='\u{1f1ff}' }
 
 // A line can't end with one of these.
 fn clings_to_next(c: Char) -> Bool {
+  if is_common_han(c) { return false }
   is_glue(c)
     or is_straight_quote(c)
     or opens_sentence(c)
@@ -364,13 +397,19 @@ fn clings_to_next(c: Char) -> Bool {
 // punctuation gives way. The modifier letters include the marks that lengthen or repeat a Japanese
 // syllable.
 fn clings_to_previous(c: Char, is_invited: Bool) -> Bool {
+  if is_common_han(c) { return false }
   if is_glue(c) or c == zero_width_space { return true }
   if is_invited or opens_sentence(c) { return false }
   is_straight_quote(c)
-    or small_kana.chars.has(c)
+    or is_small_kana(c)
     or voices_kana(c)
     or unicode.category(c) is :close_punctuation | :final_punctuation | :other_punctuation
       | :dash_punctuation | :modifier_letter
+}
+
+fn is_small_kana(c: Char) -> Bool {
+  c is 'ぁ' | 'ぃ' | 'ぅ' | 'ぇ' | 'ぉ' | 'っ' | 'ゃ' | 'ゅ' | 'ょ' | 'ゎ' | 'ゕ' | 'ゖ' | 'ァ'
+    | 'ィ' | 'ゥ' | 'ェ' | 'ォ' | 'ッ' | 'ャ' | 'ュ' | 'ョ' | 'ヮ' | 'ヵ' | 'ヶ'
 }
 
 // ¡, ¿ and their like, which Unicode puts in one category with ! and ?.
@@ -536,7 +575,7 @@ pub spec fn may_end_line(text: Str, at: Int) -> Bool {
 spec fn may_divide(text: Str, at: Int) -> Bool {
   opaque
 
-  is_invited = char_at(text, at - zero_width_space.utf8_size()) == zero_width_space
+  is_invited = any earlier in 0..at { char_in(text, earlier, at) == zero_width_space }
   (any other in 0..text.size { is_separator_beside(text, other, at) })
     and (every later in at..text.size {
       if char_after(text, at, later) is some(after) { not clings_to_previous(after, is_invited) }
@@ -562,6 +601,26 @@ spec fn char_before(text: Str, earlier: Int, at: Int) -> Char? {
   } else {
     none
   }
+}
+
+// After any direction marks at `start` comes `first`, which ends at `end`.
+spec fn starts_with_visible(text: Str, start: Int, first: Char, end: Int) -> Bool {
+  end <= text.size and any at in start..end {
+    char_after(text, start, at) == first and char_in(text, at, end) == first
+  }
+}
+
+spec fn is_grapheme(text: Str, grapheme: Grapheme) -> Bool {
+  spec start = grapheme.start
+  spec end = grapheme.end
+  text.is_boundary(grapheme.rest)
+    and starts_with_visible(text, start, grapheme.first, grapheme.rest)
+    and if grapheme.is_separator {
+      (any at in start..end { char_at(text, at) is some(c) and separates_words(c) })
+        and every at in start..end {
+          if char_at(text, at) is some(c) { not spells_words(c) }
+        }
+    }
 }
 
 spec fn has_visible(text: Str, start: Int, end: Int) -> Bool {

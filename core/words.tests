@@ -278,8 +278,9 @@ test "no wide symbol, bracket or wave dash divides a Korean word, wherever its K
 }
 
 test "any Korean letter makes a word Korean, and nothing else does" {
-  for c in chars_with("Hangul") {
-    expect split("A㈜B{c}").starts_with("A㈜B") == unicode.is_letter(c)
+  for c in chars_with("Assigned") {
+    is_korean = unicode.script(c) == :hangul and unicode.is_letter(c)
+    expect split("A㈜B{c}").starts_with("A㈜B") == is_korean
   }
 
   expect split("한글 A㈜B 「ア」「イ」 한글") == "한글|A|㈜|B|「ア」|「イ」|한글"
