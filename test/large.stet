@@ -149,6 +149,38 @@ fn run_ellipses() {
   })
 }
 
+// Each of these has a rule that looks along the text, and no space to stop at.
+fn run_wide_marks() {
+  korean = Paragraph("「A」㈜".repeat(300_000) + "한", body)
+  run_at(
+    "a 3 MB Korean word",
+    [10],
+    [box(200, 60, korean)],
+    4_000_000,
+    fit => fit.boxes[0].remainder == [korean],
+  )
+
+  marks = "\u{200e}".repeat(300_000)
+  accents = "\u{301}".repeat(300_000)
+  marked = Paragraph("{marks}Q{accents}{marks}＆{marks}A{marks}字{marks}＞{marks}", body)
+  run_at(
+    "6 MB of direction marks and accents",
+    [10],
+    [box(20_000_000, 60, marked)],
+    50_000_000,
+    fit => fit.boxes[0].lines.size == 2,
+  )
+
+  signs = Paragraph("\u{2068}书\u{2069}＜84㎡＞".repeat(200_000), body)
+  run_at(
+    "4 MB of signs that cling",
+    [10],
+    [box(100, 10_000_000, signs)],
+    50_000_000,
+    fit => fit.boxes[0].lines.size == 200_000,
+  )
+}
+
 fn main() {
   var badges =
     List.filled_by(100_000, number => box(200, 60, Paragraph("Guest number {number}", body)))
@@ -182,4 +214,5 @@ fn main() {
 
   run_frames()
   run_ellipses()
+  run_wide_marks()
 }
