@@ -1,7 +1,7 @@
 # Notes
 
 ## Open questions about the spec
-- **What should happen when the last line has no room for the ellipsis?** It's left off, so that box is cut with no sign of it: "aaaa bbbb" fills a frame that's 45 wide, and stays "aaaa bbbb". That's about one cut box in three, with English in Helvetica. The ticket would add one, but the line would then leave its frame (rule 3), and giving up a word to make room would cut text that fits (rule 5). To have an ellipsis there too, one of those rules has to give way.
+- **Is 1万 a number, in 1万㎡?** A number stays with its unit in any language, but a line may also still end beside any Chinese character. For now the second rule wins, so a number has to end in a digit or a fraction, and a line may end between 万 and ㎡.
 
 ## Rules that must always hold
 1. My text is set at the largest permitted size at which every linked box's text goes through its frames.
@@ -22,15 +22,15 @@
 - A caption whose ratio would take it below the minimum stays at the minimum, while the body goes on shrinking.
 - A word that's too wide even at the minimum still isn't split. It goes to the next frame that can take it, or else starts the remainder.
 - A word is whatever lies between spaces, so "Smith-Jones" and a URL are one each. Chinese and Japanese wrap between characters.
-- The caller names no language, so only the text that's listed below wraps without a space. A line may end inside a Korean word that's written in Chinese characters, in Ｃ＋＋, at the wide comma of 1，000, at a wave dash in katakana, and between an emoji or an em dash and a German quote („Super🎉“). It can't end in Tibetan, Khmer or Burmese, beside a keycap emoji (1️⃣), or between an emoji and a #tag.
+- The caller names no language, so only the text that's listed below and in README.md wraps without a space. A line may end inside a Korean word that's written in Chinese characters, at the wide comma of 1，000, at a wave dash in katakana, and between an emoji or an em dash and a German quote („Super🎉“). It can't end in Tibetan, Khmer or Burmese, beside a keycap emoji (1️⃣), or between an emoji and a #tag.
 - A line may end at any white space but a no-break space, and at a zero-width space or beside an em dash or an emoji. Without white space, it never ends at a hyphen, a soft hyphen or a slash, narrow or wide, even in Chinese. A flag counts as an emoji, and so does a symbol with the emoji mark U+FE0F.
 - Beside an em dash, an emoji or a Chinese or Japanese character, punctuation clings: no line ends with an opening mark (¡ and ¿ too), a currency sign or a straight quote, and none starts with other punctuation. A line may end after a zero-width space whatever follows, unless that's a hyphen, a slash, a no-break space or a word joiner.
-- With a Chinese or Japanese character on either side of it, ＞, a tilde or an underscore (narrow or wide) starts no line, and ＜ ends none. They cling to a wide symbol or bracket too, as in ～～ and 」＞. Narrow < and > don't cling.
-- A Korean word is whatever lies between spaces and has a Korean letter in it. A wide symbol, bracket or wave dash gives no place to end a line in it, and ＃, ％, ＆, ＊, ＠, ＼ and ＿ count as symbols. Other wide punctuation, an emoji, an em dash and a Chinese character still do.
-- In any language, a digit or a fraction stays with a currency sign or a squared unit (㎡, ㌔) that's straight after it.
+- ＞, a tilde, an underscore and ＜ cling if the Chinese or Japanese character is on either side of them. They cling to a wide symbol or bracket too, as in ～～ and 」＞.
+- In a Korean word, ＃, ％, ＆, ＊, ＠, ＼ and ＿ count as wide symbols, so 50％의 stays whole. A wide point, colon, ！, ？ or ・ is like a wide comma. A no-break or zero-width space doesn't end the stretch that counts as Korean.
+- A unit sign is any currency sign, or any squared abbreviation or katakana word such as ㎡ or ㌔.
 - Katakana words stay whole. Thai and Lao need zero-width spaces to wrap. A word joiner (U+2060) keeps Chinese or Japanese characters together.
-- A full-width mark doesn't divide full-width letters or digits (Ｒ＆Ｄ, １，０００). Nor does a full-width point or colon divide any digits (10：30), or ＝ a name in katakana. A wide ＆, ＠, ＃, ＋ or ＿ between two Latin letters or digits, narrow or wide, is part of their word.
-- Inside a word, or in text without spaces, a direction mark (U+061C, U+200E, U+200F, U+202A to U+202E, U+2066 to U+2069) neither adds a place where a line may end nor takes one away. One that's at such a place goes on the next line.
+- A full-width mark doesn't divide full-width letters or digits (Ｒ＆Ｄ, １，０００). Nor does a full-width point or colon divide any digits (10：30), or ＝ a name in katakana.
+- A direction mark that's just where a line ends without a space goes on the next line.
 - A line break in a paragraph starts a new line, and a blank line in the middle of one takes a line's room.
 - White space at either end of a line or a paragraph takes no room, and nor does a blank paragraph. Indent with no-break spaces. White space inside a line, tabs included, goes to the measuring function as it is.
 - The gap above a paragraph isn't tightened, and there's none at the top of a frame.
@@ -45,5 +45,6 @@
 - A line that would be both too low and too wide is reported as too tall.
 - If several boxes hold a group back equally, the first is named. With a font that's sometimes wider at a smaller size, it may be another of them.
 - A box that asks for an ellipsis and has a remainder gets "…" straight after the last word that it shows, in whichever frame, if the line still fits that frame. It's in that word's last font, and is measured with the line's last piece. It changes no size, spacing, line break or remainder.
+- A line with no room for the ellipsis goes without it, in Chinese and Japanese too. No word is given up to make room.
 - A line counts as ending in a typed ellipsis only if its very last character is U+2026. So one is still added after three full stops, or after "…" and a closing quote or a zero-width space.
 - A line of nothing but no-break or zero-width spaces is a line of words, and can take the ellipsis.

@@ -1,5 +1,7 @@
 # Reviews
 
+Bugs 1 to 5 below have since been fixed. The owner has left the other points as they are.
+
 ## 2027-01-07, at 8a506d1
 I called the package from a program of my own. Three bugs are below, and none of them is in the frames or the ellipsis.
 

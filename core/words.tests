@@ -405,3 +405,11 @@ test "a line may still end on their other side, and beside them in other text" {
 
   expect split("＜🎉") == "＜|🎉"
 }
+
+test "the limits that README.md gives are true" {
+  expect split("㈜LG 1万㎡ 100円 ＃tag") == "㈜|LG|1|万|㎡|100|円|＃|tag"
+  expect split("3\u{ff5e}5名") == "3|\u{ff5e}|5|名"
+  expect split("「ア」「イ」한") == "「ア」「イ」한"
+  expect split("a \u{200e} b") == "a|\u{200e}|b"
+  expect split("㈜\u{2060}LG") == "㈜\u{2060}LG"
+}

@@ -80,3 +80,12 @@ test "a tilde, an underscore, ＜ and ＞ cling in Chinese and Japanese" {
   expect shown(set("年度报告_终稿", 40, 40)) == "年度报/告_终稿"
   expect shown(set("说明书＜草案＞", 40, 50)) == "说明书/＜草案＞"
 }
+
+test "a full line of Chinese goes without its ellipsis" {
+  card = textfit.TextBox {
+    ..box("card", each(40, 44.999), 12, "天地玄黄宇宙", plain),
+    ellipsis: true,
+  }
+
+  expect shown(fit(Group { boxes: [card], sizes: [10] }, measure)) == "天地玄黄"
+}
