@@ -118,7 +118,6 @@ fn add_words(edit words: List<Word>, text: Str, start: Size, end: Size) {
         word_start <= before.start and before.end == at and is_grapheme(text, before)
       }
 
-      invariant word_start < end
       invariant is_passage(text, words)
       invariant if words.last() is some(last) {
         is_followed_at(text, last, word_start) and words[0].start == first_start < words[0].end
@@ -250,7 +249,6 @@ inline fn next_visible(text: Str, start: Size) -> (Char, Size)? {
   while text.bytes.decode_char(at) is some((c, size)) {
     decreases text.size - at
     invariant start <= at and not has_visible(text, start, at)
-    invariant if text.is_boundary(start) { text.is_boundary(at) }
 
     proof char_is_whole(text, at)
     if not is_direction_mark(c) { return (c, at + size) }
@@ -541,8 +539,6 @@ pub proof fn word_is_line(text: Str, word: Word) {
   require is_word(text, word)
 
   claim is_line(text, word.start, word.end)
-
-  prove every end in word.start..=word.end { line_breaks(text, word.start, end) == 0 }
 }
 
 pub proof fn line_takes_word(text: Str, start: Int, before: Word, word: Word) {
