@@ -1,24 +1,15 @@
-import ./flow { TextBox }
+import ../test/helpers { framed, plain, typewriter }
 import ./paragraph { Paragraph }
-import ./style { Extent, Style, fully_tight }
+import ./style { Extent, fully_tight }
 
-// At size 10, a character is 5 wide, and a line is 10 high at its tightest.
-fn typewriter(text: Str, _font: Str, size: F64) -> F64 { F64(text.char_count()) * size / 2.0 }
-
-// Returns each frame's rows with a / between them, and what stopped the text.
+// Returns each frame's rows with a / between them, and what stopped the text. A character is 5
+// wide, and a line is 10 high at its tightest.
 fn poured(
   text: Str,
   frames: [(Extent, Extent)],
   tightening: Tightening = fully_tight,
 ) -> (List<Text>, Obstacle?) {
-  box = TextBox {
-    name: "",
-    width: frames[0].0,
-    height: frames[0].1,
-    paragraphs: [Paragraph(text, Style { font: "mono" })],
-    further_frames: frames[1..].map(((width, height)) => Frame { width, height }),
-  }
-
+  box = framed(frames, [Paragraph(text, plain)])
   flow = Flow(box)
   wrapped = wrap(flow, Scale { body: 10, minimum: 10 }, tightening, typewriter)
   texts = ([wrapped.own] + wrapped.further).map(share => {
