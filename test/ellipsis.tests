@@ -1,20 +1,12 @@
 import textfit {
   BadMeasurement, Extent, FittedBox, Group, Line, Paragraph, Piece, Span, Style, TextBox, fit,
 }
-import ./helpers { box, framed, plain, texts, typewriter }
+import ./helpers { body, box, fit_box, framed, marked, plain, texts, typewriter }
 
 const five_words = "aaaa bbbb cccc dddd eeee"
 
-fn body(text: Str) -> Paragraph { Paragraph(text, plain) }
-
 fn asking(frames: [(Extent, Extent)], paragraphs: [Paragraph]) -> TextBox {
   TextBox { ..framed(frames, paragraphs), ellipsis: true }
-}
-
-fn at_10(frames: [(Extent, Extent)], paragraphs: [Paragraph]) -> FittedBox {
-  set = fit(Group { boxes: [asking(frames, paragraphs)], sizes: [10] }, typewriter)
-  expect set.tightening == 0
-  set.boxes[0]
 }
 
 // Returns the text of each line that says that an ellipsis was added to it.
@@ -40,30 +32,35 @@ test "each linked box asks for itself, and only one that's cut gets an ellipsis"
 }
 
 test "a smaller size comes before an ellipsis" {
-  boxes = [asking([(60, 24)], [body(five_words)])]
-  whole = fit(Group { boxes, sizes: [8, 9, 10] }, typewriter)
+  whole = fit_box([(60, 24)], [body(five_words)], sizes: [8, 9, 10], ellipsis: true)
   expect whole.size == 8 and whole.tightening == 0
   expect texts(whole.boxes[0]) == ["aaaa bbbb cccc/dddd eeee"] and ended(whole.boxes[0]) == []
 }
 
 test "a frame whose text goes on in a later one has no ellipsis" {
-  cut = at_10([(60, 12), (60, 12)], [body(five_words)])
-  expect texts(cut) == ["aaaa bbbb", "cccc dddd…"] and ended(cut) == ["cccc dddd…"]
-  expect cut.remainder == [body("eeee")]
+  cut = fit_box([(60, 12), (60, 12)], [body(five_words)], ellipsis: true)
+  expect cut.tightening == 0
+  expect texts(cut.boxes[0]) == ["aaaa bbbb", "cccc dddd…"]
+  expect ended(cut.boxes[0]) == ["cccc dddd…"]
+  expect cut.boxes[0].remainder == [body("eeee")]
 }
 
 test "the last line of words needn't be in the last frame" {
-  cut = at_10([(40, 50), (30, 50)], [body("aa bb cccccccccc dd")])
-  expect texts(cut) == ["aa bb…", ""] and cut.remainder == [body("cccccccccc dd")]
+  cut = fit_box([(40, 50), (30, 50)], [body("aa bb cccccccccc dd")], ellipsis: true)
+  expect cut.tightening == 0
+  expect texts(cut.boxes[0]) == ["aa bb…", ""] and cut.boxes[0].remainder == [body("cccccccccc dd")]
 
-  middle = at_10([(10, 12), (5, 12), (15, 12), (10, 12)], [body("aa bb cccccccccc")])
-  expect texts(middle) == ["aa", "", "bb…", ""]
+  middle =
+    fit_box([(10, 12), (5, 12), (15, 12), (10, 12)], [body("aa bb cccccccccc")], ellipsis: true)
+  expect middle.tightening == 0
+  expect texts(middle.boxes[0]) == ["aa", "", "bb…", ""]
 }
 
 test "a box with no line of words has no ellipsis" {
-  empty = at_10([(40, 50), (30, 50)], [body("cccccccccc dd")])
-  expect empty.frames().all(frame => frame.lines.is_empty())
-  expect empty.remainder == [body("cccccccccc dd")]
+  empty = fit_box([(40, 50), (30, 50)], [body("cccccccccc dd")], ellipsis: true)
+  expect empty.tightening == 0
+  expect empty.boxes[0].frames().all(frame => frame.lines.is_empty())
+  expect empty.boxes[0].remainder == [body("cccccccccc dd")]
 }
 
 fn to_ann() -> Paragraph {
@@ -72,61 +69,83 @@ fn to_ann() -> Paragraph {
 }
 
 test "the ellipsis is part of the last piece, in its font" {
-  cut = at_10([(45, 12)], [to_ann()])
-  expect texts(cut) == ["To Ann…"] and cut.lines[0].width == 35
-  expect cut.lines[0].pieces == [
+  cut = fit_box([(45, 12)], [to_ann()], ellipsis: true)
+  expect cut.tightening == 0
+  expect texts(cut.boxes[0]) == ["To Ann…"] and cut.boxes[0].lines[0].width == 35
+  expect cut.boxes[0].lines[0].pieces == [
     Piece { text: "To ", font: "mono", left: 0 },
     Piece { text: "Ann…", font: "bold", left: 15 },
   ]
 
-  expect cut.remainder == [body("and Bo")]
+  expect cut.boxes[0].remainder == [body("and Bo")]
 }
 
 test "blank lines after it stay blank" {
-  cut = at_10([(60, 24)], [body("one\n\ntwo")])
-  expect texts(cut) == ["one…/"] and ended(cut) == ["one…"] and cut.remainder == [body("two")]
-  expect cut.lines[1].pieces.is_empty() and cut.lines[1].width == 0
+  cut = fit_box([(60, 24)], [body("one\n\ntwo")], ellipsis: true)
+  expect cut.tightening == 0
+  expect texts(cut.boxes[0]) == ["one…/"]
+  expect ended(cut.boxes[0]) == ["one…"]
+  expect cut.boxes[0].remainder == [body("two")]
+  expect cut.boxes[0].lines[1].pieces.is_empty() and cut.boxes[0].lines[1].width == 0
 }
 
 test "it comes before a marked paragraph that has moved to the remainder" {
-  paragraphs = [
-    body("aaaa"),
-    Paragraph("Head", Style { ..plain, keep_with_next: true }),
-    body("bbbb"),
-  ]
-  cut = at_10([(60, 24)], paragraphs)
-  expect texts(cut) == ["aaaa…"] and cut.remainder == paragraphs[1..]
+  paragraphs = [body("aaaa"), marked("Head"), body("bbbb")]
+  cut = fit_box([(60, 24)], paragraphs, ellipsis: true)
+  expect cut.tightening == 0
+  expect texts(cut.boxes[0]) == ["aaaa…"] and cut.boxes[0].remainder == paragraphs[1..]
 }
 
 test "punctuation before it stays" {
-  cut = at_10([(40, 12)], [body("Done. Later")])
-  expect texts(cut) == ["Done.…"] and ended(cut) == ["Done.…"] and cut.remainder == [body("Later")]
+  cut = fit_box([(40, 12)], [body("Done. Later")], ellipsis: true)
+  expect cut.tightening == 0
+  expect texts(cut.boxes[0]) == ["Done.…"]
+  expect ended(cut.boxes[0]) == ["Done.…"]
+  expect cut.boxes[0].remainder == [body("Later")]
 }
 
 test "a typed ellipsis gets no second one" {
-  cut = at_10([(40, 12)], [body("well… maybe")])
-  expect texts(cut) == ["well…"] and cut.lines[0].width == 25 and ended(cut) == []
-  expect cut.remainder == [body("maybe")]
+  cut = fit_box([(40, 12)], [body("well… maybe")], ellipsis: true)
+  expect cut.tightening == 0
+  expect texts(cut.boxes[0]) == ["well…"]
+  expect cut.boxes[0].lines[0].width == 25
+  expect ended(cut.boxes[0]) == []
+  expect cut.boxes[0].remainder == [body("maybe")]
 }
 
 test "only a line's very last character counts as a typed ellipsis" {
   word = each("so...", "“so…”", "…so", "so…\u{200b}", "\u{a0}")
-  expect ended(at_10([(40, 12)], [body("{word} lengthy")])) == ["{word}…"]
+  cut = fit_box([(40, 12)], [body("{word} lengthy")], ellipsis: true)
+  expect cut.tightening == 0
+  expect ended(cut.boxes[0]) == ["{word}…"]
 }
 
 test "it's left off if the line has no room, and no word is given up for it" {
-  expect texts(at_10([(50, 12)], [body(five_words)])) == ["aaaa bbbb…"]
+  roomy = fit_box([(50, 12)], [body(five_words)], ellipsis: true)
+  expect roomy.tightening == 0
+  expect texts(roomy.boxes[0]) == ["aaaa bbbb…"]
 
   width: Extent = each(45, 49.999)
-  full = at_10([(width, 12)], [body(five_words)])
-  expect texts(full) == ["aaaa bbbb"] and ended(full) == [] and full.lines[0].width == 45
-  expect full.remainder == [body("cccc dddd eeee")]
+  full = fit_box([(width, 12)], [body(five_words)], ellipsis: true)
+  expect full.tightening == 0
+  expect texts(full.boxes[0]) == ["aaaa bbbb"]
+  expect ended(full.boxes[0]) == []
+  expect full.boxes[0].lines[0].width == 45
+  expect full.boxes[0].remainder == [body("cccc dddd eeee")]
 }
 
 test "the room is that of the line's own frame, and no earlier line takes it instead" {
-  expect texts(at_10([(60, 12), (45, 12)], [body(five_words)])) == ["aaaa bbbb", "cccc dddd"]
-  expect texts(at_10([(45, 12), (60, 12)], [body(five_words)])) == ["aaaa bbbb", "cccc dddd…"]
-  expect texts(at_10([(20, 24)], [body("aa bbbb cccc")])) == ["aa/bbbb"]
+  narrow_last = fit_box([(60, 12), (45, 12)], [body(five_words)], ellipsis: true)
+  expect narrow_last.tightening == 0
+  expect texts(narrow_last.boxes[0]) == ["aaaa bbbb", "cccc dddd"]
+
+  wide_last = fit_box([(45, 12), (60, 12)], [body(five_words)], ellipsis: true)
+  expect wide_last.tightening == 0
+  expect texts(wide_last.boxes[0]) == ["aaaa bbbb", "cccc dddd…"]
+
+  short_first = fit_box([(20, 24)], [body("aa bbbb cccc")], ellipsis: true)
+  expect short_first.tightening == 0
+  expect texts(short_first.boxes[0]) == ["aa/bbbb"]
 }
 
 test "it's measured with the last piece, so kerning can make room for it" {
@@ -139,8 +158,10 @@ test "it's measured with the last piece, so kerning can make room for it" {
 }
 
 test "it's at its line's size" {
-  cut = at_10([(60, 24)], [Paragraph("Head", Style { ..plain, ratio: 2 }), body("text")])
-  expect texts(cut) == ["Head…"] and cut.lines[0].width == 50
+  heading = Paragraph("Head", Style { ..plain, ratio: 2 })
+  cut = fit_box([(60, 24)], [heading, body("text")], ellipsis: true)
+  expect cut.tightening == 0
+  expect texts(cut.boxes[0]) == ["Head…"] and cut.boxes[0].lines[0].width == 50
 }
 
 fn lacks_ellipsis(text: Str, font: Str, size: F64) -> F64 {
@@ -148,8 +169,11 @@ fn lacks_ellipsis(text: Str, font: Str, size: F64) -> F64 {
 }
 
 test "a font with no width for it is reported" {
-  group = Group { boxes: [asking([(60, 12)], [to_ann()])], sizes: [10] }
-  expect fit(group, lacks_ellipsis) fails BadMeasurement { text: " and…", font: "mono", size: 10 }
+  expect fit_box([(60, 12)], [to_ann()], lacks_ellipsis, ellipsis: true) fails BadMeasurement {
+    text: " and…",
+    font: "mono",
+    size: 10,
+  }
 }
 
 test "it's only measured for a box that asks and is cut" {
@@ -159,7 +183,9 @@ test "it's only measured for a box that asks and is cut" {
 }
 
 test "a line can be written without saying that it has no ellipsis" {
-  expect at_10([(60, 12)], [body("Ann")]).lines == [
+  whole = fit_box([(60, 12)], [body("Ann")], ellipsis: true)
+  expect whole.tightening == 0
+  expect whole.boxes[0].lines == [
     Line {
       text: "Ann",
       pieces: [Piece { text: "Ann", font: "mono", left: 0 }],

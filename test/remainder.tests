@@ -1,7 +1,5 @@
-import textfit { FittedBox, Paragraph, Position, Style, TextBox, fit }
-import ./helpers { airy, box, linked, solid, typewriter }
-
-fn shown(fitted: FittedBox) -> Text { fitted.lines.map(line => line.text).join("|") }
+import textfit { Paragraph, Position, Style, TextBox, fit }
+import ./helpers { airy, box, linked, shown, solid, typewriter }
 
 test "text that fits leaves no remainder" {
   whole = fit(linked([box("a", 99, 8, "Tea \n\n")]), typewriter)
@@ -11,19 +9,19 @@ test "text that fits leaves no remainder" {
 test "the remainder starts at the first word left out, and keeps its white space" {
   cut = fit(linked([box("a", 20, 16, "un été  très\tchaud \r\n")]), typewriter)
   expect not cut.is_complete() and cut.size == 8
-  expect shown(cut.boxes[0]) == "un|été"
+  expect shown(cut) == "un/été"
   expect cut.boxes[0].cut_at == Position { paragraph: 0, offset: 10 }
   expect cut.boxes[0].remainder == [Paragraph("très\tchaud \r\n", solid)]
 }
 
 test "spacing is tightened before anything is cut" {
   cut = fit(linked([box("a", 99, 24, "a\nb\nc\nd", airy)]), typewriter)
-  expect cut.tightening == 100 and shown(cut.boxes[0]) == "a|b|c"
+  expect cut.tightening == 100 and shown(cut) == "a/b/c"
 }
 
 test "a word that's too wide at the minimum starts the remainder, whole" {
   cut = fit(linked([box("a", 40, 99, "Al Featherstone Jr", airy)]), typewriter)
-  expect shown(cut.boxes[0]) == "Al"
+  expect shown(cut) == "Al"
   expect cut.boxes[0].remainder == [Paragraph("Featherstone Jr", airy)]
   expect cut.tightening == 0
 }
@@ -34,8 +32,8 @@ test "later paragraphs are returned whole, in their own styles" {
     Paragraph(" and", airy),
     Paragraph("", solid),
   ]
-  cut = fit(linked([TextBox { name: "a", width: 99, height: 20, paragraphs }]), typewriter).boxes[0]
-  expect shown(cut) == "Tea" and cut.remainder == paragraphs[1..]
+  cut = fit(linked([TextBox { name: "a", width: 99, height: 20, paragraphs }]), typewriter)
+  expect shown(cut) == "Tea" and cut.boxes[0].remainder == paragraphs[1..]
 }
 
 test "a box with no room returns all of its text" {
@@ -56,9 +54,9 @@ test "only the boxes that overflow have a remainder" {
 test "a remainder can be poured into the next box" {
   var page = box("page", 40, 8, "one two three four five six"), pages = List<Text>()
   while not page.paragraphs.is_empty() {
-    fitted = fit(linked([page]), typewriter).boxes[0]
-    pages.push(shown(fitted))
-    page.paragraphs = fitted.remainder
+    set = fit(linked([page]), typewriter)
+    pages.push(shown(set))
+    page.paragraphs = set.boxes[0].remainder
   }
 
   expect pages == ["one two", "three four", "five six"]

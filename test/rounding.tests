@@ -4,7 +4,7 @@ import textfit {
   Extent, Fit, Group, Length, Multiple, Paragraph, Ratio, Sizes, Spacing, Span, Style, TextBox,
   Tightening, TypeSize, fit,
 }
-import ./helpers { box, framed, plain, texts, typewriter }
+import ./helpers { box, fit_box, plain, texts, typewriter }
 
 fn four_lines(height: Extent, sizes: Sizes) -> Fit {
   style = Style { font: "mono", spacing: Spacing { usual: 1.15, tightest: 1.15 } }
@@ -73,8 +73,7 @@ fn exact_heights(blocks: [Block], body: TypeSize, percent: Tightening) -> List<I
 // The text goes in the box's own frame, or in a further one.
 fn stacked(blocks: [Block], body: TypeSize, height: Extent, is_further: Bool) -> Fit {
   frames: List<(Extent, Extent)> = if is_further { [(0, 0), (99, height)] } else { [(99, height)] }
-  story = framed(frames, blocks.map(block => block.paragraph()))
-  fit(Group { boxes: [story], sizes: [6, body] }, typewriter)
+  fit_box(frames, blocks.map(block => block.paragraph()), sizes: [6, body])
 }
 
 test "lines that fit before rounding keep their size and spacing, and stay in their frame" (
@@ -125,8 +124,8 @@ test "a word fits if it does before rounding, and not if it misses by a thousand
   exact = pieces.sum() * size.units  // This is still to be divided by `per_em`.
   paragraphs = [Paragraph.of_spans(patchwork(pieces), plain)]
   for (width, fits) in [(exact.ceil_div(per_em), true), (exact / per_em - pieces.size, false)] {
-    group = Group { boxes: [framed([(Extent.units(width), 99)], paragraphs)], sizes: [size] }
-    set = fit(group, (text, _, em) => F64(text.size) * em / F64(per_em))
+    frames: List<(Extent, Extent)> = [(Extent.units(width), 99)]
+    set = fit_box(frames, paragraphs, (text, _, em) => F64(text.size) * em / F64(per_em), [size])
     expect set.is_complete() == fits
     expect set.boxes[0].lines.all(line => line.width.units <= width)
   }
@@ -134,16 +133,14 @@ test "a word fits if it does before rounding, and not if it misses by a thousand
 
 test "an exact fit is kept however many pieces there are, each a hair under a thousandth" {
   paragraphs = [Paragraph.of_spans(patchwork(List.filled(10_000, 1)), plain)]
-  group = Group { boxes: [framed([(9.999, 99)], paragraphs)], sizes: [10] }
-  expect fit(group, (_, _, _) => 0.000_999_9).is_complete()
+  expect fit_box([(9.999, 99)], paragraphs, (_, _, _) => 0.000_999_9).is_complete()
 }
 
 test "an ellipsis that exactly fills its line isn't left off" {
   paragraphs = [Paragraph.of_spans(patchwork([1, 1, 1]), plain), Paragraph("b", plain)]
-  card = TextBox { name: "card", width: 40, height: 10, paragraphs, ellipsis: true }
 
   // The ellipsis is three bytes, and so three letters wide.
-  expect texts(fit(Group { boxes: [card], sizes: [10] }, two_thirds).boxes[0]) == ["aaa…"]
+  expect texts(fit_box([(40, 10)], paragraphs, two_thirds, ellipsis: true).boxes[0]) == ["aaa…"]
 }
 
 test "noise in a float doesn't change a width that has three places" (
