@@ -325,7 +325,7 @@ test "a wide ＆, ＠, ＃, ＋ or ＿ doesn't divide any Latin letters or digit
   }
 }
 
-test "those signs still divide other text, and other wide signs still divide narrow letters" {
+test "a wide ＆, ＠ or ＋ divides text that isn't Latin, and other wide signs divide Latin" {
   expect split("C＋＋") == "C|＋|＋"
   expect split("a＋字＠b") == "a|＋|字＠|b"
   expect split("ア＆イ＋α＋b") == "ア＆|イ|＋|α|＋|b"
@@ -361,7 +361,7 @@ test "direction marks neither add a break nor take one away" (
   check_marks_change_nothing(picks.map(pick => alphabet[pick % alphabet.size]), insertions)
 }
 
-test "nor does one at any place among any three characters" {
+test "a direction mark changes no break, at any place among any three kinds of character" {
   alphabet = mixed_alphabet.char_list()
   first = each(alphabet)
   for pick, second in alphabet {
@@ -385,14 +385,14 @@ test "a tilde, an underscore, ＜ and ＞ cling beside any Chinese or Japanese c
   }
 }
 
-test "they cling past an accent, a wide bracket or another of their kind" {
+test "a tilde, an underscore, ＜ and ＞ cling past an accent, a wide bracket or each other" {
   expect split("葛\u{e0100}\u{ff5e}か\u{3099}_") == "葛\u{e0100}\u{ff5e}|か\u{3099}_"
   expect split("書＜＜「案」＞＞") == "書|＜＜「案」＞＞"
   expect split("ねえ\u{ff5e}\u{ff5e}\u{ff5e}") == "ね|え\u{ff5e}\u{ff5e}\u{ff5e}"
   expect split("84㎡\u{ff5e}90㎡") == "84㎡\u{ff5e}|90㎡"
 }
 
-test "a line may still end on their other side, and beside them in other text" {
+test "a tilde, an underscore, ＜ and ＞ cling on one side only, and not in other text" {
   expect split("書＜案＞書_書~書") == "書|＜案＞|書_|書~|書"
   expect split("書<案>") == "書|<|案|>"
   expect split("書\u{200b}_案") == "書\u{200b}|_|案"

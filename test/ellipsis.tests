@@ -1,7 +1,9 @@
 import textfit {
   BadMeasurement, Extent, FittedBox, Group, Line, Paragraph, Piece, Span, Style, TextBox, fit,
 }
-import ./helpers { body, box, fit_box, framed, marked, plain, texts, typewriter }
+import ./helpers {
+  body, box, fit_box, framed, marked, plain, shown, texts, typewriter, wide_typewriter,
+}
 
 const five_words = "aaaa bbbb cccc dddd eeee"
 
@@ -80,7 +82,7 @@ test "the ellipsis is part of the last piece, in its font" {
   expect cut.boxes[0].remainder == [body("and Bo")]
 }
 
-test "blank lines after it stay blank" {
+test "blank lines after the ellipsis stay blank" {
   cut = fit_box([(60, 24)], [body("one\n\ntwo")], ellipsis: true)
   expect cut.tightening == 0
   expect texts(cut.boxes[0]) == ["one…/"]
@@ -89,14 +91,14 @@ test "blank lines after it stay blank" {
   expect cut.boxes[0].lines[1].pieces.is_empty() and cut.boxes[0].lines[1].width == 0
 }
 
-test "it comes before a marked paragraph that has moved to the remainder" {
+test "the ellipsis comes before a marked paragraph that has moved to the remainder" {
   paragraphs = [body("aaaa"), marked("Head"), body("bbbb")]
   cut = fit_box([(60, 24)], paragraphs, ellipsis: true)
   expect cut.tightening == 0
   expect texts(cut.boxes[0]) == ["aaaa…"] and cut.boxes[0].remainder == paragraphs[1..]
 }
 
-test "punctuation before it stays" {
+test "punctuation before the ellipsis stays" {
   cut = fit_box([(40, 12)], [body("Done. Later")], ellipsis: true)
   expect cut.tightening == 0
   expect texts(cut.boxes[0]) == ["Done.…"]
@@ -120,7 +122,7 @@ test "only a line's very last character counts as a typed ellipsis" {
   expect ended(cut.boxes[0]) == ["{word}…"]
 }
 
-test "it's left off if the line has no room, and no word is given up for it" {
+test "the ellipsis is left off if the line has no room, and no word is given up for it" {
   roomy = fit_box([(50, 12)], [body(five_words)], ellipsis: true)
   expect roomy.tightening == 0
   expect texts(roomy.boxes[0]) == ["aaaa bbbb…"]
@@ -134,7 +136,13 @@ test "it's left off if the line has no room, and no word is given up for it" {
   expect full.boxes[0].remainder == [body("cccc dddd eeee")]
 }
 
-test "the room is that of the line's own frame, and no earlier line takes it instead" {
+test "a full line of Chinese goes without its ellipsis" {
+  width: Extent = each(40, 44.999, 49.999)
+  cut = fit_box([(width, 12)], [body("天地玄黄宇宙")], wide_typewriter, ellipsis: true)
+  expect shown(cut) == "天地玄黄"
+}
+
+test "the ellipsis needs room in its line's own frame, and no earlier line takes it instead" {
   narrow_last = fit_box([(60, 12), (45, 12)], [body(five_words)], ellipsis: true)
   expect narrow_last.tightening == 0
   expect texts(narrow_last.boxes[0]) == ["aaaa bbbb", "cccc dddd"]
@@ -148,7 +156,7 @@ test "the room is that of the line's own frame, and no earlier line takes it ins
   expect texts(short_first.boxes[0]) == ["aa/bbbb"]
 }
 
-test "it's measured with the last piece, so kerning can make room for it" {
+test "the ellipsis is measured with the last piece, so kerning can make room for it" {
   group = Group { boxes: [asking([(32, 12)], [to_ann()])], sizes: [10] }
   kerned = fit(group, (text, font, size) => {
     typewriter(text, font, size) - if text == "Ann…" and font == "bold" { 3.0 } else { 0.0 }
@@ -157,7 +165,7 @@ test "it's measured with the last piece, so kerning can make room for it" {
   expect texts(kerned.boxes[0]) == ["To Ann…"] and kerned.boxes[0].lines[0].width == 32
 }
 
-test "it's at its line's size" {
+test "the ellipsis is at its line's size" {
   heading = Paragraph("Head", Style { ..plain, ratio: 2 })
   cut = fit_box([(60, 24)], [heading, body("text")], ellipsis: true)
   expect cut.tightening == 0
@@ -168,7 +176,7 @@ fn lacks_ellipsis(text: Str, font: Str, size: F64) -> F64 {
   if text.contains("…") { -1.0 } else { typewriter(text, font, size) }
 }
 
-test "a font with no width for it is reported" {
+test "a font with no width for the ellipsis is reported" {
   expect fit_box([(60, 12)], [to_ann()], lacks_ellipsis, ellipsis: true) fails BadMeasurement {
     text: " and…",
     font: "mono",
@@ -176,7 +184,7 @@ test "a font with no width for it is reported" {
   }
 }
 
-test "it's only measured for a box that asks and is cut" {
+test "the ellipsis is only measured for a box that asks and is cut" {
   boxes = [asking([(60, 12)], [body("Ann")]), box("quiet", 60, 12, five_words)]
   group = Group { boxes, sizes: [10] }
   expect fit(group, lacks_ellipsis) == fit(group, typewriter)

@@ -41,11 +41,6 @@ test "a blank line has nothing to draw" {
   expect lines[1].pieces.is_empty()
 }
 
-test "a bad measurement says what was being measured" {
-  expect BadMeasurement { text: "Ann", font: "bold", size: 10 }.text()
-    == "the measuring function gave no usable width for \"Ann\" in bold at 10.000"
-}
-
 test "widths that are too large to add up are reported" {
   paragraphs = [joined([regular("a"), bold("b")])]
   expect fit_box([(99, 99)], paragraphs, (_, _, _) => 9.0e15) fails BadMeasurement {

@@ -1,6 +1,7 @@
 // The styles, fonts and boxes that the tests share.
 
 import textfit { Extent, Fit, FittedBox, Frame, Group, Paragraph, Sizes, Spacing, Style, TextBox }
+import unicode
 
 // A style whose lines can be tightened from 1.2 times its size to 1.
 pub const plain = Style { font: "mono" }
@@ -13,6 +14,12 @@ pub const airy = Style { font: "mono", spacing: Spacing { usual: 1.5, tightest: 
 
 // Each character is half as wide as the type size.
 pub fn typewriter(text: Str, _font: Str, size: F64) -> F64 { F64(text.char_count()) * size / 2.0 }
+
+// A wide character or "…" is as wide as the type size, a narrow one is half that, and an invisible
+// one has no width.
+pub fn wide_typewriter(text: Str, _font: Str, size: F64) -> F64 {
+  F64(unicode.display_width(text) + text.count("…")) * size / 2.0
+}
 
 pub fn body(text: Str) -> Paragraph { Paragraph(text, plain) }
 pub fn marked(text: Str) -> Paragraph { Paragraph(text, Style { ..plain, keep_with_next: true }) }

@@ -20,7 +20,7 @@ test "a heading is kept with the next word even if that costs a size" {
   expect kept.held_back?.text() == "story is too tall at 10"
 }
 
-test "several in a row start the remainder together, still marked" {
+test "several marked paragraphs in a row start the remainder together, still marked" {
   paragraphs = [body("aaaa"), marked("Part"), marked("Head"), body(""), body("bbbb")]
   cut = fit_box([(20, 33)], paragraphs)
   expect texts(cut.boxes[0]) == ["aaaa"] and cut.tightening == 0
@@ -37,17 +37,17 @@ test "a marked paragraph moves whole, even if that leaves a frame empty" {
   expect texts(moved.boxes[0]) == ["", "", "Long//head/text"]
 }
 
-test "one with no word after it only stays whole" {
+test "a marked paragraph with no word after it only stays whole" {
   last = fit_box([(20, 24), (20, 24)], [body("aaaa"), marked("Long head"), body(" ")])
   expect texts(last.boxes[0]) == ["aaaa", "Long/head"] and last.is_complete()
 }
 
-test "a blank one keeps nothing" {
+test "a blank marked paragraph keeps nothing" {
   apart = fit_box([(20, 12), (20, 24)], [body("aaaa"), marked(each("", " \n ")), body("bbbb")])
   expect texts(apart.boxes[0]) == ["aaaa", "bbbb"]
 }
 
-test "the reason is that of the line that wouldn't go in" {
+test "the reason for moving a marked paragraph is that of the line that wouldn't go in" {
   paragraphs = [marked(" Head"), body("lengthy")]
   cut = fit_box([(20, 99)], paragraphs)
   expect cut.held_back?.obstacle == :word_too_wide("lengthy")

@@ -56,6 +56,19 @@ test "whichever measurement is unusable, it's reported" {
   }) fails BadMeasurement { .. }
 }
 
+data NoSuchFont { name: Text }
+
+test "the measuring function's own failure reaches the caller" {
+  expect fit(linked([box("a", 50, 50, "x")]), (_, font, _) => fail NoSuchFont {
+    name: font,
+  }) fails NoSuchFont { name: "mono" }
+}
+
+test "a bad measurement says what was being measured" {
+  expect BadMeasurement { text: "Ann", font: "bold", size: 10 }.text()
+    == "the measuring function gave no usable width for \"Ann\" in bold at 10.000"
+}
+
 test "a cache in the measuring function changes nothing" {
   group = each(cards(), cut_cards())
   var cache = Map<Text, F64>()

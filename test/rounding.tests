@@ -1,10 +1,15 @@
-// Text that fits exactly, though its lengths have more than three places.
+// Text that fits exactly, even if its lengths have more than three places.
 
 import textfit {
   Extent, Fit, Group, Length, Multiple, Paragraph, Ratio, Sizes, Spacing, Span, Style, TextBox,
   Tightening, TypeSize, fit,
 }
-import ./helpers { box, fit_box, plain, texts, typewriter }
+import ./helpers { box, fit_box, linked, plain, texts, typewriter }
+
+test "lines that just fill their box fit it" {
+  style = Style { font: "mono", spacing: Spacing { usual: 1.1, tightest: 1.1 } }
+  expect fit(linked([box("a", 99, 36.3, "a\nb\nc", style)]), typewriter).size == 11
+}
 
 fn four_lines(height: Extent, sizes: Sizes) -> Fit {
   style = Style { font: "mono", spacing: Spacing { usual: 1.15, tightest: 1.15 } }

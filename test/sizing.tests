@@ -31,16 +31,6 @@ test "a long word isn't split to gain a size" {
   expect badge.held_back?.text() == "\"Featherstone\" is too wide for name at 11"
 }
 
-test "a price in full-width digits isn't split to gain a size" {
-  tag = fit(linked([box("price", 30, 500, "１，０００")]), typewriter)
-  expect tag.size == 12 and tag.boxes[0].lines.size == 1
-}
-
-test "a zero-width space before punctuation lets text wrap to keep its size" {
-  tags = fit(linked([box("tags", 50, 500, "#one\u{200b}#two\u{200b}#six")]), typewriter)
-  expect tags.size == 20 and tags.boxes[0].lines.size == 3
-}
-
 test "a heading holds the body back by its ratio" {
   paragraphs = [Paragraph("Heading", Style { ..solid, ratio: 2 }), Paragraph("Body", solid)]
   card = TextBox { name: "card", width: 70, height: 500, paragraphs }
@@ -94,14 +84,6 @@ test "each group has its own size, and its own box to blame" {
   fits = fit_all([title, cards], typewriter)
   expect fits.map(fitted => fitted.size) == [24, 12]
   expect fits.filter_map(fitted => fitted.held_back?.name) == ["title", "right"]
-}
-
-data NoSuchFont { name: Text }
-
-test "the measuring function's own failure reaches the caller" {
-  expect fit(linked([box("a", 50, 50, "x")]), (_, font, _) => fail NoSuchFont {
-    name: font,
-  }) fails NoSuchFont { name: "mono" }
 }
 
 test "a range of sizes has both of its ends" {

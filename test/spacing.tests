@@ -1,4 +1,4 @@
-import textfit { Group, Paragraph, Spacing, Style, TextBox, fit }
+import textfit { Group, Paragraph, Style, TextBox, fit }
 import ./helpers { airy, box, linked, solid, typewriter }
 
 test "lines say what to draw, and where" {
@@ -48,9 +48,4 @@ test "linked boxes share their spacing, and each style keeps to its own limit" {
   ]
   expect fit(linked(boxes), typewriter).boxes.map(each_box => each_box.lines[0].height)
     == [25, 25, 20]
-}
-
-test "lines that just fill their box fit it" {
-  style = Style { font: "mono", spacing: Spacing { usual: 1.1, tightest: 1.1 } }
-  expect fit(linked([box("a", 99, 36.3, "a\nb\nc", style)]), typewriter).size == 11
 }
