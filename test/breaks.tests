@@ -46,6 +46,13 @@ test "a line may end after a wide comma, or between Japanese brackets" {
     == "「ケーキ」/「アイス」"
 }
 
+test "a Japanese name can be divided, unless it has a word joiner" {
+  (name, lines) = each(("山田 太郎", "山田 太/郎"), ("山田 太\u{2060}郎", "山田/太\u{2060}郎"))
+  badge = fit_box([(90, 50)], [body(name)], wide_typewriter, sizes_between(10, 40))
+  expect shown(badge) == lines and badge.size == 25 and badge.tightening == 100
+  expect badge.held_back?.text() == "story is too tall at 26"
+}
+
 test "a Latin word isn't split at a wide sign to gain a size" {
   questions = fit_box([(40, 50)], [body("Q＆A")], wide_typewriter, sizes_between(10, 24))
   expect shown(questions) == "Q＆A" and questions.size == 20
@@ -76,6 +83,12 @@ test "a direction mark doesn't put punctuation at the wrong end of a line" {
   )
 
   expect shown_without_marks(fit_box([(20, 40)], [body(text)], wide_typewriter)) == lines
+}
+
+test "a direction mark at a cut goes in the remainder" {
+  cut = fit_box([(20, 12)], [body("你好\u{2068}张三\u{2069}")], wide_typewriter)
+  expect shown(cut) == "你好" and cut.boxes[0].cut_at?.offset == 6
+  expect cut.boxes[0].remainder == [body("\u{2068}张三\u{2069}")]
 }
 
 test "a tilde, an underscore, ＜ and ＞ cling in Chinese and Japanese" {

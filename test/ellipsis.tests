@@ -98,6 +98,15 @@ test "the ellipsis comes before a marked paragraph that has moved to the remaind
   expect texts(cut.boxes[0]) == ["aaaa…"] and cut.boxes[0].remainder == paragraphs[1..]
 }
 
+test "the ellipsis follows a whole Korean word, in the frame that its heading moved to" {
+  paragraphs = [body("안내"), marked("㈜한빛소프트"), body("전용면적 84㎡의 아파트")]
+  cut = fit_box([(70, 24), (70, 24)], paragraphs, wide_typewriter, ellipsis: true)
+  expect cut.tightening == 0
+  expect texts(cut.boxes[0]) == ["안내", "㈜한빛소프트/전용면적…"]
+  expect cut.boxes[0].further_frames[0].lines[1].width == 50
+  expect cut.boxes[0].remainder == [body("84㎡의 아파트")]
+}
+
 test "punctuation before the ellipsis stays" {
   cut = fit_box([(40, 12)], [body("Done. Later")], ellipsis: true)
   expect cut.tightening == 0

@@ -1,5 +1,5 @@
 import textfit { BadMeasurement, Paragraph, Piece, Span }
-import ./helpers { fit_box, solid, typewriter }
+import ./helpers { fit_box, plain, solid, typewriter }
 
 // Bold is twice as wide. At size 10, a regular character is 5 wide.
 fn measure(text: Str, font: Str, size: F64) -> F64 {
@@ -18,6 +18,16 @@ test "a line comes in a piece for each font, measured in that font" {
   expect lines[1].pieces == [
     Piece { text: "Lee", font: "bold", left: 0 },
     Piece { text: ", with", font: "mono", left: 30 },
+  ]
+}
+
+test "pieces are in the text's order, even in right-to-left text" {
+  greeting = Paragraph.of_spans([regular("שלום "), bold("דנה")], plain)
+  lines = fit_box([(200, 20)], [greeting]).boxes[0].lines
+  expect lines.map(line => line.width) == [40]
+  expect lines[0].pieces == [
+    Piece { text: "שלום ", font: "mono", left: 0 },
+    Piece { text: "דנה", font: "bold", left: 25 },
   ]
 }
 

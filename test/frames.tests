@@ -61,6 +61,13 @@ test "a wide word goes to the next frame that can take it" {
   expect passed.held_back is none
 }
 
+test "the first frame is left empty if that gains a size" {
+  paragraphs = [body("Congratulations to all of you")]
+  large = fit_box([(80, 100), (200, 100)], paragraphs, sizes: sizes_between(10, 24))
+  expect large.size == 24 and large.tightening == 0 and large.held_back is none
+  expect texts(large.boxes[0]) == ["", "Congratulations/to all of you"]
+}
+
 test "what the last frame can't take is the remainder" {
   cut = fit_box([(25, 50), (30, 50)], [body("aa bb cccccccc dd ee")])
   expect texts(cut.boxes[0]) == ["aa bb", ""]

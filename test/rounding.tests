@@ -25,6 +25,14 @@ test "lines that exactly fill their box lose neither a size nor the last line" {
   expect short.size == 10 and short.held_back?.text() == "card is too tall at 10.25"
 }
 
+test "a line that's partly tightened has its height rounded down" {
+  style = Style { font: "mono", spacing: Spacing { usual: 1.15, tightest: 1.05 } }
+  set = fit_box([(100, 33.5)], [Paragraph("a\nb\nc", style)], sizes: [10.25])
+  expect set.tightening == 61 and set.boxes[0].height == 33.486
+  expect set.boxes[0].lines.map(line => line.height) == [11.162, 11.162, 11.162]
+  expect set.boxes[0].lines.map(line => line.top) == [0, 11.162, 22.324]
+}
+
 fn two_thirds(text: Str, _font: Str, size: F64) -> F64 { F64(text.size) * size * 2.0 / 3.0 }
 
 fn in_two_fonts(width: Extent) -> Fit {

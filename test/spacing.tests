@@ -1,5 +1,5 @@
-import textfit { Group, Paragraph, Style, TextBox, fit }
-import ./helpers { airy, box, linked, solid, typewriter }
+import textfit { Group, Paragraph, Spacing, Style, TextBox, fit, sizes_between }
+import ./helpers { airy, body, box, fit_box, linked, shown, solid, typewriter }
 
 test "lines say what to draw, and where" {
   heading = Style { font: "bold", ratio: 1.5 }
@@ -48,4 +48,22 @@ test "linked boxes share their spacing, and each style keeps to its own limit" {
   ]
   expect fit(linked(boxes), typewriter).boxes.map(each_box => each_box.lines[0].height)
     == [25, 25, 20]
+}
+
+test "a blank line is worth tightening for, even if the text is cut just after it" {
+  paragraphs = [body("one\ntwo\n\nthree")]
+  tight = fit_box([(60, 30)], paragraphs)
+  expect tight.tightening == 100 and shown(tight) == "one/two/"
+  expect tight.boxes[0].remainder == [body("three")]
+
+  loose = fit_box([(60, 29)], paragraphs)
+  expect loose.tightening == 0 and shown(loose) == "one/two"
+  expect loose.boxes[0].remainder == [body("\nthree")]
+}
+
+test "at a spacing below 1, only a line's band has to fit" {
+  style = Style { font: "mono", spacing: Spacing { usual: 0.8, tightest: 0.8 } }
+  badge = fit_box([(100, 16)], [Paragraph("Ann", style)], sizes: sizes_between(10, 24))
+  expect badge.size == 20 and badge.boxes[0].lines.map(line => line.height) == [16]
+  expect badge.held_back?.text() == "story is too tall at 21"
 }
