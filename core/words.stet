@@ -3,12 +3,11 @@
 part words/spec, words/proofs
 
 import unicode
-
-const zero_width_space: Char = '\u{200b}'
-
-// The first and last code point of each range of symbols that are emoji without being marked.
-const emoji_ranges: List<Int> =
-  unicode.property_ranges("Emoji_Presentation") else panic("Unicode has this property")
+import ./characters {
+  clings_to_next, clings_to_previous, is_chinese_or_japanese, is_direction_mark, is_full_width,
+  is_gap, is_korean_letter, is_latin_or_digit, is_line_break, is_numeral, is_unit, is_wide_sign,
+  separates_words, spells_words, zero_width_space,
+}
 
 // The bytes `start..end` of a text. A blank line is an empty word.
 pub data Word { start: Size, end: Size } where start <= end
@@ -236,9 +235,9 @@ fn is_mark_in_word(text: Str, mark: Grapheme) -> Bool {
   (after, _) = next_visible(text, mark.rest) else return false
   if is_word_with(before, mark.first) and is_word_with(after, mark.first) { return true }
   joins_latin(mark.first)
-    and is_latin(after)
+    and is_latin_or_digit(after)
     and last_base(text[..mark.start]) is some(base)
-    and is_latin(base)
+    and is_latin_or_digit(base)
 }
 
 // Returns the first character from `start` on that isn't a direction mark, and where it ends.
@@ -275,20 +274,12 @@ fn last_base(text: Str) -> Char? {
 
 fn joins_latin(mark: Char) -> Bool { mark is '＆' | '＠' | '＃' | '＋' | '＿' }
 
-// A Latin letter or a digit, narrow or wide.
-fn is_latin(c: Char) -> Bool {
-  unicode.is_digit(c) or (unicode.script(c) == :latin and unicode.is_letter(c))
-}
-
 // Most marks only join full-width letters and digits, since Chinese puts them between narrow ones
 // where English would have a space, as in "tea，cake" or "1，2，3".
 fn is_word_with(c: Char, mark: Char) -> Bool {
   spells_words(c)
     and (is_full_width(c) or mark == '＝' or (mark is '\u{ff0e}' | '：' and unicode.is_digit(c)))
 }
-
-// The wide forms of ASCII's characters.
-fn is_full_width(c: Char) -> Bool { c is '\u{ff01}'..='\u{ff5e}' }
 
 // Returns where the first character in `start..end` that passes a test is.
 inline fn find_char(text: Str, start: Size, end: Size, test: fn(Char) -> Bool) -> Size? {
@@ -314,136 +305,3 @@ inline fn find_char(text: Str, start: Size, end: Size, test: fn(Char) -> Bool) -
 
   none
 }
-
-// A letter or a digit, in a script that doesn't wrap between characters.
-fn spells_words(c: Char) -> Bool {
-  not is_common_han(c)
-    and (unicode.is_letter(c) or unicode.is_digit(c) or voices_kana(c))
-    and unicode.script(c) is not :han | :hiragana
-}
-
-// Nearly all Chinese text is in this range, so testing for it first saves looking it up.
-fn is_common_han(c: Char) -> Bool { c is '\u{4e00}'..='\u{9fff}' }
-
-// These turn カ into ガ and ハ into パ, though Unicode files them as symbols.
-fn voices_kana(c: Char) -> Bool { c is '\u{309b}' | '\u{309c}' }
-
-// Hyphens, slashes, Korean syllables and katakana aren't among these, though browsers end lines
-// beside them, because that would split a word.
-fn separates_words(c: Char) -> Bool {
-  if c < zero_width_space { return false }  // Most alphabets needn't be looked up.
-  c == '—'
-    or c == zero_width_space
-    or is_common_han(c)
-    or unicode.script(c) is :han | :hiragana
-    or (unicode.char_width(c) == 2 and unicode.is_punctuation_or_symbol(c))
-    or makes_emoji(c)
-}
-
-// A wide symbol, bracket or wave dash, which is part of a Korean word. Unicode files ％, ＠ and
-// their like with the punctuation that ends a clause.
-fn is_wide_sign(c: Char) -> Bool {
-  unicode.char_width(c) == 2 and match unicode.category(c) {
-    :open_punctuation | :close_punctuation | :connector_punctuation => true
-    :math_symbol | :currency_symbol | :modifier_symbol | :other_symbol =>
-      unicode.script(c) is not :han | :hiragana and not is_emoji(c)
-    :dash_punctuation | :other_punctuation =>
-      "〜〰＃％＆＊＠\u{ff3c}﹟﹪﹠﹡﹫\u{fe68}".chars.has(c)
-    else => false
-  }
-}
-
-fn is_emoji(c: Char) -> Bool {
-  at = emoji_ranges.partition_point(code => code < Int(c))
-  at % 2 == 1 or emoji_ranges.get(at) == Int(c)
-}
-
-// The ones that are listed lengthen, voice or repeat a syllable, or stand for a word. Unicode gives
-// them no script.
-fn is_chinese_or_japanese(c: Char) -> Bool {
-  unicode.script(c) is :han | :hiragana | :katakana | :bopomofo
-    or c is 'ー' | 'ｰ' | '\u{ff9e}' | '\u{ff9f}' | '\u{3031}'..='\u{3035}' | '〆' | '〼'
-}
-
-// Syllables and jamo. This is faster than looking up every character's script.
-fn is_korean_letter(c: Char) -> Bool {
-  c is '\u{1100}'..='\u{11ff}' | '\u{3131}'..='\u{318e}' | '\u{a960}'..='\u{a97c}'
-    | '\u{ac00}'..='\u{d7fb}' | '\u{ffa0}'..='\u{ffdc}'
-}
-
-// A digit, or a fraction such as ½.
-fn is_numeral(c: Char) -> Bool { unicode.category(c) is :decimal_number | :other_number }
-
-// A currency sign, or a measure that's written in one square, such as ㎡ or ㌔.
-fn is_unit(c: Char) -> Bool {
-  c is '\u{32cc}'..='\u{32ce}' | '\u{3300}'..='\u{3357}' | '\u{3371}'..='\u{337a}'
-      | '\u{3380}'..='\u{33df}' | '\u{33ff}'
-    or unicode.category(c) == :currency_symbol
-}
-
-// The mark that turns a narrow symbol into an emoji, and the halves of a flag.
-fn makes_emoji(c: Char) -> Bool { c is '\u{fe0f}' | '\u{1f1e6}'..='\u{1f1ff}' }
-
-// A line can't end with one of these.
-fn clings_to_next(c: Char) -> Bool {
-  if is_common_han(c) { return false }
-  is_glue(c)
-    or is_straight_quote(c)
-    or opens_sentence(c)
-    or unicode.category(c) is :open_punctuation | :initial_punctuation | :currency_symbol
-}
-
-// A line can't start with one of these. If the author invited a break with a zero-width space,
-// punctuation gives way. The modifier letters include the marks that lengthen or repeat a Japanese
-// syllable.
-fn clings_to_previous(c: Char, is_invited: Bool) -> Bool {
-  if is_common_han(c) { return false }
-  if is_glue(c) or c == zero_width_space { return true }
-  if is_invited or opens_sentence(c) { return false }
-  is_straight_quote(c)
-    or is_small_kana(c)
-    or voices_kana(c)
-    or unicode.category(c) is :close_punctuation | :final_punctuation | :other_punctuation
-      | :dash_punctuation | :modifier_letter
-}
-
-fn is_small_kana(c: Char) -> Bool {
-  c is 'ぁ' | 'ぃ' | 'ぅ' | 'ぇ' | 'ぉ' | 'っ' | 'ゃ' | 'ゅ' | 'ょ' | 'ゎ' | 'ゕ' | 'ゖ' | 'ァ'
-    | 'ィ' | 'ゥ' | 'ェ' | 'ォ' | 'ッ' | 'ャ' | 'ュ' | 'ョ' | 'ヮ' | 'ヵ' | 'ヶ'
-}
-
-// ¡, ¿ and their like, which Unicode puts in one category with ! and ?.
-fn opens_sentence(c: Char) -> Bool { c is '¡' | '¿' | '\u{2e18}' | '\u{1e95e}' | '\u{1e95f}' }
-
-// These cling on both sides, because they might either open or close.
-fn is_straight_quote(c: Char) -> Bool { c is '"' | '\'' }
-
-fn is_glue(c: Char) -> Bool {
-  is_no_break_space(c) or is_hyphen_or_slash(c) or c is '\u{2060}' | '\u{feff}'
-}
-
-// Every script's hyphens, and the wide forms that Chinese and Japanese use.
-fn is_hyphen_or_slash(c: Char) -> Bool {
-  c is '-' | '\u{ad}' | '\u{58a}' | '\u{5be}' | '\u{1400}' | '\u{1806}' | '\u{2010}' | '\u{2011}'
-    | '\u{2e17}' | '\u{2e1a}' | '\u{2e40}' | '\u{2e5d}' | '\u{30a0}' | '\u{fe63}' | '\u{ff0d}'
-    | '\u{10d6e}' | '\u{10ead}' | '/' | '\u{ff0f}'
-}
-
-// The invisible marks that set the direction of text, as around a name that's filled in.
-fn is_direction_mark(c: Char) -> Bool {
-  c is '\u{61c}' | '\u{200e}' | '\u{200f}' | '\u{202a}'..='\u{202e}' | '\u{2066}'..='\u{2069}'
-}
-
-fn is_no_break_space(c: Char) -> Bool { c is '\u{a0}' | '\u{2007}' | '\u{202f}' }
-
-// White space that a line may end at, which is all but the no-break spaces.
-fn is_gap(c: Char) -> Bool {
-  // This is all that may be left out between lines.
-  claim result
-    == (c is ' ' | '\t'..='\r' | '\u{85}' | '\u{1680}' | '\u{2000}'..='\u{2006}'
-      | '\u{2008}'..='\u{200a}' | '\u{2028}' | '\u{2029}' | '\u{205f}' | '\u{3000}')
-
-  c.is_space() and not is_no_break_space(c)
-}
-
-fn is_line_break(c: Char) -> Bool { c is '\n'..='\r' | '\u{85}' | '\u{2028}' | '\u{2029}' }

@@ -1,3 +1,5 @@
+import ./characters { is_hyphen_or_slash }
+
 // Shows a | between words, and a / between passages.
 fn split(text: Str) -> Text {
   passages(text).map(words => words.map(word => text[word.start..word.end]).join("|")).join("/")
