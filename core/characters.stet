@@ -34,26 +34,21 @@ fn is_no_break_space(c: Char) -> Bool { c is '\u{a0}' | '\u{2007}' | '\u{202f}' 
 
 // A letter or a digit, in a script that doesn't wrap between characters.
 pub fn spells_words(c: Char) -> Bool {
-  not is_common_han(c)
-    and (unicode.is_letter(c) or unicode.is_digit(c) or voices_kana(c))
-    and unicode.script(c) is not :han | :hiragana
+  (is_letter(c) or unicode.is_digit(c) or voices_kana(c)) and script(c) is not :han | :hiragana
 }
-
-// Nearly all Chinese text is in this range, so testing for it first saves looking it up.
-fn is_common_han(c: Char) -> Bool { c is '\u{4e00}'..='\u{9fff}' }
 
 // These turn カ into ガ and ハ into パ, though Unicode files them as symbols.
 fn voices_kana(c: Char) -> Bool { c is '\u{309b}' | '\u{309c}' }
 
 // A Latin letter or any script's digit, narrow or wide.
 pub fn is_latin_or_digit(c: Char) -> Bool {
-  unicode.is_digit(c) or (unicode.script(c) == :latin and unicode.is_letter(c))
+  unicode.is_digit(c) or (script(c) == :latin and is_letter(c))
 }
 
 // The ones that are listed lengthen, voice or repeat a syllable, or stand for a word. Unicode gives
 // them no script.
 pub fn is_chinese_or_japanese(c: Char) -> Bool {
-  unicode.script(c) is :han | :hiragana | :katakana | :bopomofo
+  script(c) is :han | :hiragana | :katakana | :bopomofo
     or c is 'ー' | 'ｰ' | '\u{ff9e}' | '\u{ff9f}' | '\u{3031}'..='\u{3035}' | '〆' | '〼'
 }
 
@@ -64,13 +59,13 @@ pub fn is_korean_letter(c: Char) -> Bool {
 }
 
 // A digit, or a fraction such as ½.
-pub fn is_numeral(c: Char) -> Bool { unicode.category(c) is :decimal_number | :other_number }
+pub fn is_numeral(c: Char) -> Bool { category(c) is :decimal_number | :other_number }
 
 // A currency sign, or a measure that's written in one square, such as ㎡ or ㌔.
 pub fn is_unit(c: Char) -> Bool {
   c is '\u{32cc}'..='\u{32ce}' | '\u{3300}'..='\u{3357}' | '\u{3371}'..='\u{337a}'
       | '\u{3380}'..='\u{33df}' | '\u{33ff}'
-    or unicode.category(c) == :currency_symbol
+    or category(c) == :currency_symbol
 }
 
 // Characters that a line may end beside, with no space.
@@ -81,8 +76,7 @@ pub fn separates_words(c: Char) -> Bool {
   if c < zero_width_space { return false }  // Most alphabets needn't be looked up.
   c == '—'
     or c == zero_width_space
-    or is_common_han(c)
-    or unicode.script(c) is :han | :hiragana
+    or script(c) is :han | :hiragana
     or (unicode.char_width(c) == 2 and unicode.is_punctuation_or_symbol(c))
     or makes_emoji(c)
 }
@@ -90,10 +84,10 @@ pub fn separates_words(c: Char) -> Bool {
 // A wide symbol, bracket or wave dash, which is part of a Korean word. Unicode files ％, ＠ and
 // their like with the punctuation that ends a clause.
 pub fn is_wide_sign(c: Char) -> Bool {
-  unicode.char_width(c) == 2 and match unicode.category(c) {
+  unicode.char_width(c) == 2 and match category(c) {
     :open_punctuation | :close_punctuation | :connector_punctuation => true
     :math_symbol | :currency_symbol | :modifier_symbol | :other_symbol =>
-      unicode.script(c) is not :han | :hiragana and not is_emoji(c)
+      script(c) is not :han | :hiragana and not is_emoji(c)
     :dash_punctuation | :other_punctuation =>
       "〜〰＃％＆＊＠\u{ff3c}﹟﹪﹠﹡﹫\u{fe68}".chars.has(c)
     else => false
@@ -115,24 +109,22 @@ fn makes_emoji(c: Char) -> Bool { c is '\u{fe0f}' | '\u{1f1e6}'..='\u{1f1ff}' }
 
 // A line can't end with one of these.
 pub fn clings_to_next(c: Char) -> Bool {
-  if is_common_han(c) { return false }
   is_glue(c)
     or is_straight_quote(c)
     or opens_sentence(c)
-    or unicode.category(c) is :open_punctuation | :initial_punctuation | :currency_symbol
+    or category(c) is :open_punctuation | :initial_punctuation | :currency_symbol
 }
 
 // A line can't start with one of these. If the author invited a break with a zero-width space,
 // punctuation gives way. The modifier letters include the marks that lengthen or repeat a Japanese
 // syllable.
 pub fn clings_to_previous(c: Char, is_invited: Bool) -> Bool {
-  if is_common_han(c) { return false }
   if is_glue(c) or c == zero_width_space { return true }
   if is_invited or opens_sentence(c) { return false }
   is_straight_quote(c)
     or is_small_kana(c)
     or voices_kana(c)
-    or unicode.category(c) is :close_punctuation | :final_punctuation | :other_punctuation
+    or category(c) is :close_punctuation | :final_punctuation | :other_punctuation
       | :dash_punctuation | :modifier_letter
 }
 
@@ -157,3 +149,20 @@ pub fn is_hyphen_or_slash(c: Char) -> Bool {
     | '\u{2e17}' | '\u{2e1a}' | '\u{2e40}' | '\u{2e5d}' | '\u{30a0}' | '\u{fe63}' | '\u{ff0d}'
     | '\u{10d6e}' | '\u{10ead}' | '/' | '\u{ff0f}'
 }
+
+// Unicode's tables.
+//
+// These give just the answers that `unicode` does, but skip the lookup for the range that nearly
+// all Chinese text is in.
+
+inline fn script(c: Char) -> unicode.Script {
+  if is_common_han(c) { :han } else { unicode.script(c) }
+}
+
+inline fn category(c: Char) -> unicode.Category {
+  if is_common_han(c) { :other_letter } else { unicode.category(c) }
+}
+
+inline fn is_letter(c: Char) -> Bool { is_common_han(c) or unicode.is_letter(c) }
+
+inline fn is_common_han(c: Char) -> Bool { c is '\u{4e00}'..='\u{9fff}' }

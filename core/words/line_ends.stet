@@ -7,7 +7,7 @@
 part of words
 
 // Says whether a line may end between two graphemes.
-fn is_word_boundary(text: Str, before: Grapheme, after: Grapheme) -> Bool {
+inline fn is_word_boundary(text: Str, before: Grapheme, after: Grapheme) -> Bool {
   proved require is_grapheme(text, before)
     and is_grapheme(text, after)
     and before.end == after.start
