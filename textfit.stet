@@ -4,6 +4,7 @@
 pub module
 
 import ./core/ellipsis
+import ./core/fitted
 import ./core/flow { Flow }
 import ./core/frames { Wrapped }
 import ./core/lines
@@ -29,10 +30,10 @@ pub type Obstacle = flow.Obstacle
 pub type Sizes = sizing.Sizes
 pub type HeldBack = sizing.HeldBack
 pub type Tightening = style.Tightening
-pub type Position = lines.Position
-pub type Line = lines.Line
-pub type FittedFrame = lines.FittedFrame
-pub type FittedBox = lines.FittedBox
+pub type Position = fitted.Position
+pub type Line = fitted.Line
+pub type FittedFrame = fitted.FittedFrame
+pub type FittedBox = fitted.FittedBox
 
 // Boxes that are linked, and the body sizes that they may have. A box that stands alone is a group
 // of one.

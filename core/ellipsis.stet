@@ -1,9 +1,10 @@
 // Ends the text of a box that's cut with an ellipsis. It comes after everything else is settled, so
 // it changes no size, spacing, line break or remainder.
 
+import ./fitted { FittedBox, FittedFrame, Line }
 import ./flow { Flow, Frame, TextBox }
 import ./frames { Wrapped }
-import ./lines { FittedBox, FittedFrame, Line, has_no_ellipsis, height_of }
+import ./lines { has_no_ellipsis, height_of }
 import ./paragraph { BadMeasurement, measured, width_after }
 import ./style { Extent, Scale, Tightening }
 
