@@ -67,10 +67,11 @@ pub fn set_box<E>(
   remainder = if cut_at is some(cut) { text_from(flow.box.paragraphs, cut) } else { [] }
   var whole = FittedBox { name: flow.box.name, lines, height, cut_at, remainder, further_frames }
   spec bare = whole
-  prove has_no_ellipsis(bare)
+  prove ellipsis.has_no_ellipsis(bare)
   if flow.box.ellipsis and not whole.remainder.is_empty() {
     ellipsis.add(edit whole, flow.box, measure)
-    proof ellipsis.changes_nothing_else(whole, bare, flow, wrapped, scale, tightening)
+    proof ellipsis_changes_nothing_else(whole, bare, flow, wrapped, scale, tightening)
+    proof ellipsis_leaves_lines_measured(whole, bare, flow.box, measure)
   }
 
   whole
@@ -89,7 +90,7 @@ fn set_frame<E>(
 
   claim if succeeds { has_height_of(result.lines, flow, rows, share.start, scale) }
   claim if succeeds { are_lines_of(result.lines, rows, flow.box, flow.words) }
-  claim if succeeds { are_bare(result.lines) }
+  claim if succeeds { ellipsis.are_bare(result.lines) }
 
   claim every frame: Frame {
     if succeeds and flow.holds(rows, share.start, frame, scale, tightening) {
@@ -106,7 +107,7 @@ fn set_frame<E>(
   var lines = List<Line>(), bottom: Length = 0
   lines.reserve(share.rows.size)
   for at, row in share.rows {
-    invariant are_bare(lines)
+    invariant ellipsis.are_bare(lines)
     invariant lines.size == at
       and bottom >= 0
       and bottom.units == flow.exact_height(rows[..at], share.start, scale, tightening)

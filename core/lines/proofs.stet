@@ -117,3 +117,103 @@ proof fn line_takes_rows_room(
 
   if rows.get(lines.size - 1) is some(above) { flow.words_make_line(above.first, above.end - 1) }
 }
+
+// All that's known of a box's layout and text still holds once it has its ellipsis.
+proof fn ellipsis_changes_nothing_else(
+  fitted: FittedBox,
+  bare: FittedBox,
+  flow: Flow,
+  wrapped: Wrapped,
+  scale: Scale,
+  tightening: Tightening,
+) {
+  require ellipsis.is_box_like(fitted, bare, flow.box), frames.covers(flow, wrapped)
+  require shows(bare, flow.box, flow.words, wrapped)
+  require has_height_of(bare.lines, flow, wrapped.own.rows, 0, scale)
+
+  claim if is_well_set(bare, flow.box, scale, tightening) {
+    is_well_set(fitted, flow.box, scale, tightening)
+  }
+
+  claim shows(fitted, flow.box, flow.words, wrapped)
+  claim has_height_of(fitted.lines, flow, wrapped.own.rows, 0, scale)
+
+  box = flow.box
+  if is_well_set(bare, box, scale, tightening) {
+    prove every index in 0..=box.further_frames.size {
+      is_well_placed(fitted.frame(index), box.frame(index), box, scale, tightening)
+    } by {
+      frame_stays_placed(
+        fitted.frame(index),
+        bare.frame(index),
+        box.frame(index),
+        box,
+        scale,
+        tightening,
+      )
+    }
+  }
+
+  prove every index in 0..=box.further_frames.size {
+    are_lines_of(fitted.frame(index).lines, wrapped.share(index).rows, box, flow.words)
+  }
+
+  prove ellipsis.are_lines_like(fitted.frame(0).lines, bare.frame(0).lines, box.frame(0).width)
+
+  // The lines are just as high at any other tightening, so the group's is still the loosest.
+  prove every other: Tightening {
+    height_of(fitted.lines, box, scale, other) == height_of(bare.lines, box, scale, other)
+  }
+}
+
+proof fn frame_stays_placed(
+  fitted: FittedFrame,
+  bare: FittedFrame,
+  frame: Frame,
+  box: TextBox,
+  scale: Scale,
+  tightening: Tightening,
+) {
+  require fitted.height == bare.height,
+    ellipsis.are_lines_like(fitted.lines, bare.lines, frame.width)
+  require is_well_placed(bare, frame, box, scale, tightening)
+
+  claim is_well_placed(fitted, frame, box, scale, tightening)
+
+  takes_same_room(fitted.lines, bare.lines, box, scale, tightening)
+  prove every at in 0..bare.lines.size {
+    height_of(fitted.lines[..at + 1], box, scale, tightening)
+      == height_of(bare.lines[..at + 1], box, scale, tightening)
+  }
+}
+
+proof fn takes_same_room(
+  ended: [Line],
+  bare: [Line],
+  box: TextBox,
+  scale: Scale,
+  tightening: Tightening,
+) {
+  require ended.size == bare.size, every at, line in ended { line.start == bare[at].start }
+  decreases bare.size
+
+  claim height_of(ended, box, scale, tightening) == height_of(bare, box, scale, tightening)
+
+  if bare.size > 0 {
+    takes_same_room(ended[..bare.size - 1], bare[..bare.size - 1], box, scale, tightening)
+  }
+}
+
+proof fn ellipsis_leaves_lines_measured<E>(
+  fitted: FittedBox,
+  bare: FittedBox,
+  box: TextBox,
+  measure: fn(Str, Str, F64) -> F64 fails E,
+) {
+  require ellipsis.has_no_ellipsis(bare), ellipsis.is_box_like(fitted, bare, box)
+
+  claim if are_measured(bare, box, measure)
+      and ellipsis.is_measured_with_last_piece(fitted, bare, measure) {
+    are_measured(fitted, box, measure)
+  }
+}

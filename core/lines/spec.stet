@@ -24,7 +24,7 @@ pub spec fn is_well_set(
     }
 }
 
-internal spec fn is_well_placed(
+spec fn is_well_placed(
   fitted: FittedFrame,
   frame: Frame,
   box: TextBox,
@@ -111,7 +111,7 @@ spec fn is_measured<E>(
     and if line.has_added_ellipsis {
       any own: List<Piece> {
         paragraph.are_pieces(own, start, end, line.size, measure)
-          and ends_pieces(line, own, measure)
+          and ellipsis.ends_pieces(line, own, measure)
       }
     } else {
       paragraph.are_pieces(line.pieces, start, end, line.size, measure)
@@ -151,7 +151,7 @@ pub spec fn shows(fitted: FittedBox, box: TextBox, words: [BoxWord], wrapped: Wr
     }
 }
 
-internal spec fn are_lines_of(lines: [Line], rows: [Row], box: TextBox, words: [BoxWord]) -> Bool {
+spec fn are_lines_of(lines: [Line], rows: [Row], box: TextBox, words: [BoxWord]) -> Bool {
   opaque
 
   lines.size == rows.size and every at, row in rows { is_line_of(lines[at], row, box, words) }
@@ -226,31 +226,4 @@ spec fn may_end_frame(line: Line, box: TextBox) -> Bool {
         offset: 0,
       })
     }
-}
-
-// The line has these pieces, but the last has an ellipsis, which is measured together with it.
-internal spec fn ends_pieces<E>(
-  line: Line,
-  own: [Piece],
-  measure: fn(Str, Str, F64) -> F64 fails E,
-) -> Bool {
-  opaque
-
-  own.last() is some(bare)
-    and line.pieces.last() is some(last)
-    and line.pieces[..line.pieces.size - 1] == own[..own.size - 1]
-    and last.text.bytes == bare.text.bytes + "…".bytes
-    and last.font == bare.font
-    and last.left == bare.left
-    and line.width.units == last.left.units + measured(last.text, last.font, line.size, measure)
-}
-
-internal spec fn has_no_ellipsis(fitted: FittedBox) -> Bool {
-  opaque
-
-  every index in 0..=fitted.further_frames.size { are_bare(fitted.frame(index).lines) }
-}
-
-spec fn are_bare(lines: [Line]) -> Bool {
-  every line in lines { not line.has_added_ellipsis }
 }
