@@ -193,7 +193,8 @@ pub fn fit<E>(group: Group, measure: fn(text: Str, font: Str, size: F64) -> F64 
 
   flows = flows_of(group.boxes)
   sizing.Choice { scale, wraps, held_back } = sizing.choose(flows, group.sizes, measure)
-  spacing.Choice { tightening, refills } = spacing.choose(flows, wraps, scale, measure)
+  spec tightest = wraps
+  spacing.Choice { tightening, wraps: spaced } = spacing.choose(flows, wraps, scale, measure)
   prove scale.minimum == minimum
 
   var boxes = List<FittedBox>()
@@ -218,8 +219,8 @@ pub fn fit<E>(group: Group, measure: fn(text: Str, font: Str, size: F64) -> F64 
     invariant every done, fitted in boxes { ellipsis.is_only_where_due(fitted, group.boxes[done]) }
     invariant every done, fitted in boxes { lines.keeps_with_next(fitted, group.boxes[done]) }
 
-    wrapped = refills.get(at) else wraps[at]
-    prove spacing.gets_as_far(box_flow, wrapped, wraps[at], scale, tightening)
+    wrapped = spaced[at]
+    prove spacing.gets_as_far(box_flow, wrapped, tightest[at], scale, tightening)
     fitted = lines.set_box(box_flow, wrapped, scale, tightening, measure)
     proof ellipsis.due_is_sparing(fitted, box_flow.box)
     proof box_is_wrapped(
@@ -227,7 +228,7 @@ pub fn fit<E>(group: Group, measure: fn(text: Str, font: Str, size: F64) -> F64 
       group.boxes[at],
       box_flow,
       wrapped,
-      wraps[at],
+      tightest[at],
       scale,
       tightening,
       measure,
@@ -235,9 +236,9 @@ pub fn fit<E>(group: Group, measure: fn(text: Str, font: Str, size: F64) -> F64 
     boxes.push(fitted)
   }
 
-  proof looser_falls_short(boxes, group.boxes, flows, wraps, scale, tightening, measure)
+  proof looser_falls_short(boxes, group.boxes, flows, tightest, scale, tightening, measure)
   prove boxes.all(box => box.remainder.is_empty())
-    == not wraps.any(wrapped => wrapped.obstacle is not none)
+    == not tightest.any(wrapped => wrapped.obstacle is not none)
   Fit { size: scale.body, tightening, held_back, boxes }
 }
 

@@ -6,48 +6,44 @@ import ./paragraph { BadMeasurement }
 import ./sizing
 import ./style { Scale, Tightening, fully_tight }
 
-// `refills` has the boxes that were wrapped again at this tightening, by their indexes. The others
-// keep the rows that they had at the tightest spacing.
-pub data Choice { tightening: Tightening, refills: Map<Size, Wrapped> }
+// `wraps` has each box's rows at this tightening.
+pub data Choice { tightening: Tightening, wraps: List<Wrapped> }
+
+// The boxes that were wrapped again at some tightening, by their indexes. The others keep the rows
+// that they had at the tightest spacing, which saves copying them for each trial.
+type Refills = Map<Size, Wrapped>
 
 // A refusal has the index of a box whose text doesn't get as far.
-type Trial = accepted(Map<Size, Wrapped>) | refused(Size)
+type Trial = accepted(Refills) | refused(Size)
 
 // Returns the least tightening at which every box's text gets as far as it does in `wraps`, which
 // were made at the tightest spacing.
 pub fn choose<E>(
   flows: [Flow],
-  wraps: [Wrapped],
+  take wraps: List<Wrapped>,
   scale: Scale,
   measure: fn(Str, Str, F64) -> F64 fails E,
 ) -> Choice fails E | BadMeasurement {
   require wraps.size == flows.size
 
-  claim if succeeds and sizing.are_sound(wraps, flows, scale) {
+  spec tightest = old wraps
+
+  claim if succeeds { result.wraps.size == flows.size }
+  claim if succeeds and sizing.are_sound(tightest, flows, scale) {
     every index, flow in flows {
-      gets_as_far(
-        flow,
-        result.refills.get(index) else wraps[index],
-        wraps[index],
-        scale,
-        result.tightening,
-      )
+      gets_as_far(flow, result.wraps[index], tightest[index], scale, result.tightening)
     }
   }
 
-  claim if succeeds and sizing.are_wraps_of(wraps, flows, scale, measure) {
+  claim if succeeds and sizing.are_wraps_of(tightest, flows, scale, measure) {
     every index, flow in flows {
-      is_spaced(
-        flow,
-        result.refills.get(index) else wraps[index],
-        scale,
-        result.tightening,
-        measure,
-      )
+      is_spaced(flow, result.wraps[index], scale, result.tightening, measure)
     }
   }
 
-  claim if succeeds { is_loosest(flows, wraps, scale, result.tightening, measure) }
+  claim if succeeds {
+    is_loosest(flows, tightest, scale, result.tightening, measure)
+  }
 
   var suspect: Size = 0
   for tightening in 0..fully_tight {
@@ -57,12 +53,29 @@ pub fn choose<E>(
     }
 
     match try_tightening(flows, wraps, scale, tightening, suspect, measure) {
-      :accepted(refills) => return Choice { tightening, refills }
+      :accepted(refills) => return Choice { tightening, wraps: refilled(wraps, refills) }
       :refused(index) => suspect = index
     }
   }
 
-  Choice { tightening: fully_tight, refills: Map() }
+  Choice { tightening: fully_tight, wraps }
+}
+
+fn refilled(take wraps: List<Wrapped>, take refills: Refills) -> List<Wrapped> {
+  claim result.size == (old wraps).size
+  claim every index, wrapped in result { identical(wrapped, latest(old wraps, old refills, index)) }
+
+  for index in 0..wraps.size {
+    invariant wraps.size == (old wraps).size
+    invariant every at in 0..wraps.size {
+      identical(latest(wraps, refills, at), latest(old wraps, old refills, at))
+        and (at >= index or not refills.has(at))
+    }
+
+    if refills.swap_remove(index) is some(refill) { wraps[index] = refill }
+  }
+
+  wraps
 }
 
 // Tries the boxes until one falls short. It starts at the suspect, which fell short at the previous
@@ -80,7 +93,7 @@ fn try_tightening<E>(
   claim if succeeds and result is :accepted(refills) {
     every index, flow in flows {
       if frames.is_sound(flow, wraps[index], scale, fully_tight) {
-        gets_as_far(flow, refills.get(index) else wraps[index], wraps[index], scale, tightening)
+        gets_as_far(flow, latest(wraps, refills, index), wraps[index], scale, tightening)
       }
     }
   }
@@ -88,7 +101,7 @@ fn try_tightening<E>(
   claim if succeeds and result is :accepted(refills) {
     every index, flow in flows {
       if is_spaced(flow, wraps[index], scale, fully_tight, measure) {
-        is_spaced(flow, refills.get(index) else wraps[index], scale, tightening, measure)
+        is_spaced(flow, latest(wraps, refills, index), scale, tightening, measure)
       }
     }
   }
@@ -98,7 +111,7 @@ fn try_tightening<E>(
     falls_short(flows[index], wraps[index], scale, tightening, measure)
   }
 
-  var refills = Map<Size, Wrapped>()
+  var refills = Refills()
   for turn in suspect..suspect + flows.size {
     invariant every at, flow in flows {
       if flow.box.further_frames.is_empty() { not refills.has(at) }
@@ -107,14 +120,14 @@ fn try_tightening<E>(
     invariant every at, flow in flows {
       if (suspect <= at < turn or at + flows.size < turn)
           and frames.is_sound(flow, wraps[at], scale, fully_tight) {
-        gets_as_far(flow, refills.get(at) else wraps[at], wraps[at], scale, tightening)
+        gets_as_far(flow, latest(wraps, refills, at), wraps[at], scale, tightening)
       }
     }
 
     invariant every at, flow in flows {
       if (suspect <= at < turn or at + flows.size < turn)
           and is_spaced(flow, wraps[at], scale, fully_tight, measure) {
-        is_spaced(flow, refills.get(at) else wraps[at], scale, tightening, measure)
+        is_spaced(flow, latest(wraps, refills, at), scale, tightening, measure)
       }
     }
 
@@ -133,6 +146,13 @@ fn try_tightening<E>(
   }
 
   :accepted(refills)
+}
+
+// A box's refill, or else the rows that it had at the tightest spacing.
+spec fn latest(wraps: [Wrapped], refills: Refills, index: Size) -> Wrapped {
+  require index < wraps.size
+
+  refills.get(index) else wraps[index]
 }
 
 // The frames hold the text at this spacing, and it stops where it did at the tightest.
