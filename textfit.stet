@@ -3,15 +3,18 @@
 
 pub module
 
+import ./core/boxes {
+  boxes_are_wrapped, fits, flows_of, is_reason_for_overflow, is_too_loose, is_wrapped, overflows,
+  set_boxes,
+}
 import ./core/ellipsis
 import ./core/fitted
-import ./core/flow { Flow }
-import ./core/frames { Wrapped }
+import ./core/flow
 import ./core/lines
 import ./core/paragraph
 import ./core/sizing
 import ./core/spacing
-import ./core/style { Scale, fully_tight }
+import ./core/style { Scale }
 
 pub type Length = style.Length
 pub type Extent = style.Extent
@@ -182,7 +185,12 @@ pub fn fit<E>(group: Group, measure: fn(text: Str, font: Str, size: F64) -> F64 
   // The reason that's given is the true one.
   claim if succeeds and result.held_back is some(blamed) {
     group.boxes.get(blamed.index) is some(box)
-      and is_stopped_by(blamed.obstacle, box, Scale { body: blamed.size, minimum }, measure)
+      and is_reason_for_overflow(
+        blamed.obstacle,
+        box,
+        Scale { body: blamed.size, minimum },
+        measure,
+      )
   }
 
   claim if succeeds and result.held_back is none {
@@ -195,191 +203,13 @@ pub fn fit<E>(group: Group, measure: fn(text: Str, font: Str, size: F64) -> F64 
   sizing.Choice { scale, wraps, held_back } = sizing.choose(flows, group.sizes, measure)
   spec tightest = wraps
   spacing.Choice { tightening, wraps: spaced } = spacing.choose(flows, wraps, scale, measure)
+  boxes = set_boxes(flows, spaced, scale, tightening, measure)
+
   prove scale.minimum == minimum
-
-  var boxes = List<FittedBox>()
-  boxes.reserve(flows.size)
-  for at, box_flow in flows {
-    invariant boxes.size == at
-    invariant every done, fitted in boxes { lines.are_measured(fitted, group.boxes[done], measure) }
-
-    invariant every done, fitted in boxes { lines.keeps_text(fitted, group.boxes[done]) }
-    invariant every done, fitted in boxes {
-      lines.is_well_set(fitted, group.boxes[done], scale, tightening)
-    }
-
-    invariant every done, fitted in boxes {
-      is_wrapped(fitted, group.boxes[done], scale, tightening, measure)
-    }
-
-    invariant every done, fitted in boxes {
-      ellipsis.is_never_missing(fitted, group.boxes[done], measure)
-    }
-
-    invariant every done, fitted in boxes { ellipsis.is_only_where_due(fitted, group.boxes[done]) }
-    invariant every done, fitted in boxes { lines.keeps_with_next(fitted, group.boxes[done]) }
-
-    wrapped = spaced[at]
-    prove spacing.gets_as_far(box_flow, wrapped, tightest[at], scale, tightening)
-    fitted = lines.set_box(box_flow, wrapped, scale, tightening, measure)
-    proof ellipsis.due_is_sparing(fitted, box_flow.box)
-    proof box_is_wrapped(
-      fitted,
-      group.boxes[at],
-      box_flow,
-      wrapped,
-      tightest[at],
-      scale,
-      tightening,
-      measure,
-    )
-    boxes.push(fitted)
-  }
-
-  proof looser_falls_short(boxes, group.boxes, flows, tightest, scale, tightening, measure)
+  proof boxes_are_wrapped(boxes, group.boxes, flows, spaced, tightest, scale, tightening, measure)
   prove boxes.all(box => box.remainder.is_empty())
     == not tightest.any(wrapped => wrapped.obstacle is not none)
   Fit { size: scale.body, tightening, held_back, boxes }
-}
-
-// This is a loop, since the prover doesn't reliably carry Flow's claims through a `map`.
-fn flows_of(boxes: [TextBox]) -> List<Flow> {
-  claim are_flows_of(result, boxes)
-
-  var flows = List<Flow>()
-  flows.reserve(boxes.size)
-  for box in boxes { flows.push(Flow(box)) }
-  flows
-}
-
-spec fn are_flows_of(flows: [Flow], boxes: [TextBox]) -> Bool {
-  flows.size == boxes.size and every at, box in boxes { is_flow_of(flows[at], box) }
-}
-
-spec fn is_flow_of(box_flow: Flow, box: TextBox) -> Bool {
-  identical(box_flow.box, box) and Flow(box) returns _ and identical(box_flow, Flow(box))
-}
-
-spec fn fits<E>(box: TextBox, scale: Scale, measure: fn(Str, Str, F64) -> F64 fails E) -> Bool {
-  frames.wrap(Flow(box), scale, fully_tight, measure) returns wrapped and wrapped.obstacle is none
-}
-
-// core/breaking.stet proves that no other line breaks would get such a box's words in.
-spec fn overflows<E>(
-  box: TextBox,
-  scale: Scale,
-  measure: fn(Str, Str, F64) -> F64 fails E,
-) -> Bool {
-  frames.wrap(Flow(box), scale, fully_tight, measure) returns wrapped
-    and wrapped.obstacle is not none
-}
-
-// The frames are filled at the group's spacing, and the text stops where it would at the tightest.
-// A box of one frame keeps the very rows that it has at the tightest.
-spec fn is_wrapped<E>(
-  fitted: FittedBox,
-  box: TextBox,
-  scale: Scale,
-  tightening: Tightening,
-  measure: fn(Str, Str, F64) -> F64 fails E,
-) -> Bool {
-  opaque
-
-  filled_at = if box.further_frames.is_empty() { fully_tight } else { tightening }
-  frames.wrap(Flow(box), scale, filled_at, measure) returns wrapped
-    and lines.shows(fitted, box, Flow(box).words, wrapped)
-    and frames.wrap(Flow(box), scale, fully_tight, measure) returns tightest
-    and wrapped.placed() == tightest.placed()
-}
-
-// At this spacing, the lines of a box of one frame would run past its bottom. The text of any other
-// box wouldn't stop where it does at the tightest.
-spec fn is_too_loose<E>(
-  fitted: FittedBox,
-  box: TextBox,
-  scale: Scale,
-  tightening: Tightening,
-  measure: fn(Str, Str, F64) -> F64 fails E,
-) -> Bool {
-  opaque
-
-  if box.further_frames.is_empty() {
-    lines.height_of(fitted.lines, box, scale, tightening) > box.height.units
-  } else {
-    frames.wrap(Flow(box), scale, tightening, measure) returns wrapped
-      and frames.wrap(Flow(box), scale, fully_tight, measure) returns tightest
-      and wrapped.placed() != tightest.placed()
-  }
-}
-
-// Whenever the box's rows fall short, that's too loose for its lines.
-spec fn shows_shortfall<E>(
-  fitted: FittedBox,
-  box_flow: Flow,
-  tightest: Wrapped,
-  scale: Scale,
-  measure: fn(Str, Str, F64) -> F64 fails E,
-) -> Bool {
-  opaque
-
-  every looser: Tightening {
-    if spacing.falls_short(box_flow, tightest, scale, looser, measure) {
-      is_too_loose(fitted, box_flow.box, scale, looser, measure)
-    }
-  }
-}
-
-proof fn box_is_wrapped<E>(
-  fitted: FittedBox,
-  box: TextBox,
-  box_flow: Flow,
-  spaced: Wrapped,
-  tightest: Wrapped,
-  scale: Scale,
-  tightening: Tightening,
-  measure: fn(Str, Str, F64) -> F64 fails E,
-) {
-  require is_flow_of(box_flow, box), spaced.placed() == tightest.placed()
-  require spacing.is_spaced(box_flow, tightest, scale, fully_tight, measure)
-  require spacing.is_spaced(box_flow, spaced, scale, tightening, measure)
-  require lines.shows(fitted, box_flow.box, box_flow.words, spaced)
-  require lines.has_height_of(fitted.lines, box_flow, spaced.own.rows, 0, scale)
-
-  claim is_wrapped(fitted, box, scale, tightening, measure)
-  claim shows_shortfall(fitted, box_flow, tightest, scale, measure)
-}
-
-proof fn looser_falls_short<E>(
-  fitted: [FittedBox],
-  boxes: [TextBox],
-  flows: [Flow],
-  wraps: [Wrapped],
-  scale: Scale,
-  tightening: Tightening,
-  measure: fn(Str, Str, F64) -> F64 fails E,
-) {
-  require fitted.size == boxes.size == flows.size == wraps.size
-  require every at, box in boxes {
-    identical(flows[at].box, box)
-      and shows_shortfall(fitted[at], flows[at], wraps[at], scale, measure)
-  }
-
-  require spacing.is_loosest(flows, wraps, scale, tightening, measure)
-
-  claim every looser in 0..tightening {
-    any at, box in boxes { is_too_loose(fitted[at], box, scale, looser, measure) }
-  }
-}
-
-spec fn is_stopped_by<E>(
-  obstacle: Obstacle,
-  box: TextBox,
-  scale: Scale,
-  measure: fn(Str, Str, F64) -> F64 fails E,
-) -> Bool {
-  frames.wrap(Flow(box), scale, fully_tight, measure) returns wrapped
-    and wrapped.obstacle == obstacle
-    and frames.has_true_obstacle(Flow(box), wrapped, scale, fully_tight, measure)
 }
 
 // Fits each group on its own, and returns their results in the same order.
