@@ -29,9 +29,9 @@ spec fn goes_in<E>(
 ) -> Bool {
   opaque
 
-  flow.exact_height(share.rows, share.start, scale, tightening) <= frame.height.units
+  flow.summed_height(share.rows, share.start, scale, tightening) <= frame.height.units
     and every row in share.rows {
-      flow.exact_width(row.first, row.end, scale, measure) <= frame.width.units
+      flow.summed_width(row.first, row.end, scale, measure) <= frame.width.units
     }
 }
 
@@ -45,9 +45,9 @@ pub spec fn words_widen<E>(
 
   every first, word in flow.words {
     every end in first + 2..=word.passage_end {
-      width = flow.exact_width(first, end, scale, measure)
-      flow.exact_width(first + 1, end, scale, measure) <= width
-        and flow.exact_width(first, end - 1, scale, measure) <= width
+      width = flow.summed_width(first, end, scale, measure)
+      flow.summed_width(first + 1, end, scale, measure) <= width
+        and flow.summed_width(first, end - 1, scale, measure) <= width
     }
   }
 }
@@ -159,15 +159,15 @@ proof fn stays_ahead<E>(
   require flow.covers(full, start, next), flow.are_full(full, frame, scale, measure)
   require flow.covers(other, other_start, end), other_start <= start <= next < end
   require every row in other {
-    flow.exact_width(row.first, row.end, scale, measure) <= frame.width.units
+    flow.summed_width(row.first, row.end, scale, measure) <= frame.width.units
   }
 
   decreases other.size
 
-  claim flow.exact_width(next, next + 1, scale, measure) <= frame.width.units
-  claim flow.exact_height(full, start, scale, fully_tight)
+  claim flow.summed_width(next, next + 1, scale, measure) <= frame.width.units
+  claim flow.summed_height(full, start, scale, fully_tight)
       + flow.room(next, start, scale, fully_tight)
-    <= flow.exact_height(other, other_start, scale, tightening)
+    <= flow.summed_height(other, other_start, scale, tightening)
 
   last = other[other.size - 1]
   above = other[..other.size - 1]
@@ -216,7 +216,7 @@ proof fn part_is_narrower<E>(
   require first <= from < to <= end <= flow.words.size, end <= flow.words[first].passage_end
   decreases end - first
 
-  claim flow.exact_width(from, to, scale, measure) <= flow.exact_width(first, end, scale, measure)
+  claim flow.summed_width(from, to, scale, measure) <= flow.summed_width(first, end, scale, measure)
 
   if first < from {
     part_is_narrower(flow, first + 1, from, to, end, scale, measure)

@@ -207,7 +207,7 @@ pub fn Flow.fill<E>(
 
     // The rows so far hold the next words, and none has room for another.
     invariant @covers(rows, start, placed) and @are_full(rows, frame, scale, measure)
-    invariant height.units == @exact_height(rows, start, scale, tightening)
+    invariant height.units == @summed_height(rows, start, scale, tightening)
       and height <= frame.height
 
     height += @advance(placed, start, scale, tightening)
@@ -260,9 +260,9 @@ pub spec fn Flow.is_full<E>(
   row.first < row.end <= @words.size
     and row.end <= @words[row.first].passage_end
     and row.width <= frame.width
-    and row.width.units == @exact_width(row.first, row.end, scale, measure)
+    and row.width.units == @summed_width(row.first, row.end, scale, measure)
     and (row.end == @words[row.first].passage_end
-      or @exact_width(row.first, row.end + 1, scale, measure) > frame.width.units)
+      or @summed_width(row.first, row.end + 1, scale, measure) > frame.width.units)
 }
 
 // Another line really is too tall, or the word that's named is the next one and really is too wide.
@@ -280,12 +280,12 @@ pub spec fn Flow.has_true_obstacle<E>(
   next = filled.placed
   match filled.obstacle {
     none => true
-    some(:too_tall) => @exact_height(filled.rows, start, scale, tightening)
+    some(:too_tall) => @summed_height(filled.rows, start, scale, tightening)
         + @room(next, start, scale, tightening)
       > frame.height.units
     some(:word_too_wide(text)) => @words.get(next) is some(word)
       and @box.paragraphs.get(word.paragraph)?.text.slice(word.start, word.end) == text
-      and @exact_width(next, next + 1, scale, measure) > frame.width.units
+      and @summed_width(next, next + 1, scale, measure) > frame.width.units
   }
 }
 
@@ -298,12 +298,13 @@ pub spec fn Flow.holds(
   scale: Scale,
   tightening: Tightening,
 ) -> Bool {
-  @exact_height(rows, start, scale, tightening) <= frame.height.units
+  @summed_height(rows, start, scale, tightening) <= frame.height.units
     and every row in rows { row.width <= frame.width }
 }
 
-// The width of the words `first..end` in thousandths, with the spaces between them.
-pub spec fn Flow.exact_width<E>(
+// The width of the words `first..end` in thousandths, with the spaces between them. Each font's
+// part is rounded down.
+pub spec fn Flow.summed_width<E>(
   self,
   first: Int,
   end: Int,
@@ -315,10 +316,12 @@ pub spec fn Flow.exact_width<E>(
   from = @words.get(first) else return 0
   to = @words.get(end - 1) else return 0
   paragraph = @box.paragraphs.get(from.paragraph) else return 0
-  paragraph.exact_width(from.start, to.end, paragraph.style.size(scale), measure)
+  paragraph.summed_width(from.start, to.end, paragraph.style.size(scale), measure)
 }
 
-pub spec fn Flow.exact_height(
+// The rows' height in thousandths. It's the sum of their lines and gaps, which are each rounded
+// down.
+pub spec fn Flow.summed_height(
   self,
   rows: [Row],
   start: Int,
@@ -369,7 +372,7 @@ fn Flow.fill_row<E>(
   claim if succeeds { result.first == first }
   claim if succeeds {
     if result.end == first {
-      @exact_width(first, first + 1, scale, measure) > frame.width.units
+      @summed_width(first, first + 1, scale, measure) > frame.width.units
     } else {
       @is_full(result, frame, scale, measure)
     }
@@ -383,9 +386,9 @@ fn Flow.fill_row<E>(
     invariant row.first == first and first <= row.end < too_far <= @words[first].passage_end + 1
     invariant row.end == first
       or (row.width <= frame.width
-        and @exact_width(first, row.end, scale, measure) == row.width.units)
+        and @summed_width(first, row.end, scale, measure) == row.width.units)
     invariant too_far > @words[first].passage_end
-      or @exact_width(first, too_far, scale, measure) > frame.width.units
+      or @summed_width(first, too_far, scale, measure) > frame.width.units
 
     end = min(row.end + max(row.end - first, 1), (row.end + too_far) / 2)
     width = @width(first, end, scale, measure)
@@ -405,7 +408,7 @@ pub fn Flow.width<E>(
 ) -> Length fails E | BadMeasurement {
   proved require first < end <= @words.size and end <= @words[first].passage_end
 
-  claim if succeeds { result.units == @exact_width(first, end, scale, measure) }
+  claim if succeeds { result.units == @summed_width(first, end, scale, measure) }
 
   proof @words_make_line(first, end - 1)
   paragraph = @paragraph_of(first)
@@ -413,7 +416,7 @@ pub fn Flow.width<E>(
 }
 
 pub fn Flow.height(self, rows: [Row], start: Size, scale: Scale, tightening: Tightening) -> Length {
-  claim result.units == @exact_height(rows, start, scale, tightening)
+  claim result.units == @summed_height(rows, start, scale, tightening)
 
   Length.units(rows.sum(row => @advance(row.first, start, scale, tightening).units))
 }

@@ -110,7 +110,7 @@ fn set_frame<E>(
     invariant ellipsis.are_bare(lines)
     invariant lines.size == at
       and bottom >= 0
-      and bottom.units == flow.exact_height(rows[..at], share.start, scale, tightening)
+      and bottom.units == flow.summed_height(rows[..at], share.start, scale, tightening)
     invariant has_height_of(lines, flow, rows[..at], share.start, scale)
       and is_stacked(lines, flow.box, scale, tightening)
     invariant every index, line in lines { is_line_of(line, rows[index], flow.box, flow.words) }
@@ -143,7 +143,7 @@ fn set_line<E>(
   proved require row.first < row.end <= flow.words.size
     and row.end <= flow.words[row.first].passage_end
 
-  claim if succeeds and row.width.units == flow.exact_width(row.first, row.end, scale, measure) {
+  claim if succeeds and row.width.units == flow.summed_width(row.first, row.end, scale, measure) {
     is_measured(result, flow.box, measure)
   }
 

@@ -110,7 +110,7 @@ internal fn Paragraph.width<E>(
 ) -> Length fails E | BadMeasurement {
   proved require @text.is_boundary(start) and @text.is_boundary(end) and start <= end
 
-  claim if succeeds { result.units == @exact_width(start, end, size, measure) }
+  claim if succeeds { result.units == @summed_width(start, end, size, measure) }
 
   var width: Length = 0
   runs = @runs_touching(start, end)
@@ -226,8 +226,9 @@ fn to_length(width: F64) -> Length? {
   Length.units(try (width * 1000.000_000_001).to_int())
 }
 
-// The width of `text[start..end]` in thousandths, which is the sum of its parts in each font.
-internal spec fn Paragraph.exact_width<E>(
+// The width of `text[start..end]` in thousandths. It's the sum of its parts in each font, which are
+// each rounded down.
+internal spec fn Paragraph.summed_width<E>(
   self,
   start: Int,
   end: Int,
@@ -285,7 +286,7 @@ internal spec fn Paragraph.are_pieces<E>(
 
   0 <= start <= end <= @text.size
     and pieces.flat_map(piece => piece.text.bytes) == @text.bytes[start..end]
-    and width_of(pieces, size, measure) == @exact_width(start, end, size, measure)
+    and width_of(pieces, size, measure) == @summed_width(start, end, size, measure)
     and every index, piece in pieces { @is_piece(piece, pieces[..index], start, size, measure) }
 }
 
@@ -325,7 +326,7 @@ proof fn Paragraph.other_runs_add_nothing<E>(
 ) {
   require start <= end <= @text.size
 
-  claim @exact_width(start, end, size, measure)
+  claim @summed_width(start, end, size, measure)
     == @runs_touching(start, end).sum(run => @width_in(run, start, end, size, measure))
 
   if start < end {

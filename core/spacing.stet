@@ -221,7 +221,7 @@ pub spec fn falls_short<E>(
   opaque
 
   if flow.box.further_frames.is_empty() {
-    flow.exact_height(tightest.own.rows, 0, scale, tightening) > flow.box.height.units
+    flow.summed_height(tightest.own.rows, 0, scale, tightening) > flow.box.height.units
   } else {
     frames.wrap(flow, scale, tightening, measure) returns wrapped
       and wrapped.placed() != tightest.placed()

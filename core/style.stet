@@ -39,12 +39,12 @@ pub data Scale { body: TypeSize, minimum: TypeSize }
 internal fn Style.size(self, scale: Scale) -> Length {
   claim result >= scale.minimum
   claim result.units * 1000 > scale.body.units * @ratio.units - 500
-  claim result == scale.minimum or is_product(result, scale.body, @ratio)
+  claim result == scale.minimum or is_nearest_product(result, scale.body, @ratio)
   claim result <= 10_000_000_000
   claim never panics
   claim if @ratio == 1 and scale.body >= scale.minimum { result == scale.body }
 
-  max(times(scale.body, @ratio), scale.minimum)
+  max(times_nearest(scale.body, @ratio), scale.minimum)
 }
 
 internal fn Style.line_height(self, scale: Scale, tightening: Tightening) -> Length {
@@ -52,6 +52,7 @@ internal fn Style.line_height(self, scale: Scale, tightening: Tightening) -> Len
     result,
     @size(scale),
     @spacing.usual.units * (100 - tightening) + @spacing.tightest.units * tightening,
+    per: 100_000,
   )
 
   // It's never tighter than the style's limit, or looser than its usual spacing.
@@ -60,6 +61,9 @@ internal fn Style.line_height(self, scale: Scale, tightening: Tightening) -> Len
   claim never panics
 
   size = @size(scale)
+
+  // The formula below gives the same answer. This is quicker, and every size is tried at this
+  // spacing.
   if tightening == fully_tight { return times_down(size, @spacing.tightest) }
 
   // This is size x spacing / 100,000, in two parts so that it can't overflow.
@@ -69,7 +73,7 @@ internal fn Style.line_height(self, scale: Scale, tightening: Tightening) -> Len
 
 internal fn Style.gap(self, scale: Scale) -> Length {
   claim result >= 0
-  claim is_rounded_down(result, @size(scale), @space_before.units * 100)
+  claim is_rounded_down(result, @size(scale), @space_before.units, per: 1000)
   claim never panics
 
   times_down(@size(scale), @space_before)
@@ -83,22 +87,22 @@ fn times_down(size: Length, multiple: Multiple) -> Length {
 }
 
 // Multiplies, and rounds to the nearest thousandth.
-fn times(length: Length, multiple: Multiple) -> Length {
+fn times_nearest(length: Length, multiple: Multiple) -> Length {
   require 0 <= length <= 10_000_000_000
 
-  claim is_product(result, length, multiple)
+  claim is_nearest_product(result, length, multiple)
   claim never panics
 
   Length.units((length.units * multiple.units + 500) / 1000)
 }
 
 // It's the nearest thousandth, or the larger of two that are as near.
-spec fn is_product(product: Length, length: Length, multiple: Multiple) -> Bool {
+spec fn is_nearest_product(product: Length, length: Length, multiple: Multiple) -> Bool {
   -500 < product.units * 1000 - length.units * multiple.units <= 500
 }
 
-// The room is never more than this percentage of the size, so an exact fit isn't lost, and it's
-// less by under a thousandth. The percentage is in thousandths too.
-spec fn is_rounded_down(room: Length, size: Length, percentage: Int) -> Bool {
-  0 <= size.units * percentage - room.units * 100_000 < 100_000
+// The room is size x parts / per, rounded down to a thousandth. It's never more than that, so an
+// exact fit isn't lost.
+spec fn is_rounded_down(room: Length, size: Length, parts: Int, per: Int) -> Bool {
+  0 <= size.units * parts - room.units * per < per
 }

@@ -72,7 +72,7 @@ fn Block.paragraph(self) -> Paragraph {
 }
 
 // Returns each line's height and each gap, in hundred-millionths. The minimum size is 6.
-fn exact_heights(blocks: [Block], body: TypeSize, percent: Tightening) -> List<Int> {
+fn unrounded_heights(blocks: [Block], body: TypeSize, percent: Tightening) -> List<Int> {
   var heights = List<Int>()
   for at, block in blocks {
     size = max((body.units * block.ratio + 500) / 1000, 6000)
@@ -96,7 +96,7 @@ test "lines that fit before rounding keep their size and spacing, and stay in th
   is_further: Bool,
 ) {
   body = TypeSize.units(6000 + step * 7)
-  height = Extent.units(exact_heights(blocks, body, percent).sum().ceil_div(100_000))
+  height = Extent.units(unrounded_heights(blocks, body, percent).sum().ceil_div(100_000))
   set = stacked(blocks, body, height, is_further)
   expect set.size == body and set.is_complete() and set.tightening <= percent
 
@@ -116,7 +116,7 @@ test "lines that miss by a thousandth for each line and gap don't fit" (
   is_further: Bool,
 ) {
   body = TypeSize.units(6000 + step * 7)
-  heights = exact_heights([first] + others, body, 100)
+  heights = unrounded_heights([first] + others, body, 100)
   height = Extent.units(heights.sum() / 100_000 - heights.size)
   expect stacked([first] + others, body, height, is_further).size == 6
 }

@@ -94,7 +94,7 @@ pub spec fn has_height_of(
 
   every tightening: Tightening {
     height_of(lines, flow.box, scale, tightening)
-      == flow.exact_height(rows, start, scale, tightening)
+      == flow.summed_height(rows, start, scale, tightening)
   }
 }
 

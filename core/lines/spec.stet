@@ -115,7 +115,7 @@ spec fn is_measured<E>(
       }
     } else {
       paragraph.are_pieces(line.pieces, start, end, line.size, measure)
-        and line.width.units == paragraph.exact_width(start, end, line.size, measure)
+        and line.width.units == paragraph.summed_width(start, end, line.size, measure)
     }
 }
 
