@@ -36,7 +36,6 @@ These are the ones that neither SPEC.md nor README.md gives.
 - A box needs no tightening while its later frames have room, and a box that's cut may still be looser than its limit. A font that makes a line narrower by adding a word may get further at a looser spacing than at the tightest, and that doesn't count.
 
 **The box that's named**
-- One box that doesn't fit at any size takes its whole group to the minimum.
 - If several boxes hold a group back equally, the first is named. With a font that's sometimes wider at a smaller size, it may be another of them.
 - A line that would be both too low and too wide is reported as too tall.
 

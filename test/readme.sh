@@ -12,17 +12,18 @@ trap 'rm -rf "$program"' EXIT
 block() { awk -v n="$1" '/^```/ { fences++; next } fences == 2 * n - 1' "$package/README.md"; }
 
 cd "$program"
-stet new . tool empty >/dev/null
-stet add "$package" local/textfit >/dev/null
-block 1 >src/main.stet
+block 1 | sed 's|PATH/TO/TEXTFIT|"$1"|' | sh -eus "$package" >/dev/null
+block 2 >src/main.stet
+stet run src/main.stet >printed
+block 3 | diff - printed
 stet release
 out/main >printed
-block 2 | diff - printed
+block 3 | diff - printed
 
-block 3 >src/main.stet
+block 4 >src/main.stet
 stet run src/main.stet >printed
-block 4 | diff - printed
+block 5 | diff - printed
 
-block 5 >src/main.stet
+block 6 >src/main.stet
 stet run src/main.stet >printed
-block 6 | diff - printed
+block 7 | diff - printed
