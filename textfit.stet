@@ -205,7 +205,6 @@ pub fn fit<E>(group: Group, measure: fn(text: Str, font: Str, size: F64) -> F64 
   spacing.Choice { tightening, wraps: spaced } = spacing.choose(flows, wraps, scale, measure)
   boxes = set_boxes(flows, spaced, scale, tightening, measure)
 
-  prove scale.minimum == minimum
   proof boxes_are_wrapped(boxes, group.boxes, flows, spaced, tightest, scale, tightening, measure)
   prove boxes.all(box => box.remainder.is_empty())
     == not tightest.any(wrapped => wrapped.obstacle is not none)

@@ -49,13 +49,6 @@ pub fn set_boxes<E>(
   boxes.reserve(flows.size)
   for at, box_flow in flows {
     invariant boxes.size == at
-    invariant every done, fitted in boxes {
-      is_set(fitted, flows[done], wraps[done], scale, tightening)
-    }
-
-    invariant every done, fitted in boxes {
-      has_true_widths(fitted, flows[done], wraps[done], scale, measure)
-    }
 
     fitted = lines.set_box(box_flow, wraps[at], scale, tightening, measure)
     proof ellipsis.due_is_sparing(fitted, box_flow.box)

@@ -152,6 +152,8 @@ fn skip_blank_lines(flow: Flow, from: Size) -> Size {
   var start = from
   while flow.words.get(start) is some(word) and word.start == word.end {
     decreases flow.words.size - start
+
+    // If a frame may end before these blank lines, it may end after them too.
     invariant is_tied(flow, from) or not is_tied(flow, start)
 
     start += 1

@@ -66,7 +66,6 @@ fn refilled(take wraps: List<Wrapped>, take refills: Refills) -> List<Wrapped> {
   claim every index, wrapped in result { identical(wrapped, latest(old wraps, old refills, index)) }
 
   for index in 0..wraps.size {
-    invariant wraps.size == (old wraps).size
     invariant every at in 0..wraps.size {
       identical(latest(wraps, refills, at), latest(old wraps, old refills, at))
         and (at >= index or not refills.has(at))

@@ -46,23 +46,6 @@ spec fn shows_rows(fitted: FittedBox, box_flow: Flow, wrapped: Wrapped, scale: S
     and fitted.remainder.is_empty() == (wrapped.placed() >= box_flow.words.size)
 }
 
-// Whenever the box's rows fall short, that's too loose for its lines.
-spec fn shows_shortfall<E>(
-  fitted: FittedBox,
-  box_flow: Flow,
-  tightest: Wrapped,
-  scale: Scale,
-  measure: fn(Str, Str, F64) -> F64 fails E,
-) -> Bool {
-  opaque
-
-  every looser: Tightening {
-    if spacing.falls_short(box_flow, tightest, scale, looser, measure) {
-      is_too_loose(fitted, box_flow.box, scale, looser, measure)
-    }
-  }
-}
-
 // What's known of the boxes' flows and rows is true of the boxes themselves.
 pub proof fn boxes_are_wrapped<E>(
   fitted: [FittedBox],
@@ -84,57 +67,6 @@ pub proof fn boxes_are_wrapped<E>(
   }
 
   claim every at, box in boxes { is_wrapped(fitted[at], box, scale, tightening, measure) }
-  claim every looser in 0..tightening {
-    any at, box in boxes { is_too_loose(fitted[at], box, scale, looser, measure) }
-  }
-
-  prove every at, box in boxes {
-    is_wrapped(fitted[at], box, scale, tightening, measure)
-      and shows_shortfall(fitted[at], flows[at], tightest[at], scale, measure)
-  } by {
-    box_is_wrapped(fitted[at], box, flows[at], spaced[at], tightest[at], scale, tightening, measure)
-  }
-
-  looser_falls_short(fitted, boxes, flows, tightest, scale, tightening, measure)
-}
-
-proof fn box_is_wrapped<E>(
-  fitted: FittedBox,
-  box: TextBox,
-  box_flow: Flow,
-  spaced: Wrapped,
-  tightest: Wrapped,
-  scale: Scale,
-  tightening: Tightening,
-  measure: fn(Str, Str, F64) -> F64 fails E,
-) {
-  require is_flow_of(box_flow, box), spaced.placed() == tightest.placed()
-  require spacing.is_spaced(box_flow, tightest, scale, fully_tight, measure)
-  require spacing.is_spaced(box_flow, spaced, scale, tightening, measure)
-  require lines.shows(fitted, box_flow.box, box_flow.words, spaced)
-  require lines.has_height_of(fitted.lines, box_flow, spaced.own.rows, 0, scale)
-
-  claim is_wrapped(fitted, box, scale, tightening, measure)
-  claim shows_shortfall(fitted, box_flow, tightest, scale, measure)
-}
-
-proof fn looser_falls_short<E>(
-  fitted: [FittedBox],
-  boxes: [TextBox],
-  flows: [Flow],
-  wraps: [Wrapped],
-  scale: Scale,
-  tightening: Tightening,
-  measure: fn(Str, Str, F64) -> F64 fails E,
-) {
-  require fitted.size == boxes.size == flows.size == wraps.size
-  require every at, box in boxes {
-    identical(flows[at].box, box)
-      and shows_shortfall(fitted[at], flows[at], wraps[at], scale, measure)
-  }
-
-  require spacing.is_loosest(flows, wraps, scale, tightening, measure)
-
   claim every looser in 0..tightening {
     any at, box in boxes { is_too_loose(fitted[at], box, scale, looser, measure) }
   }

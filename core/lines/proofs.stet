@@ -180,27 +180,9 @@ proof fn frame_stays_placed(
 
   claim is_well_placed(fitted, frame, box, scale, tightening)
 
-  takes_same_room(fitted.lines, bare.lines, box, scale, tightening)
   prove every at in 0..bare.lines.size {
     height_of(fitted.lines[..at + 1], box, scale, tightening)
       == height_of(bare.lines[..at + 1], box, scale, tightening)
-  }
-}
-
-proof fn takes_same_room(
-  ended: [Line],
-  bare: [Line],
-  box: TextBox,
-  scale: Scale,
-  tightening: Tightening,
-) {
-  require ended.size == bare.size, every at, line in ended { line.start == bare[at].start }
-  decreases bare.size
-
-  claim height_of(ended, box, scale, tightening) == height_of(bare, box, scale, tightening)
-
-  if bare.size > 0 {
-    takes_same_room(ended[..bare.size - 1], bare[..bare.size - 1], box, scale, tightening)
   }
 }
 
